@@ -1,0 +1,26 @@
+# Notes
+
+## Open questions
+SPEC.md is a short brief. These are the readings that were chosen, for the owner to confirm.
+
+- **Does asking count as an attempt?** A permission to dial does, at the moment that it's given,
+  whether or not the agent dials. Otherwise two agents could both be given the last attempt. A
+  console can also just look, which counts nothing and permits nothing.
+- **Which consent is "newer"?** The one that the customer gave later, and not the one whose datagram
+  arrived later. If a grant and a withdrawal have the same time, the withdrawal wins.
+- **Does a requested time override the policy?** No. A customer who asks for 23:00 isn't called then
+  if the client's hours end at 20:00.
+- **What if the requested time has passed?** Each client's policy says whether calls may resume.
+- **Do clients share what is known of a customer?** No. Consent, zones, attempts and requested times
+  all belong to one client, so two clients may each call the same person up to their own limits.
+- **How does a client supply its policy?** In a file that the operator gives the server at startup.
+
+## Rules that must always hold
+1. Once I withdraw my consent, I'm not called until I give it again.
+2. I'm called only at an hour that's acceptable everywhere I might be.
+3. I'm never called more often than the policy allows, whichever of my numbers is dialed, and however
+   many agents try at once.
+4. If I asked to be called at a certain time, I'm not called before it.
+5. A request that's sent twice counts once, and what the server has confirmed survives a crash.
+6. The next moment that an agent is told is the first one at which the call would be allowed.
+7. Nobody but a client's own consoles can read or change its customers' records.
