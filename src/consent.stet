@@ -1,0 +1,64 @@
+// What a customer has said about being called, and what follows from it.
+import ./names { Purpose }
+
+// Each has the time at which the customer said it, so the order of arrival doesn't matter.
+pub type Statement =
+  | grant(purpose: Purpose, at: Moment)
+  | withdrawal(purpose: Purpose?, at: Moment)  // With no purpose, it covers them all.
+
+pub type Standing = granted | withdrawn | unknown
+
+fn Statement.at(self) -> Moment {
+  match self {
+    :grant(_, at) | :withdrawal(_, at) => at
+  }
+}
+
+fn Statement.grants(self, purpose: Purpose) -> Bool {
+  self is :grant(named, _) and named == purpose
+}
+
+fn Statement.withdraws(self, purpose: Purpose) -> Bool {
+  self is :withdrawal(named, _) and (named is none or named == some(purpose))
+}
+
+pub fn standing(history: [Statement], purpose: Purpose) -> Standing {
+  // Consent stands withdrawn exactly when some withdrawal has no strictly newer grant.
+  claim (result is :withdrawn) == any said in history {
+    said is :withdrawal(scope, withdrawn_at)
+      and (scope is none or scope == some(purpose))
+      and every other in history {
+        if other is :grant(named, granted_at) and named == purpose { granted_at <= withdrawn_at }
+      }
+  }
+
+  // Silence is never taken for consent.
+  claim if result is not :withdrawn {
+    (result is :granted) == any said in history { said is :grant(named, _) and named == purpose }
+  }
+
+  is_withdrawn = history.any(said => {
+    said.withdraws(purpose)
+      and history.all(other => not other.grants(purpose) or other.at() <= said.at())
+  })
+
+  if is_withdrawn { return :withdrawn }
+  if history.any(said => said.grants(purpose)) { :granted } else { :unknown }
+}
+
+// Whether this says the same as `other`, and no earlier, so that `other` can't affect any standing.
+fn Statement.supersedes(self, other: Statement) -> Bool {
+  match (self, other) {
+    (:grant(a, at), :grant(b, other_at)) => a == b and other_at <= at
+    (:withdrawal(a, at), :withdrawal(b, other_at)) => a == b and other_at <= at
+    else => false
+  }
+}
+
+// Adds a statement, and keeps only the newest grant and withdrawal for each purpose. A history then
+// needs no quota, which could refuse a withdrawal.
+pub fn record(edit history: List<Statement>, take statement: Statement) {
+  if history.any(kept => kept.supersedes(statement)) { return }
+  history.retain(kept => not statement.supersedes(kept))
+  history.push(statement)
+}

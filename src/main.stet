@@ -1,0 +1,38 @@
+// callback-check --listen HOST:PORT [--data DIR]
+//
+// A UDP server that decides whether an agent may call a customer now. README.md has the protocol.
+import cli
+import net
+import serving
+import system
+import tasks
+import server/config
+import server/saved_state
+import server/saved_state_disk
+import ./state { database }
+import ./talk
+
+data Options is cli.Cli {
+  listen: net.Address,  // where consoles send their requests
+  data: cli.File?,      // the folder that holds the records (data by default)
+}
+
+fn serve_until_stopped(address: net.Address) {
+  socket = net.listen_udp(address.host, address.port)
+  Console.line("listening on {address}")
+  was_told_to_stop =
+    tasks.cancel_when(() => talk.serve(socket), () => { _ = Signal.wait_for_term() })
+  if not was_told_to_stop { fail config.exit_error(1, "the socket failed") }
+}
+
+// The exit code is 2 for a bad setting, 3 if the data is in use, 4 if it's damaged, and 1 for any
+// other failure.
+fn main() {
+  system.private_file_modes()
+  options = cli.read<Options>("callback-check")
+  data: Path = options.data?.path() else "data"
+  _serving = serving.begin()
+  with saved_state.Store = saved_state_disk.open_in(database, data) {
+    database.upkeep().run(() => serve_until_stopped(options.listen))
+  }
+}
