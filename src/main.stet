@@ -1,14 +1,16 @@
-// callback-check --listen HOST:PORT [--data DIR]
+// CLIENT_KEYS=NAME=KEY,… callback-check --listen HOST:PORT [--data DIR]
 //
 // A UDP server that decides whether an agent may call a customer now. README.md has the protocol.
 import cli
 import net
 import serving
+import settings
 import system
 import tasks
 import server/config
 import server/saved_state
 import server/saved_state_disk
+import ./envelope { Keyring }
 import ./state { database }
 import ./talk
 
@@ -17,11 +19,11 @@ data Options is cli.Cli {
   data: cli.File?,      // the folder that holds the records (data by default)
 }
 
-fn serve_until_stopped(address: net.Address) {
+fn serve_until_stopped(address: net.Address, keyring: Keyring) {
   socket = net.listen_udp(address.host, address.port)
   Console.line("listening on {address}")
   was_told_to_stop =
-    tasks.cancel_when(() => talk.serve(socket), () => { _ = Signal.wait_for_term() })
+    tasks.cancel_when(() => talk.serve(socket, keyring), () => { _ = Signal.wait_for_term() })
   if not was_told_to_stop { fail config.exit_error(1, "the socket failed") }
 }
 
@@ -30,9 +32,11 @@ fn serve_until_stopped(address: net.Address) {
 fn main() {
   system.private_file_modes()
   options = cli.read<Options>("callback-check")
+  keys = settings.secret("CLIENT_KEYS") else fail settings.invalid("CLIENT_KEYS", "it isn't set")
+  keyring = Keyring.parse(keys.expose())
   data: Path = options.data?.path() else "data"
   _serving = serving.begin()
   with saved_state.Store = saved_state_disk.open_in(database, data) {
-    database.upkeep().run(() => serve_until_stopped(options.listen))
+    database.upkeep().run(() => serve_until_stopped(options.listen, keyring))
   }
 }

@@ -1,27 +1,29 @@
-// These tests run the real main on a simulated network, disk and clock. The clock starts on Monday
-// 2027-03-01, just after 09:00 UTC.
-import server/scenarios { checkpoint, send_sigterm, udp_connect_to, write_bytes }
+// These tests run the real main on a simulated network, disk and clock.
+import server/scenarios { checkpoint, send_sigterm }
+import ./console { Desk, error_in, grant, key_of, recorded, sign, withdraw }
 
 with scenarios
 
-fn with_server(scenario: fn()) {
-  scenarios.run(main, settings: ["--listen", "127.0.0.1:8090"], scenario)
-}
+const desk = Desk {}
 
-fn send(action: Str) -> Text {
-  udp_connect_to("console", 8090)
-  body = `{"id":"1","customer":"ann","action":` + action + "}"
-  write_bytes("console", body, 10s).bytes().utf8_lossy()
-}
+fn with_server(scenario: fn()) { console.with_server(main, scenario) }
 
 test "consent is recorded, unless it's a grant from the future" {
   with_server(() => {
-    expect send(`{"type":"grant","purpose":"sales","at":"2027-02-01T00:00:00Z"}`)
-      == `{"result":"recorded"}`
-    expect send(`{"type":"withdraw","at":"2099-01-01T00:00:00Z"}`) == `{"result":"recorded"}`
-    expect send(`{"type":"grant","purpose":"sales","at":"2099-01-01T00:00:00Z"}`)
-      .contains("future_time")
-    expect send(`{"type":"grant"}`).contains("malformed")
+    expect desk.send("1", grant("sales")) == recorded
+    expect desk.send("2", withdraw("2099-01-01T00:00:00Z")) == recorded
+    expect error_in(desk.send("3", grant("sales", at: "2099-01-01T00:00:00Z"))) == "future_time"
+    expect error_in(desk.send("4", `{"type":"grant"}`)) == "malformed"
+  })
+}
+
+test "a datagram that its client didn't sign gets no reply" {
+  with_server(() => {
+    body = `{"id":"1","customer":"ann","action":` + grant("sales") + "}"
+    expect desk.send_datagram(body) == ""
+    expect desk.send_datagram("acme {sign(key_of("globex"), "request acme {body}")} {body}") == ""
+    expect Desk { client: "stranger" }.send_body(body) == ""
+    expect desk.send_body(body) == recorded
   })
 }
 

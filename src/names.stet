@@ -8,6 +8,7 @@ pub type Name = Text
   where 1 <= it.size <= 64 and it.bytes.all(c => name_characters.has(c)),
     "must be 1 to 64 letters, digits, or any of - _ . :"
 
+pub type ClientId = Name
 pub type CustomerId = Name
 pub type Purpose = Name
 pub type RequestId = Name

@@ -5,6 +5,8 @@ import net
 import tasks
 import server/rules
 import ./actions
+import ./envelope { Keyring, Signed }
+import ./names { ClientId }
 import ./protocol { Answer, Problem, Request }
 import ./state { database }
 
@@ -15,13 +17,13 @@ const request_timeout = 4s
 data Datagram { sender: net.Peer, bytes: List<u8> }
 
 // Returns true if it was canceled, and false if the socket failed.
-pub fn serve(socket: net.Socket) -> Bool {
+pub fn serve(socket: net.Socket, keyring: Keyring) -> Bool {
   tasks.workers<Datagram>(
     max_tasks: max_requests_at_once,
     limits: tasks.request_limits,
     () => next_datagram(socket),
     // A shutdown waits for the requests that have begun.
-    datagram => tasks.uncanceled(request_timeout, () => handle_datagram(socket, datagram)),
+    datagram => tasks.uncanceled(request_timeout, () => handle_datagram(socket, keyring, datagram)),
   )
   tasks.is_canceled()
 }
@@ -35,15 +37,17 @@ fn next_datagram(socket: net.Socket) -> tasks.Next<Datagram> {
   }
 }
 
-fn handle_datagram(socket: net.Socket, datagram: Datagram) {
-  answer = respond(datagram.bytes)
+fn handle_datagram(socket: net.Socket, keyring: Keyring, datagram: Datagram) {
+  // A stranger gets no reply, so the server can't be made to flood a forged sender with errors.
+  signed = keyring.open(datagram.bytes) else return
+  answer = respond(signed)
 
   // If the reply is lost, the console sends its request again.
-  _ = Udp.reply(socket, datagram.sender, json.encode(answer))
+  _ = Udp.reply(socket, datagram.sender, signed.reply(json.encode(answer)))
 }
 
-fn respond(body: [u8]) -> Answer {
-  run(protocol.parse(body)) catch e {
+fn respond(signed: Signed) -> Answer {
+  run(signed.client, protocol.parse(signed.body)) catch e {
     match e {
       Problem(problem) => :error(problem)
       error.Error(failure) => {
@@ -54,9 +58,9 @@ fn respond(body: [u8]) -> Answer {
   }
 }
 
-fn run(request: Request) -> Answer {
+fn run(client: ClientId, request: Request) -> Answer {
   database.change(rules.no_caller(), (state, tx) => {
     if request.action is :withdraw(_) { tx.allow_when_full() }
-    actions.apply(edit state, request, tx.now)
+    actions.apply(edit state, client, request, tx.now)
   })
 }

@@ -1,0 +1,47 @@
+// Helpers for scenario tests, which play the clients' consoles. The simulated clock starts on
+// Monday 2027-03-01, just after 09:00 UTC.
+import codec
+import json
+import sha256
+import server/scenarios { udp_connect_to, write_bytes }
+
+pub fn key_of(client: Str) -> Text { "the key that {client} signs its requests with" }
+
+pub fn with_server(main: concurrent fn() -> u8, scenario: fn()) {
+  keys = "CLIENT_KEYS=acme={key_of("acme")},globex={key_of("globex")}"
+  scenarios.run(main, settings: ["--listen", "127.0.0.1:8090", keys], scenario)
+}
+
+pub data Desk { name: Text = "desk", client: Text = "acme", customer: Text = "ann" }
+
+pub fn sign(key: Str, message: Str) -> Text { codec.hex(sha256.hmac(key, message).to_send()) }
+
+// Returns the datagram that comes back, which is empty if there's none.
+pub fn Desk.send_datagram(self, datagram: Str) -> Text {
+  udp_connect_to(@name, 8090)
+  write_bytes(@name, datagram, 6s).bytes().utf8_lossy()
+}
+
+// Returns the body of the reply, which is empty if there's none.
+pub fn Desk.send_body(self, body: Str) -> Text {
+  signature = sign(key_of(@client), "request {@client} {body}")
+  datagram = @send_datagram("{@client} {signature} {body}")
+  (reply_signature, rest) = datagram.cut(' ')
+  reply = rest else return ""
+  expect reply_signature == sign(key_of(@client), "reply {signature} {reply}")
+  reply
+}
+
+pub fn Desk.send(self, id: Str, action: Str) -> Text {
+  @send_body("\{\"id\":{json.quote(id)},\"customer\":{json.quote(@customer)},\"action\":{action}}")
+}
+
+pub const recorded = `{"result":"recorded"}`
+
+pub fn grant(purpose: Str, at: Str = "2027-02-01T00:00:00Z") -> Text {
+  json.object().put("type", "grant").put("purpose", purpose).put("at", at).finish()
+}
+
+pub fn withdraw(at: Str) -> Text { json.object().put("type", "withdraw").put("at", at).finish() }
+
+pub fn error_in(reply: Str) -> Text { json.parse(reply).at("error").text() }
