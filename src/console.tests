@@ -7,9 +7,43 @@ import server/scenarios { udp_connect_to, write_bytes }
 
 pub fn key_of(client: Str) -> Text { "the key that {client} signs its requests with" }
 
+const support = """
+  \{
+    "needs_consent": true,
+    "hours": [\{"days": ["mon", "tue", "wed", "thu", "fri"], "from": "09:00", "until": "20:00"}]
+  }
+  """
+
+const fraud = """
+  \{
+    "needs_consent": false,
+    "hours": [\{"days": ["mon", "tue"], "from": "00:00", "until": "24:00"}]
+  }
+  """
+
+const zones_by_prefix = """
+  \{"+44": ["Europe/London"], "+1": ["US/Eastern", "US/Pacific"], "+1212": ["US/Eastern"]}
+  """
+
+pub const london = "+442079460000"
+pub const new_york = "+12125550100"
+pub const either_coast = "+15555550100"
+pub const nowhere = "+999555010"
+
+pub fn policies() -> Text {
+  purposes = `{"support":` + support + `,"fraud":` + fraud + "}"
+  policy = `{"zones_by_prefix":` + zones_by_prefix + `,"purposes":` + purposes + "}"
+  `{"acme":` + policy + `,"globex":` + policy + "}"
+}
+
 pub fn with_server(main: concurrent fn() -> u8, scenario: fn()) {
   keys = "CLIENT_KEYS=acme={key_of("acme")},globex={key_of("globex")}"
-  scenarios.run(main, settings: ["--listen", "127.0.0.1:8090", keys], scenario)
+  scenarios.run(
+    main,
+    settings: ["--listen", "127.0.0.1:8090", "--policies", "policies.json", keys],
+    files: [("policies.json", policies())],
+    scenario,
+  )
 }
 
 pub data Desk { name: Text = "desk", client: Text = "acme", customer: Text = "ann" }
@@ -45,3 +79,19 @@ pub fn grant(purpose: Str, at: Str = "2027-02-01T00:00:00Z") -> Text {
 pub fn withdraw(at: Str) -> Text { json.object().put("type", "withdraw").put("at", at).finish() }
 
 pub fn error_in(reply: Str) -> Text { json.parse(reply).at("error").text() }
+
+fn call(type: Str, number: Str, purpose: Str) -> Text {
+  json.object().put("type", type).put("number", number).put("purpose", purpose).finish()
+}
+
+pub fn check(number: Str, purpose: Str = "support") -> Text { call("check", number, purpose) }
+
+// Shortens a reply to its result, its reasons and, if it's blocked, its next day and minute.
+pub fn summary(reply: Str) -> Text {
+  answer = json.parse(reply)
+  result = answer.at("result").text()
+  if result != "blocked" { return result }
+  reasons = answer.at("reasons").decode<List<Text>>().join(" ")
+  next = answer.at("next").opt_text() else return "{reasons}, never"
+  "{reasons}, {next[5..16]}"
+}

@@ -29,6 +29,8 @@ pub fn Keyring.parse(pairs: Str) -> Keyring fails settings.Invalid {
   Keyring { keys }
 }
 
+pub fn Keyring.clients(self) -> List<ClientId> { @keys.keys() }
+
 fn invalid(reason: LogLine) -> settings.Invalid { settings.invalid("CLIENT_KEYS", reason) }
 
 // A request whose signature is right. Only `open` makes one.

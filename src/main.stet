@@ -1,4 +1,4 @@
-// CLIENT_KEYS=NAME=KEY,… callback-check --listen HOST:PORT [--data DIR]
+// CLIENT_KEYS=NAME=KEY,… callback-check --listen HOST:PORT --policies FILE [--data DIR]
 //
 // A UDP server that decides whether an agent may call a customer now. README.md has the protocol.
 import cli
@@ -11,19 +11,32 @@ import server/config
 import server/saved_state
 import server/saved_state_disk
 import ./envelope { Keyring }
+import ./policy { Policies }
 import ./state { database }
-import ./talk
+import ./talk { Clients }
 
 data Options is cli.Cli {
   listen: net.Address,  // where consoles send their requests
+  policies: cli.File,   // the JSON file that has each client's policy
   data: cli.File?,      // the folder that holds the records (data by default)
 }
 
-fn serve_until_stopped(address: net.Address, keyring: Keyring) {
+fn read_clients(policy_file: Path) -> Clients {
+  keys = settings.secret("CLIENT_KEYS") else fail settings.invalid("CLIENT_KEYS", "it isn't set")
+  keyring = Keyring.parse(keys.expose())
+  policies = settings.json_file<Policies>(policy_file)
+  if not keyring.clients().all(client => policies.has(client)) {
+    fail settings.invalid("CLIENT_KEYS", "it has a client that isn't in the policy file")
+  }
+
+  Clients { keyring, policies }
+}
+
+fn serve_until_stopped(address: net.Address, clients: Clients) {
   socket = net.listen_udp(address.host, address.port)
   Console.line("listening on {address}")
   was_told_to_stop =
-    tasks.cancel_when(() => talk.serve(socket, keyring), () => { _ = Signal.wait_for_term() })
+    tasks.cancel_when(() => talk.serve(socket, clients), () => { _ = Signal.wait_for_term() })
   if not was_told_to_stop { fail config.exit_error(1, "the socket failed") }
 }
 
@@ -32,11 +45,10 @@ fn serve_until_stopped(address: net.Address, keyring: Keyring) {
 fn main() {
   system.private_file_modes()
   options = cli.read<Options>("callback-check")
-  keys = settings.secret("CLIENT_KEYS") else fail settings.invalid("CLIENT_KEYS", "it isn't set")
-  keyring = Keyring.parse(keys.expose())
+  clients = read_clients(options.policies.path())
   data: Path = options.data?.path() else "data"
   _serving = serving.begin()
   with saved_state.Store = saved_state_disk.open_in(database, data) {
-    database.upkeep().run(() => serve_until_stopped(options.listen, keyring))
+    database.upkeep().run(() => serve_until_stopped(options.listen, clients))
   }
 }

@@ -1,6 +1,9 @@
 // These tests run the real main on a simulated network, disk and clock.
-import server/scenarios { checkpoint, send_sigterm }
-import ./console { Desk, error_in, grant, key_of, recorded, sign, withdraw }
+import server/scenarios { checkpoint, move_clock, send_sigterm }
+import ./console {
+  Desk, check, either_coast, london, new_york, nowhere, summary, error_in, grant, key_of, recorded,
+  sign, withdraw,
+}
 
 with scenarios
 
@@ -10,16 +13,73 @@ fn with_server(scenario: fn()) { console.with_server(main, scenario) }
 
 test "consent is recorded, unless it's a grant from the future" {
   with_server(() => {
-    expect desk.send("1", grant("sales")) == recorded
+    expect desk.send("1", grant("support")) == recorded
     expect desk.send("2", withdraw("2099-01-01T00:00:00Z")) == recorded
-    expect error_in(desk.send("3", grant("sales", at: "2099-01-01T00:00:00Z"))) == "future_time"
+    expect error_in(desk.send("3", grant("support", at: "2099-01-01T00:00:00Z"))) == "future_time"
     expect error_in(desk.send("4", `{"type":"grant"}`)) == "malformed"
+  })
+}
+
+test "a call needs consent, and a withdrawal blocks it until newer consent is recorded" {
+  with_server(() => {
+    expect desk.send("1", check(london))
+      == `{"result":"blocked","reasons":["consent_missing"],"next":null}`
+    expect summary(desk.send("2", check(london, "fraud"))) == "clear"
+    expect desk.send("3", grant("support")) == recorded
+    expect summary(desk.send("4", check(london))) == "clear"
+
+    expect desk.send("5", withdraw("2027-02-10T00:00:00Z")) == recorded
+    expect desk.send("6", grant("support", at: "2027-02-09T00:00:00Z")) == recorded
+    expect summary(desk.send("7", check(london))) == "consent_withdrawn, never"
+
+    expect desk.send("8", grant("support", at: "2027-02-11T00:00:00Z")) == recorded
+    expect summary(desk.send("9", check(london))) == "clear"
+    expect summary(desk.send("10", check(london, "fraud"))) == "consent_withdrawn, never"
+  })
+}
+
+test "a withdrawal from a clock that's far ahead blocks at once, but not for good" {
+  with_server(() => {
+    expect desk.send("1", withdraw("2099-01-01T00:00:00Z")) == recorded
+    expect summary(desk.send("2", check(london))) == "consent_withdrawn, never"
+    move_clock(1h)
+    expect desk.send("3", grant("support", at: "2027-03-01T09:04:00Z")) == recorded
+    expect summary(desk.send("4", check(london))) == "consent_withdrawn, never"
+    expect desk.send("5", grant("support", at: "2027-03-01T09:10:00Z")) == recorded
+    expect summary(desk.send("6", check(london))) == "clear"
+  })
+}
+
+test "the hour has to suit every zone that the number might be in" {
+  with_server(() => {
+    expect desk.send("1", grant("support")) == recorded
+    expect desk.send("2", check(new_york))
+      == `{"result":"blocked","reasons":["outside_hours"],"next":"2027-03-01T14:00:00.000Z"}`
+    expect summary(desk.send("3", check(either_coast))) == "outside_hours, 03-01T17:00"
+    expect summary(desk.send("4", check(nowhere))) == "zone_unknown, never"
+  })
+}
+
+test "consent belongs to one customer of one client" {
+  with_server(() => {
+    expect desk.send("1", grant("support")) == recorded
+    other = each(Desk { client: "globex" }, Desk { customer: "an" })
+    expect summary(other.send("2", check(london))) == "consent_missing, never"
+  })
+}
+
+test "a purpose that the policy doesn't have is an error" {
+  with_server(() => {
+    misspelled = `{"type":"withdraw","purpose":"sales","at":"2027-02-01T00:00:00Z"}`
+    for action in [check(london, "sales"), grant("sales"), misspelled] {
+      expect error_in(desk.send("1", action)) == "unknown_purpose"
+    }
   })
 }
 
 test "a datagram that its client didn't sign gets no reply" {
   with_server(() => {
-    body = `{"id":"1","customer":"ann","action":` + grant("sales") + "}"
+    body = `{"id":"1","customer":"ann","action":` + grant("support") + "}"
     expect desk.send_datagram(body) == ""
     expect desk.send_datagram("acme {sign(key_of("globex"), "request acme {body}")} {body}") == ""
     expect Desk { client: "stranger" }.send_body(body) == ""

@@ -1,4 +1,5 @@
 // The names and times that come from outside, each checked once as it's read.
+import tzdata
 
 const name_characters = ascii_set_where(c => {
   c is 'a'..='z' | 'A'..='Z' | '0'..='9' | '-' | '_' | '.' | ':'
@@ -12,6 +13,14 @@ pub type ClientId = Name
 pub type CustomerId = Name
 pub type Purpose = Name
 pub type RequestId = Name
+
+pub type Prefix = Text
+  where it.starts_with("+") and it.bytes[1..].all(c => c.is_digit()), "must be a + and then digits"
+
+// E.164, so that each number has one spelling.
+pub type PhoneNumber = Prefix where 8 <= it.size <= 16, "must be a + and then 7 to 15 digits"
+
+pub type ZoneName = Text where tzdata.load(it) is not none, "must be an IANA time zone"
 
 const start_of_year_3000 = Moment.from_seconds(32_503_680_000)
 

@@ -1,26 +1,38 @@
 // The JSON of requests and replies. README.md describes it.
 import json { Json }
-import ./names { CustomerId, Purpose, RequestId, Time }
+import ./decision { Reason }
+import ./names { CustomerId, PhoneNumber, Purpose, RequestId, Time }
 
 pub data Request is Json { id: RequestId, customer: CustomerId, action: Action }
 
-pub type Action = grant(Grant) | withdraw(Withdrawal)
+pub type Action = check(Call) | grant(Grant) | withdraw(Withdrawal)
 
 pub Action is Json { tag = :member("type") }
 
+pub data Call { number: PhoneNumber, purpose: Purpose }
 pub data Grant { purpose: Purpose, at: Time }
 pub data Withdrawal { purpose: Purpose? = none, at: Time }
 
-pub type Answer = recorded | error(Problem)
+pub type Answer =
+  | clear(Clearance)  // A check found nothing in the way.
+  | blocked(Blockage)
+  | recorded
+  | error(Problem)
 
 pub Answer is Json { tag = :member("result") }
+
+pub data Clearance { next: Moment }
+pub data Blockage { reasons: List<Reason>, next: Moment? }
+
+pub Blockage is Json { writes_null = true }
 
 pub data Problem { error: ErrorCode, detail: Text }
 
 pub type ErrorCode =
-  | malformed    // The JSON isn't a request.
-  | future_time  // It reports something that hasn't happened yet.
-  | unavailable  // The store failed. The request may have been saved, and should be sent again.
+  | malformed        // The JSON isn't a request.
+  | unknown_purpose  // The client's policy doesn't have it.
+  | future_time      // It reports something that hasn't happened yet.
+  | unavailable      // The store failed. The request may have been saved, and should be sent again.
 
 pub fn parse(body: [u8]) -> Request fails Problem {
   json.decode_strict<Request>(body) catch e { fail Problem { error: :malformed, detail: "{e}" } }

@@ -4,9 +4,10 @@ import json
 import net
 import tasks
 import server/rules
-import ./actions
-import ./envelope { Keyring, Signed }
-import ./names { ClientId }
+import server/store
+import ./actions { Client }
+import ./envelope { Keyring }
+import ./policy { Policies }
 import ./protocol { Answer, Problem, Request }
 import ./state { database }
 
@@ -14,16 +15,19 @@ const max_datagram_size = 8_192
 const max_requests_at_once = 256
 const request_timeout = 4s
 
+// Every client that has a key has a policy.
+pub data Clients { keyring: Keyring, policies: Policies }
+
 data Datagram { sender: net.Peer, bytes: List<u8> }
 
 // Returns true if it was canceled, and false if the socket failed.
-pub fn serve(socket: net.Socket, keyring: Keyring) -> Bool {
+pub fn serve(socket: net.Socket, clients: Clients) -> Bool {
   tasks.workers<Datagram>(
     max_tasks: max_requests_at_once,
     limits: tasks.request_limits,
     () => next_datagram(socket),
     // A shutdown waits for the requests that have begun.
-    datagram => tasks.uncanceled(request_timeout, () => handle_datagram(socket, keyring, datagram)),
+    datagram => tasks.uncanceled(request_timeout, () => handle_datagram(socket, clients, datagram)),
   )
   tasks.is_canceled()
 }
@@ -37,17 +41,18 @@ fn next_datagram(socket: net.Socket) -> tasks.Next<Datagram> {
   }
 }
 
-fn handle_datagram(socket: net.Socket, keyring: Keyring, datagram: Datagram) {
+fn handle_datagram(socket: net.Socket, clients: Clients, datagram: Datagram) {
   // A stranger gets no reply, so the server can't be made to flood a forged sender with errors.
-  signed = keyring.open(datagram.bytes) else return
-  answer = respond(signed)
+  signed = clients.keyring.open(datagram.bytes) else return
+  policy = clients.policies.get(signed.client) else panic("a client has no policy")
+  answer = respond(Client { id: signed.client, policy }, signed.body)
 
   // If the reply is lost, the console sends its request again.
   _ = Udp.reply(socket, datagram.sender, signed.reply(json.encode(answer)))
 }
 
-fn respond(signed: Signed) -> Answer {
-  run(signed.client, protocol.parse(signed.body)) catch e {
+fn respond(client: Client, body: [u8]) -> Answer {
+  run(client, protocol.parse(body)) catch e {
     match e {
       Problem(problem) => :error(problem)
       error.Error(failure) => {
@@ -58,7 +63,16 @@ fn respond(signed: Signed) -> Answer {
   }
 }
 
-fn run(client: ClientId, request: Request) -> Answer {
+fn run(client: Client, request: Request) -> Answer {
+  // A check saves nothing, so it needn't wait in line with the writes.
+  if request.action is :check(call) {
+    now = Clock.now()
+    return store.read_state(
+      database.state(),
+      state => actions.check(state, client, request.customer, call, now),
+    )
+  }
+
   database.change(rules.no_caller(), (state, tx) => {
     if request.action is :withdraw(_) { tx.allow_when_full() }
     actions.apply(edit state, client, request, tx.now)

@@ -1,0 +1,60 @@
+// Decides whether one call may be made, from the client's terms and what's known of the customer.
+import zone { Zone }
+import ./consent { Standing }
+import ./hours { Window }
+
+// Two zones may share an acceptable hour only in some weeks, so the search covers over a year.
+const search_span = 400 * hours.day
+
+// All that bears on one call.
+pub data Case {
+  needs_consent: Bool,
+  standing: Standing,
+  windows: List<Window>,
+  zones: List<Zone>,  // where the customer might be
+}
+
+pub type Reason = consent_withdrawn | consent_missing | zone_unknown | outside_hours
+
+// The call is allowed if there are no reasons. `next` supposes that nothing more is recorded.
+pub data Verdict { reasons: List<Reason>, next: Moment? }
+
+// The conditions, in the words of the requirements. Only claims use this.
+spec fn may_call(case: Case, at: Moment) -> Bool {
+  (case.standing is :granted or (case.standing is :unknown and not case.needs_consent))
+    and case.zones.size > 0
+    and every zone in case.zones { hours.is_open(case.windows, zone, at) }
+}
+
+pub fn decide(case: Case, now: Moment) -> Verdict {
+  claim result.reasons.is_empty() == may_call(case, now)
+
+  // The next moment is one at which the call is allowed, and no earlier one is passed over.
+  claim if result.next is some(next) { now <= next and may_call(case, next) }
+  claim every at: Moment {
+    if now <= at < (result.next else now + search_span) { not may_call(case, at) }
+  }
+
+  reasons = Reason.all.filter(reason => case.is_blocked_by(reason, now))
+  Verdict { reasons, next: case.next_allowed(now) }
+}
+
+fn Case.is_blocked_by(self, reason: Reason, at: Moment) -> Bool {
+  match reason {
+    :consent_withdrawn => @standing is :withdrawn
+    :consent_missing => @needs_consent and @standing is :unknown
+    :zone_unknown => @zones.is_empty()
+    :outside_hours => @zones.any(zone => not hours.is_open(@windows, zone, at))
+  }
+}
+
+fn Case.next_allowed(self, now: Moment) -> Moment? {
+  // Waiting doesn't cure these.
+  if @is_blocked_by(:consent_withdrawn, now)
+      or @is_blocked_by(:consent_missing, now)
+      or @is_blocked_by(:zone_unknown, now) {
+    return none
+  }
+
+  hours.first_open(@windows, @zones, now, now + search_span)
+}

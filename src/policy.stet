@@ -1,0 +1,64 @@
+// What each client allows, as read from the policy file. README.md describes that file.
+import json { Json }
+import time
+import ./hours { Window }
+import ./names { ClientId, PhoneNumber, Prefix, Purpose, ZoneName }
+
+pub type Policies = Map<ClientId, Policy>
+
+pub data Policy is Json {
+  zones_by_prefix: Map<Prefix, List<ZoneName>>,
+  purposes: Map<Purpose, Terms>,
+}
+
+// The terms for calls with one purpose. None has a default, so leaving one out can't permit a call.
+pub data Terms is Json { needs_consent: Bool, hours: List<Hours> }
+
+pub type Weekday = mon | tue | wed | thu | fri | sat | sun
+
+pub data Hours { days: List<Weekday>, from: ClockTime, until: ClockTime }
+  where from.since_midnight < until.since_midnight, "must end after they begin, on the same day"
+
+// A time such as 09:30. It may be 24:00, for hours that run to the end of the day.
+pub data ClockTime { since_midnight: Duration } where 0s <= since_midnight <= hours.day
+
+pub ClockTime is Shown {
+  fn text(self) -> Text {
+    minutes = @since_midnight / 1m
+    "{(minutes / 60).zero_pad(2)}:{(minutes % 60).zero_pad(2)}"
+  }
+}
+
+pub ClockTime is FromText {
+  misfit = "must be a time from 00:00 to 24:00"
+
+  fn read(text: Str) -> ClockTime? {
+    if text == "24:00" { return ClockTime { since_midnight: hours.day } }
+    if text.size != 5 { return none }
+    ClockTime { since_midnight: (try time.TimeOfDay.parse(text)).ms_since_midnight() * 1ms }
+  }
+}
+
+pub fn Terms.windows(self) -> List<Window> {
+  var windows = List<Window>()
+  for span in @hours {
+    for weekday in span.days {
+      midnight = Int(weekday) * hours.day
+      windows.push(Window {
+        opens: midnight + span.from.since_midnight,
+        closes: midnight + span.until.since_midnight,
+      })
+    }
+  }
+
+  windows
+}
+
+// The longest prefix decides. A number that matches none has no zones.
+pub fn Policy.zones_of_number(self, number: PhoneNumber) -> List<ZoneName> {
+  for size in reverse 1..=number.size {
+    if @zones_by_prefix.get(number[..size]) is some(zones) { return zones }
+  }
+
+  []
+}
