@@ -1,11 +1,13 @@
 // Carries out requests on the State. Nothing here waits, or reads the clock.
+import json
 import tzdata
+import ./attempts
 import ./consent
 import ./decision { Case, Verdict }
 import ./names { ClientId, CustomerId, Purpose }
 import ./policy { Policy, Terms }
 import ./protocol { Answer, Blockage, Call, Clearance, Problem, Request }
-import ./state { State }
+import ./state { Receipt, State }
 
 // How far ahead of the server's clock a console's is expected to be, at worst.
 const max_clock_lead = 5m
@@ -17,7 +19,23 @@ fn Client.terms(self, purpose: Purpose) -> Terms fails Problem {
     else fail Problem { error: :unknown_purpose, detail: "the policy has no purpose {purpose}" }
 }
 
-pub fn apply(edit state: State, client: Client, request: Request, now: Moment) -> Answer {
+// Carries out a request, unless it's a retransmission of one that has been carried out already.
+pub fn apply_once(edit state: State, client: Client, request: Request, now: Moment) -> Answer {
+  request_json = json.encode(request)
+  if state.receipts.get((client.id, request.id)) is some(receipt) {
+    if receipt.request_json != request_json {
+      fail Problem { error: :id_reused, detail: "a different request has had this id" }
+    }
+
+    return receipt.answer
+  }
+
+  answer = apply(edit state, client, request, now)
+  state.receipts.insert((client.id, request.id), Receipt { request_json, at: now, answer })
+  answer
+}
+
+fn apply(edit state: State, client: Client, request: Request, now: Moment) -> Answer {
   key = (client.id, request.customer)
   match request.action {
     :check(call) => return check(state, client, request.customer, call, now)
@@ -36,12 +54,17 @@ pub fn apply(edit state: State, client: Client, request: Request, now: Moment) -
       statement = consent.Statement.withdrawal(withdrawal.purpose, at)
       state.edit_customer(key, it => consent.record(edit it.consent, statement))
     }
+    :attempt(attempt) => {
+      check_is_past(attempt.at, now)
+      state.add_attempt(key, request.id, attempt.number, attempt.at)
+    }
   }
 
   :recorded
 }
 
-// The newest statement wins, so one from the future would outrank what the customer says next.
+// A statement from the future would outrank what the customer says next, and an attempt from the
+// future would count for too long.
 fn check_is_past(at: Moment, now: Moment) fails Problem {
   if at > now {
     fail Problem { error: :future_time, detail: "the server's clock reads {now}" }
@@ -65,12 +88,16 @@ fn blocked(verdict: Verdict) -> Answer {
 
 fn gather_case(state: State, client: Client, customer_id: CustomerId, call: Call) -> Case {
   terms = client.terms(call.purpose)
-  customer = state.customer((client.id, customer_id))
+  key = (client.id, customer_id)
+  customer = state.customer(key)
   zone_names = client.policy.zones_of_number(call.number)
+  limits = terms.limits()
   Case {
     needs_consent: terms.needs_consent,
     standing: consent.standing(customer.consent, call.purpose),
     windows: terms.windows(),
     zones: zone_names.map(name => tzdata.load(name) else panic("a zone's name was checked")),
+    limits,
+    past_attempts: state.newest_attempts(key, attempts.needed_for(limits)),
   }
 }

@@ -10,6 +10,7 @@ pub fn key_of(client: Str) -> Text { "the key that {client} signs its requests w
 const support = """
   \{
     "needs_consent": true,
+    "attempt_limits": [\{"attempts": 1, "minutes": 120}, \{"attempts": 3, "minutes": 1440}],
     "hours": [\{"days": ["mon", "tue", "wed", "thu", "fri"], "from": "09:00", "until": "20:00"}]
   }
   """
@@ -17,6 +18,7 @@ const support = """
 const fraud = """
   \{
     "needs_consent": false,
+    "attempt_limits": [\{"attempts": 2, "minutes": 60}],
     "hours": [\{"days": ["mon", "tue"], "from": "00:00", "until": "24:00"}]
   }
   """
@@ -77,6 +79,10 @@ pub fn grant(purpose: Str, at: Str = "2027-02-01T00:00:00Z") -> Text {
 }
 
 pub fn withdraw(at: Str) -> Text { json.object().put("type", "withdraw").put("at", at).finish() }
+
+pub fn attempt(number: Str, at: Str) -> Text {
+  json.object().put("type", "attempt").put("number", number).put("at", at).finish()
+}
 
 pub fn error_in(reply: Str) -> Text { json.parse(reply).at("error").text() }
 

@@ -1,5 +1,6 @@
 // Decides whether one call may be made, from the client's terms and what's known of the customer.
 import zone { Zone }
+import ./attempts { Limit, NewestFirst }
 import ./consent { Standing }
 import ./hours { Window }
 
@@ -12,9 +13,11 @@ pub data Case {
   standing: Standing,
   windows: List<Window>,
   zones: List<Zone>,  // where the customer might be
+  limits: List<Limit>,
+  past_attempts: NewestFirst,
 }
 
-pub type Reason = consent_withdrawn | consent_missing | zone_unknown | outside_hours
+pub type Reason = consent_withdrawn | consent_missing | zone_unknown | outside_hours | attempt_limit
 
 // The call is allowed if there are no reasons. `next` supposes that nothing more is recorded.
 pub data Verdict { reasons: List<Reason>, next: Moment? }
@@ -24,6 +27,7 @@ spec fn may_call(case: Case, at: Moment) -> Bool {
   (case.standing is :granted or (case.standing is :unknown and not case.needs_consent))
     and case.zones.size > 0
     and every zone in case.zones { hours.is_open(case.windows, zone, at) }
+    and every limit in case.limits { attempts.has_room(limit, case.past_attempts, at) }
 }
 
 pub fn decide(case: Case, now: Moment) -> Verdict {
@@ -45,6 +49,7 @@ fn Case.is_blocked_by(self, reason: Reason, at: Moment) -> Bool {
     :consent_missing => @needs_consent and @standing is :unknown
     :zone_unknown => @zones.is_empty()
     :outside_hours => @zones.any(zone => not hours.is_open(@windows, zone, at))
+    :attempt_limit => at < attempts.first_room(@limits, @past_attempts, at)
   }
 }
 
@@ -56,5 +61,6 @@ fn Case.next_allowed(self, now: Moment) -> Moment? {
     return none
   }
 
-  hours.first_open(@windows, @zones, now, now + search_span)
+  start = attempts.first_room(@limits, @past_attempts, now)
+  hours.first_open(@windows, @zones, start, start + search_span)
 }

@@ -1,8 +1,8 @@
 // These tests run the real main on a simulated network, disk and clock.
 import server/scenarios { checkpoint, move_clock, send_sigterm }
 import ./console {
-  Desk, check, either_coast, london, new_york, nowhere, summary, error_in, grant, key_of, recorded,
-  sign, withdraw,
+  Desk, attempt, check, either_coast, london, new_york, nowhere, summary, error_in, grant, key_of,
+  recorded, sign, withdraw,
 }
 
 with scenarios
@@ -65,6 +65,45 @@ test "consent belongs to one customer of one client" {
     expect desk.send("1", grant("support")) == recorded
     other = each(Desk { client: "globex" }, Desk { customer: "an" })
     expect summary(other.send("2", check(london))) == "consent_missing, never"
+  })
+}
+
+test "attempts on all of a customer's numbers are counted, in whatever order they're reported" {
+  with_server(() => {
+    expect desk.send("1", grant("support")) == recorded
+    expect desk.send("2", attempt(new_york, "2027-03-01T08:30:00Z")) == recorded
+    expect summary(desk.send("3", check(london))) == "attempt_limit, 03-01T10:30"
+
+    expect desk.send("4", attempt(either_coast, "2027-02-28T21:00:00Z")) == recorded
+    expect desk.send("5", attempt(london, "2027-02-27T12:00:00Z")) == recorded
+    expect desk.send("6", attempt(london, "2027-03-01T07:00:00+08:00")) == recorded
+
+    // There's room at 21:00, but by then London has closed.
+    expect summary(desk.send("7", check(london))) == "attempt_limit, 03-02T09:00"
+    expect summary(desk.send("8", check(new_york))) == "outside_hours attempt_limit, 03-01T21:00"
+    expect error_in(desk.send("9", attempt(london, "2027-03-02T00:00:00Z"))) == "future_time"
+  })
+}
+
+test "a retransmitted attempt is counted once, and only for its own client and customer" {
+  with_server(() => {
+    report = attempt(london, "2027-03-01T08:30:00Z")
+    for _ in 0..3 { expect desk.send("1", report) == recorded }
+    expect summary(desk.send("2", check(london, "fraud"))) == "clear"
+    expect desk.send("3", report) == recorded
+    expect summary(desk.send("4", check(london, "fraud"))) == "attempt_limit, 03-01T09:30"
+
+    other = each(Desk { client: "globex" }, Desk { customer: "an" })
+    expect summary(other.send("5", check(london, "fraud"))) == "clear"
+  })
+}
+
+test "a client can't use one id for two requests, but another client can use it" {
+  with_server(() => {
+    expect desk.send("1", grant("support")) == recorded
+    expect error_in(desk.send("1", grant("fraud"))) == "id_reused"
+    expect error_in(Desk { customer: "bo" }.send("1", grant("support"))) == "id_reused"
+    expect Desk { client: "globex" }.send("1", grant("fraud")) == recorded
   })
 }
 

@@ -1,6 +1,7 @@
 // What each client allows, as read from the policy file. README.md describes that file.
 import json { Json }
 import time
+import ./attempts { Limit }
 import ./hours { Window }
 import ./names { ClientId, PhoneNumber, Prefix, Purpose, ZoneName }
 
@@ -12,7 +13,16 @@ pub data Policy is Json {
 }
 
 // The terms for calls with one purpose. None has a default, so leaving one out can't permit a call.
-pub data Terms is Json { needs_consent: Bool, hours: List<Hours> }
+pub data Terms is Json {
+  needs_consent: Bool,
+  hours: List<Hours>,
+  attempt_limits: List<AttemptLimit>,
+}
+
+type Count = Int where it >= 1
+type Minutes = Int where 1 <= it <= 100 * 365 * 24 * 60
+
+pub data AttemptLimit { attempts: Count, minutes: Minutes }
 
 pub type Weekday = mon | tue | wed | thu | fri | sat | sun
 
@@ -52,6 +62,10 @@ pub fn Terms.windows(self) -> List<Window> {
   }
 
   windows
+}
+
+pub fn Terms.limits(self) -> List<Limit> {
+  @attempt_limits.map(limit => Limit { attempts: limit.attempts, span: limit.minutes * 1m })
 }
 
 // The longest prefix decides. A number that matches none has no zones.

@@ -2,7 +2,8 @@ import json
 
 fn read_hours(from: Str, until: Str) -> List<Window> {
   span = json.object().put("days", ["mon", "sun"]).put("from", from).put("until", until).finish()
-  json.decode_strict<Terms>(`{"needs_consent":true,"hours":[` + span + "]}").windows()
+  json.decode_strict<Terms>(`{"needs_consent":true,"attempt_limits":[],"hours":[` + span + "]}")
+    .windows()
 }
 
 expect read_hours("09:30", "24:00")

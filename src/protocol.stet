@@ -5,13 +5,14 @@ import ./names { CustomerId, PhoneNumber, Purpose, RequestId, Time }
 
 pub data Request is Json { id: RequestId, customer: CustomerId, action: Action }
 
-pub type Action = check(Call) | grant(Grant) | withdraw(Withdrawal)
+pub type Action = check(Call) | grant(Grant) | withdraw(Withdrawal) | attempt(Attempt)
 
 pub Action is Json { tag = :member("type") }
 
 pub data Call { number: PhoneNumber, purpose: Purpose }
 pub data Grant { purpose: Purpose, at: Time }
 pub data Withdrawal { purpose: Purpose? = none, at: Time }
+pub data Attempt { number: PhoneNumber, at: Time }
 
 pub type Answer =
   | clear(Clearance)  // A check found nothing in the way.
@@ -32,6 +33,7 @@ pub type ErrorCode =
   | malformed        // The JSON isn't a request.
   | unknown_purpose  // The client's policy doesn't have it.
   | future_time      // It reports something that hasn't happened yet.
+  | id_reused        // A different request has had its id.
   | unavailable      // The store failed. The request may have been saved, and should be sent again.
 
 pub fn parse(body: [u8]) -> Request fails Problem {

@@ -1,20 +1,46 @@
 // The saved data. It only grows, so its tables are on disk.
 import server/saved_state
 import server/store
+import ./attempts { NewestFirst }
 import ./consent { Statement }
-import ./names { ClientId, CustomerId }
+import ./names { ClientId, CustomerId, PhoneNumber, RequestId }
+import ./protocol { Answer }
 
 // Each client has its own customers, even where two use the same id.
 pub type CustomerKey = (ClientId, CustomerId)
 
 pub data Customer { consent: List<Statement> = [] }
 
-pub type State { customers: store.Table<CustomerKey, Customer, store.OnDisk> = store.Table() }
+// A request that was carried out. Receipts tell a retransmission from a new request, and they're
+// also the full history of what each client has recorded.
+pub data Receipt { request_json: Text, at: Moment, answer: Answer }
+
+data Attempt { number: PhoneNumber }
+
+pub type State {
+  customers: store.Table<CustomerKey, Customer, store.OnDisk> = store.Table(),
+  // The number isn't in the key, so a customer's attempts on all their numbers are in one run.
+  attempts: store.Table<(ClientId, CustomerId, Moment, RequestId), Attempt, store.OnDisk> =
+    store.Table(),
+  pub receipts: store.Table<(ClientId, RequestId), Receipt, store.OnDisk> = store.Table(),
+}
 
 pub State is store.Tables
 
 pub State is saved_state.Stored {
-  fn rules(_before: State, _after: State, edit _tx: saved_state.Tx) {}
+  fn rules(before: State, after: State, edit tx: saved_state.Tx) {
+    attempts_are_kept = after.attempts.all_old_rows(before.attempts, _ => false)
+    tx.guard_rule("an attempt is never changed or removed", attempts_are_kept)
+
+    receipts_are_kept = after.receipts.all_old_rows(before.receipts, _ => false)
+    tx.guard_rule("a receipt is never changed or removed", receipts_are_kept)
+
+    is_counted_once = after.attempts.all_changes(before.attempts, ((client, _, _, id), _, _) => {
+      after.receipts.has((client, id)) and not before.receipts.has((client, id))
+    })
+
+    tx.guard_rule("an attempt is counted only along with its request's receipt", is_counted_once)
+  }
 }
 
 pub const database = saved_state.Database<State>.new()
@@ -26,4 +52,18 @@ pub fn State.edit_customer(edit self, key: CustomerKey, change: fn(edit Customer
   var customer = @customer(key)
   change(edit customer)
   @customers.put(key, customer)
+}
+
+pub fn State.add_attempt(
+  edit self,
+  key: CustomerKey,
+  id: RequestId,
+  number: PhoneNumber,
+  at: Moment,
+) {
+  @attempts.insert((key.0, key.1, at, id), Attempt { number })
+}
+
+pub fn State.newest_attempts(self, key: CustomerKey, count: Int) -> NewestFirst {
+  @attempts.all().under(key).reversed().limit(count).keys().map(((_, _, at, _)) => at)
 }

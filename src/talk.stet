@@ -75,6 +75,6 @@ fn run(client: Client, request: Request) -> Answer {
 
   database.change(rules.no_caller(), (state, tx) => {
     if request.action is :withdraw(_) { tx.allow_when_full() }
-    actions.apply(edit state, client, request, tx.now)
+    actions.apply_once(edit state, client, request, tx.now)
   })
 }

@@ -1,0 +1,52 @@
+// Limits on how often a customer is called.
+
+// At most `attempts` in any stretch of time as long as `span`.
+pub data Limit { attempts: Int, span: Duration } where attempts >= 1
+
+pub type NewestFirst = List<Moment>
+  where every i in 0..it.size {
+    every j in i..it.size { it[j] <= it[i] }
+  }
+
+// An attempt counts until it's `span` old. So one that's dated after `at`, as when the clock has
+// been set back, counts too.
+pub spec fn has_room(limit: Limit, past: [Moment], at: Moment) -> Bool {
+  past.count(attempt => at < attempt + limit.span) < limit.attempts
+}
+
+// Returns the first moment, from `now` on, at which every limit has room for another attempt.
+pub fn first_room(limits: [Limit], past: NewestFirst, now: Moment) -> Moment {
+  claim now <= result
+  claim every at: Moment {
+    if now <= at {
+      (result <= at) == every limit in limits { has_room(limit, past, at) }
+    }
+  }
+
+  var first = now
+  for done, limit in limits {
+    invariant now <= first
+    invariant every at: Moment {
+      if now <= at {
+        (first <= at) == every each in limits[..done] { has_room(each, past, at) }
+      }
+    }
+
+    first = max(first, first_room_under(limit, past, now))
+  }
+
+  first
+}
+
+fn first_room_under(limit: Limit, past: NewestFirst, now: Moment) -> Moment {
+  claim now <= result
+  claim every at: Moment {
+    if now <= at { (result <= at) == has_room(limit, past, at) }
+  }
+
+  oldest_that_fills = past.get(limit.attempts - 1) else return now
+  max(now, oldest_that_fills + limit.span)
+}
+
+// How many of the newest attempts `first_room` needs. Older ones can't change its answer.
+pub fn needed_for(limits: [Limit]) -> Int { limits.map(limit => limit.attempts).max() else 0 }
