@@ -12,6 +12,9 @@ import ./state { Receipt, State }
 // How far ahead of the server's clock a console's is expected to be, at worst.
 const max_clock_lead = 5m
 
+// How long a dial may be retransmitted. A later copy could be a second call under the old id.
+const repeat_period = 1m
+
 pub data Client { id: ClientId, policy: read Policy }
 
 fn Client.terms(self, purpose: Purpose) -> Terms fails Problem {
@@ -27,7 +30,8 @@ pub fn apply_once(edit state: State, client: Client, request: Request, now: Mome
       fail Problem { error: :id_reused, detail: "a different request has had this id" }
     }
 
-    return receipt.answer
+    :dial(call) = request.action else return receipt.answer
+    return repeat_dial(state, client, request.customer, call, receipt, now)
   }
 
   answer = apply(edit state, client, request, now)
@@ -38,6 +42,12 @@ pub fn apply_once(edit state: State, client: Client, request: Request, now: Mome
 fn apply(edit state: State, client: Client, request: Request, now: Moment) -> Answer {
   key = (client.id, request.customer)
   match request.action {
+    :dial(call) => {
+      verdict = decision.decide(gather_case(state, client, request.customer, call), now)
+      if not verdict.reasons.is_empty() { return blocked(verdict) }
+      state.add_attempt(key, request.id, call.number, now)
+      return :allowed(Clearance { next: now })
+    }
     :check(call) => return check(state, client, request.customer, call, now)
     :grant(grant) => {
       _ = client.terms(grant.purpose)
@@ -80,6 +90,32 @@ pub fn check(
 ) -> Answer {
   verdict = decision.decide(gather_case(state, client, customer, call), now)
   if verdict.reasons.is_empty() { :clear(Clearance { next: now }) } else { blocked(verdict) }
+}
+
+// A dial that was blocked stays blocked, so a stray copy of it can't use up an attempt. One that
+// was allowed is checked again, since the customer may have withdrawn consent while the reply was
+// lost.
+fn repeat_dial(
+  state: State,
+  client: Client,
+  customer: CustomerId,
+  call: Call,
+  receipt: Receipt,
+  now: Moment,
+) -> Answer {
+  if (now - receipt.at).abs() > repeat_period {
+    fail Problem { error: :expired, detail: "ask again with a new id" }
+  }
+
+  if receipt.answer is not :allowed(_) { return receipt.answer }
+
+  // The limits had room for this attempt when it was counted, so they don't block it now.
+  verdict = decision.decide(gather_case(state, client, customer, call), now)
+  if verdict.reasons.all(reason => reason is :attempt_limit) {
+    receipt.answer
+  } else {
+    blocked(verdict)
+  }
 }
 
 fn blocked(verdict: Verdict) -> Answer {

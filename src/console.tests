@@ -90,6 +90,8 @@ fn call(type: Str, number: Str, purpose: Str) -> Text {
   json.object().put("type", type).put("number", number).put("purpose", purpose).finish()
 }
 
+pub fn dial(number: Str, purpose: Str = "support") -> Text { call("dial", number, purpose) }
+
 pub fn check(number: Str, purpose: Str = "support") -> Text { call("check", number, purpose) }
 
 // Shortens a reply to its result, its reasons and, if it's blocked, its next day and minute.

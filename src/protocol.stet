@@ -5,7 +5,7 @@ import ./names { CustomerId, PhoneNumber, Purpose, RequestId, Time }
 
 pub data Request is Json { id: RequestId, customer: CustomerId, action: Action }
 
-pub type Action = check(Call) | grant(Grant) | withdraw(Withdrawal) | attempt(Attempt)
+pub type Action = dial(Call) | check(Call) | grant(Grant) | withdraw(Withdrawal) | attempt(Attempt)
 
 pub Action is Json { tag = :member("type") }
 
@@ -15,7 +15,8 @@ pub data Withdrawal { purpose: Purpose? = none, at: Time }
 pub data Attempt { number: PhoneNumber, at: Time }
 
 pub type Answer =
-  | clear(Clearance)  // A check found nothing in the way.
+  | allowed(Clearance)  // The agent may dial, and the attempt has been counted.
+  | clear(Clearance)    // A check found nothing in the way, which isn't permission.
   | blocked(Blockage)
   | recorded
   | error(Problem)
@@ -34,6 +35,7 @@ pub type ErrorCode =
   | unknown_purpose  // The client's policy doesn't have it.
   | future_time      // It reports something that hasn't happened yet.
   | id_reused        // A different request has had its id.
+  | expired          // It repeats a dial that was answered too long ago.
   | unavailable      // The store failed. The request may have been saved, and should be sent again.
 
 pub fn parse(body: [u8]) -> Request fails Problem {

@@ -1,0 +1,180 @@
+// Permission to dial, through the real main: retransmissions, races, crashes and a bad disk.
+import json
+import tasks
+import server/scenarios {
+  checkpoint, move_clock, power_loss, send_sigterm, set_disk_fault, start, wait,
+}
+import ./console {
+  Desk, check, dial, error_in, grant, london, new_york, recorded, summary, withdraw,
+}
+import ./main
+
+with scenarios
+
+const desk = Desk {}
+
+fn with_server(scenario: fn()) { console.with_server(main.main, scenario) }
+
+// The policy allows two of these an hour.
+fn dial_about_fraud(from: Desk, id: Str, number: Str = london) -> Text {
+  from.send(id, dial(number, "fraud"))
+}
+
+fn next_in(reply: Str) -> Moment { json.parse(reply).at("next").decode<Moment>() }
+
+test "a dial counts as an attempt, and a check or a blocked dial doesn't" {
+  with_server(() => {
+    expect summary(desk.send("1", dial(london))) == "consent_missing, never"
+    expect desk.send("2", grant("support")) == recorded
+    expect summary(desk.send("3", check(london))) == "clear"
+    expect summary(desk.send("4", dial(london))) == "allowed"
+    expect summary(desk.send("5", dial(london))) == "attempt_limit, 03-01T11:00"
+
+    move_clock(119m)
+    expect summary(desk.send("6", dial(london))) == "attempt_limit, 03-01T11:00"
+    move_clock(1m)
+    expect summary(desk.send("7", dial(london))) == "allowed"
+  })
+}
+
+test "attempts for one purpose count toward the limits of another" {
+  with_server(() => {
+    expect desk.send("1", grant("support")) == recorded
+    expect summary(dial_about_fraud(desk, "2", new_york)) == "allowed"
+    expect summary(desk.send("3", dial(london))) == "attempt_limit, 03-01T11:00"
+  })
+}
+
+test "a retransmitted dial gets the same permission and counts once, even after a power failure" {
+  with_server(() => {
+    first = dial_about_fraud(desk, "1")
+    expect summary(first) == "allowed"
+    expect dial_about_fraud(Desk { name: "another socket" }, "1") == first
+
+    power_loss()
+    start([])
+    expect dial_about_fraud(desk, "1") == first
+    expect summary(dial_about_fraud(desk, "2", new_york)) == "allowed"
+    expect summary(dial_about_fraud(desk, "3")) == "attempt_limit, 03-01T10:00"
+    expect dial_about_fraud(desk, "1") == first
+  })
+}
+
+test "a permission isn't repeated once consent is withdrawn" {
+  with_server(() => {
+    expect summary(dial_about_fraud(desk, "1")) == "allowed"
+    expect desk.send("2", withdraw("2027-03-01T09:00:00Z")) == recorded
+    expect summary(dial_about_fraud(desk, "1")) == "consent_withdrawn, never"
+  })
+}
+
+test "an old id can't be used for a second call" {
+  with_server(() => {
+    expect summary(dial_about_fraud(desk, "1")) == "allowed"
+    move_clock(each(61s, 24h, -2h))
+    expect error_in(dial_about_fraud(desk, "1")) == "expired"
+  })
+}
+
+test "a late copy of a blocked dial doesn't use up an attempt" {
+  with_server(() => {
+    expect summary(desk.send("1", dial(london))) == "consent_missing, never"
+    expect desk.send("2", grant("support")) == recorded
+    expect summary(desk.send("1", dial(london))) == "consent_missing, never"
+    expect summary(desk.send("3", dial(london))) == "allowed"
+  })
+}
+
+test "setting the server's clock back doesn't free any attempts" {
+  with_server(() => {
+    for id in ["1", "2"] { expect summary(dial_about_fraud(desk, id)) == "allowed" }
+    move_clock(-3h)
+    expect summary(dial_about_fraud(desk, "3")) == "attempt_limit, 03-01T10:00"
+  })
+}
+
+test "when four agents dial different numbers at once, only two are allowed" {
+  with_server(() => {
+    replies = simulate(only: [], () => tasks.map_index(4, i => {
+      summary(dial_about_fraud(Desk { name: "desk-{i}" }, "{i}", "+44207946000{i}"))
+    }))
+
+    blocked = "attempt_limit, 03-01T10:00"
+    expect replies.sorted() == ["allowed", "allowed", blocked, blocked]
+  })
+}
+
+test "copies of one dial that arrive together count once" {
+  with_server(() => {
+    replies = simulate(only: [], () => {
+      tasks.map_index(3, i => dial_about_fraud(Desk { name: "desk-{i}" }, "1"))
+    })
+
+    expect summary(replies[0]) == "allowed" and replies.all(reply => reply == replies[0])
+    expect summary(dial_about_fraud(desk, "2")) == "allowed"
+  })
+}
+
+test "no permission is given while the attempt can't be saved" {
+  with_server(() => {
+    expect summary(dial_about_fraud(desk, "1")) == "allowed"
+    set_disk_fault(:full)
+    expect error_in(dial_about_fraud(desk, "2")) == "unavailable"
+    set_disk_fault(:ok)
+    expect summary(dial_about_fraud(desk, "2")) == "allowed"
+  })
+}
+
+test "a shutdown waits for a write that has begun" {
+  with_server(() => {
+    set_disk_fault(:slow(1s))
+    (reply, _) = tasks.all(
+      () => dial_about_fraud(desk, "1"),
+      () => {
+        wait(100ms)
+        send_sigterm()
+      },
+    )
+    expect summary(reply) == "allowed"
+  })
+}
+
+test "whatever fails, a permission that was given is counted, and its retransmission isn't" {
+  with_server(() => {
+    began = checkpoint()
+    var reply = simulate(() => dial_about_fraud(desk, "1"))
+
+    // The simulation lets a minute pass as it ends a fault, but a console would retransmit sooner.
+    move_clock((began.at - checkpoint().at) * 1ms)
+    if reply == "" or summary(reply) == "error" {
+      reply = dial_about_fraud(Desk { name: "retry" }, "1")
+    }
+
+    expect summary(reply) == "allowed"
+
+    power_loss()
+    start([])
+    later = Desk { name: "later" }
+    second = dial_about_fraud(later, "2")
+    expect summary(second) == "allowed"
+
+    // A fault may move the clock, so the hour is counted from the times in the permissions.
+    third = dial_about_fraud(later, "3")
+    expect summary(third).starts_with("attempt_limit, ")
+    expect next_in(third) == min(next_in(reply), next_in(second)) + 1h
+  })
+}
+
+test "whatever fails, a withdrawal that was confirmed blocks calls" {
+  with_server(() => {
+    withdrawal = withdraw("2027-03-01T09:00:00Z")
+    reply = simulate(() => desk.send("1", withdrawal))
+    if reply != recorded {
+      expect Desk { name: "retry" }.send("1", withdrawal) == recorded
+    }
+
+    power_loss()
+    start([])
+    expect summary(dial_about_fraud(Desk { name: "later" }, "2")) == "consent_withdrawn, never"
+  })
+}
