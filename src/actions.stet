@@ -1,6 +1,7 @@
 // Carries out requests on the State. Nothing here waits, or reads the clock.
 import json
 import tzdata
+import zone { Zone }
 import ./attempts
 import ./consent
 import ./decision { Case, Verdict }
@@ -8,6 +9,7 @@ import ./names { ClientId, CustomerId, Purpose }
 import ./policy { Policy, Terms }
 import ./protocol { Answer, Blockage, Call, Clearance, Problem, Request }
 import ./state { Receipt, State }
+import ./whereabouts { Whereabouts }
 
 // How far ahead of the server's clock a console's is expected to be, at worst.
 const max_clock_lead = 5m
@@ -68,6 +70,15 @@ fn apply(edit state: State, client: Client, request: Request, now: Moment) -> An
       check_is_past(attempt.at, now)
       state.add_attempt(key, request.id, attempt.number, attempt.at)
     }
+    :zones(report) => {
+      check_is_past(report.at, now)
+      known = Whereabouts {
+        zones: report.zones.map(name => Text(name)),
+        is_confirmed: report.confirmed,
+      }
+
+      state.edit_customer(key, it => it.whereabouts.report(known, report.at))
+    }
   }
 
   :recorded
@@ -126,14 +137,23 @@ fn gather_case(state: State, client: Client, customer_id: CustomerId, call: Call
   terms = client.terms(call.purpose)
   key = (client.id, customer_id)
   customer = state.customer(key)
-  zone_names = client.policy.zones_of_number(call.number)
+  zone_names = customer.whereabouts.value.candidates(client.policy.zones_of_number(call.number))
   limits = terms.limits()
   Case {
     needs_consent: terms.needs_consent,
     standing: consent.standing(customer.consent, call.purpose),
     windows: terms.windows(),
-    zones: zone_names.map(name => tzdata.load(name) else panic("a zone's name was checked")),
+    zones: load_zones(zone_names),
     limits,
     past_attempts: state.newest_attempts(key, attempts.needed_for(limits)),
   }
+}
+
+// A saved name could be dropped from a later zone database. The customer's zone is then unknown, so
+// this returns no zones at all, and not just the others.
+fn load_zones(names: Set<Text>) -> List<Zone> {
+  var zones = List<Zone>()
+  for name in names { zones.push(tzdata.load(name) else return []) }
+
+  zones
 }

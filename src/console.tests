@@ -84,6 +84,11 @@ pub fn attempt(number: Str, at: Str) -> Text {
   json.object().put("type", "attempt").put("number", number).put("at", at).finish()
 }
 
+pub fn zones(names: [Text], at: Str, confirmed: Bool = false) -> Text {
+  report = json.object().put("type", "zones").put("zones", names)
+  report.put("confirmed", confirmed).put("at", at).finish()
+}
+
 pub fn error_in(reply: Str) -> Text { json.parse(reply).at("error").text() }
 
 fn call(type: Str, number: Str, purpose: Str) -> Text {

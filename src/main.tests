@@ -2,7 +2,7 @@
 import server/scenarios { checkpoint, move_clock, send_sigterm }
 import ./console {
   Desk, attempt, check, either_coast, london, new_york, nowhere, summary, error_in, grant, key_of,
-  recorded, sign, withdraw,
+  recorded, sign, withdraw, zones,
 }
 
 with scenarios
@@ -57,6 +57,37 @@ test "the hour has to suit every zone that the number might be in" {
       == `{"result":"blocked","reasons":["outside_hours"],"next":"2027-03-01T14:00:00.000Z"}`
     expect summary(desk.send("3", check(either_coast))) == "outside_hours, 03-01T17:00"
     expect summary(desk.send("4", check(nowhere))) == "zone_unknown, never"
+  })
+}
+
+test "a customer's recorded zones add to the number's, or replace them once they're confirmed" {
+  with_server(() => {
+    expect desk.send("1", grant("support")) == recorded
+    expect desk.send("2", zones(["America/Chicago"], "2027-02-01T00:00:00Z")) == recorded
+    expect summary(desk.send("3", check(new_york))) == "outside_hours, 03-01T15:00"
+    expect summary(desk.send("4", check(either_coast))) == "outside_hours, 03-01T17:00"
+    expect summary(desk.send("5", check(nowhere))) == "outside_hours, 03-01T15:00"
+
+    expect desk.send("6", zones(["Asia/Manila"], "2027-02-03T00:00:00Z", confirmed: true))
+      == recorded
+    expect desk.send("7", zones(["America/Denver"], "2027-02-02T00:00:00Z")) == recorded
+    expect summary(desk.send("8", check(either_coast))) == "clear"
+
+    // New York's working day and Manila's never meet.
+    expect desk.send("9", zones(["Asia/Manila"], "2027-02-04T00:00:00Z")) == recorded
+    expect summary(desk.send("10", check(new_york))) == "outside_hours, never"
+
+    expect desk.send("11", zones([], "2027-02-05T00:00:00Z")) == recorded
+    expect summary(desk.send("12", check(new_york))) == "outside_hours, 03-01T14:00"
+  })
+}
+
+test "a report of zones is refused if it can't be right" {
+  with_server(() => {
+    at = "2027-02-01T00:00:00Z"
+    expect error_in(desk.send("1", zones(["Asia/Atlantis"], at))) == "malformed"
+    expect error_in(desk.send("1", zones([], at, confirmed: true))) == "malformed"
+    expect error_in(desk.send("1", zones(["UTC"], "2027-03-02T00:00:00Z"))) == "future_time"
   })
 }
 

@@ -1,11 +1,17 @@
 // The JSON of requests and replies. README.md describes it.
 import json { Json }
 import ./decision { Reason }
-import ./names { CustomerId, PhoneNumber, Purpose, RequestId, Time }
+import ./names { CustomerId, PhoneNumber, Purpose, RequestId, Time, ZoneName }
 
 pub data Request is Json { id: RequestId, customer: CustomerId, action: Action }
 
-pub type Action = dial(Call) | check(Call) | grant(Grant) | withdraw(Withdrawal) | attempt(Attempt)
+pub type Action =
+  | dial(Call)
+  | check(Call)
+  | grant(Grant)
+  | withdraw(Withdrawal)
+  | attempt(Attempt)
+  | zones(Zones)
 
 pub Action is Json { tag = :member("type") }
 
@@ -13,6 +19,9 @@ pub data Call { number: PhoneNumber, purpose: Purpose }
 pub data Grant { purpose: Purpose, at: Time }
 pub data Withdrawal { purpose: Purpose? = none, at: Time }
 pub data Attempt { number: PhoneNumber, at: Time }
+
+pub data Zones { zones: List<ZoneName>, confirmed: Bool = false, at: Time }
+  where not (confirmed and zones.is_empty()), "needs a zone if it's confirmed"
 
 pub type Answer =
   | allowed(Clearance)  // The agent may dial, and the attempt has been counted.

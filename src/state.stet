@@ -5,11 +5,22 @@ import ./attempts { NewestFirst }
 import ./consent { Statement }
 import ./names { ClientId, CustomerId, PhoneNumber, RequestId }
 import ./protocol { Answer }
+import ./whereabouts { Whereabouts }
 
 // Each client has its own customers, even where two use the same id.
 pub type CustomerKey = (ClientId, CustomerId)
 
-pub data Customer { consent: List<Statement> = [] }
+pub data Customer {
+  consent: List<Statement> = [],
+  whereabouts: Newest<Whereabouts> = Newest { value: Whereabouts {} },
+}
+
+// The newest of several reports, which may have arrived in any order.
+pub data Newest<T> { value: T, at: Moment = Moment.epoch() }
+
+pub fn Newest.report(edit self, take value: T, at: Moment) {
+  if at >= @at { self = Newest { value, at } }
+}
 
 // A request that was carried out. Receipts tell a retransmission from a new request, and they're
 // also the full history of what each client has recorded.
