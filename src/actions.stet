@@ -4,7 +4,7 @@ import tzdata
 import zone { Zone }
 import ./attempts
 import ./consent
-import ./decision { Case, Verdict }
+import ./decision { Case, RequestedTime, Verdict }
 import ./names { ClientId, CustomerId, Purpose }
 import ./policy { Policy, Terms }
 import ./protocol { Answer, Blockage, Call, Clearance, Problem, Request }
@@ -79,6 +79,15 @@ fn apply(edit state: State, client: Client, request: Request, now: Moment) -> An
 
       state.edit_customer(key, it => it.whereabouts.report(known, report.at))
     }
+    :callback(callback) => {
+      check_is_past(callback.at, now)
+      requested = RequestedTime { from: callback.from, until: callback.until }
+      state.edit_customer(key, it => it.requested_time.report(requested, callback.at))
+    }
+    :cancel_callback(cancellation) => {
+      check_is_past(cancellation.at, now)
+      state.edit_customer(key, it => it.requested_time.report(none, cancellation.at))
+    }
   }
 
   :recorded
@@ -146,6 +155,8 @@ fn gather_case(state: State, client: Client, customer_id: CustomerId, call: Call
     zones: load_zones(zone_names),
     limits,
     past_attempts: state.newest_attempts(key, attempts.needed_for(limits)),
+    requested: customer.requested_time.value,
+    may_call_after_requested_time: terms.may_call_after_requested_time,
   }
 }
 

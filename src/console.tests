@@ -10,6 +10,7 @@ pub fn key_of(client: Str) -> Text { "the key that {client} signs its requests w
 const support = """
   \{
     "needs_consent": true,
+    "may_call_after_requested_time": false,
     "attempt_limits": [\{"attempts": 1, "minutes": 120}, \{"attempts": 3, "minutes": 1440}],
     "hours": [\{"days": ["mon", "tue", "wed", "thu", "fri"], "from": "09:00", "until": "20:00"}]
   }
@@ -18,6 +19,7 @@ const support = """
 const fraud = """
   \{
     "needs_consent": false,
+    "may_call_after_requested_time": true,
     "attempt_limits": [\{"attempts": 2, "minutes": 60}],
     "hours": [\{"days": ["mon", "tue"], "from": "00:00", "until": "24:00"}]
   }
@@ -87,6 +89,16 @@ pub fn attempt(number: Str, at: Str) -> Text {
 pub fn zones(names: [Text], at: Str, confirmed: Bool = false) -> Text {
   report = json.object().put("type", "zones").put("zones", names)
   report.put("confirmed", confirmed).put("at", at).finish()
+}
+
+// `from` and `until` are days and minutes of 2027, as in a summary.
+pub fn callback(from: Str, until: Str, at: Str = "2027-02-01T00:00:00Z") -> Text {
+  request = json.object().put("type", "callback").put("at", at)
+  request.put("from", "2027-{from}:00Z").put("until", "2027-{until}:00Z").finish()
+}
+
+pub fn cancel_callback(at: Str) -> Text {
+  json.object().put("type", "cancel_callback").put("at", at).finish()
 }
 
 pub fn error_in(reply: Str) -> Text { json.parse(reply).at("error").text() }

@@ -7,6 +7,9 @@ import ./hours { Window }
 // Two zones may share an acceptable hour only in some weeks, so the search covers over a year.
 const search_span = 400 * hours.day
 
+// When the customer asked to be called. With no `until`, it's any time from `from` on.
+pub data RequestedTime { from: Moment, until: Moment? }
+
 // All that bears on one call.
 pub data Case {
   needs_consent: Bool,
@@ -15,9 +18,18 @@ pub data Case {
   zones: List<Zone>,  // where the customer might be
   limits: List<Limit>,
   past_attempts: NewestFirst,
+  requested: RequestedTime?,
+  may_call_after_requested_time: Bool,
 }
 
-pub type Reason = consent_withdrawn | consent_missing | zone_unknown | outside_hours | attempt_limit
+pub type Reason =
+  | consent_withdrawn
+  | consent_missing
+  | zone_unknown
+  | outside_hours
+  | attempt_limit
+  | before_requested_time
+  | after_requested_time
 
 // The call is allowed if there are no reasons. `next` supposes that nothing more is recorded.
 pub data Verdict { reasons: List<Reason>, next: Moment? }
@@ -28,6 +40,12 @@ spec fn may_call(case: Case, at: Moment) -> Bool {
     and case.zones.size > 0
     and every zone in case.zones { hours.is_open(case.windows, zone, at) }
     and every limit in case.limits { attempts.has_room(limit, case.past_attempts, at) }
+    and (case.requested is not some(requested)
+      or suits(requested, case.may_call_after_requested_time, at))
+}
+
+spec fn suits(requested: RequestedTime, may_be_late: Bool, at: Moment) -> Bool {
+  requested.from <= at and (may_be_late or requested.until is not some(until) or at < until)
 }
 
 pub fn decide(case: Case, now: Moment) -> Verdict {
@@ -50,7 +68,14 @@ fn Case.is_blocked_by(self, reason: Reason, at: Moment) -> Bool {
     :zone_unknown => @zones.is_empty()
     :outside_hours => @zones.any(zone => not hours.is_open(@windows, zone, at))
     :attempt_limit => at < attempts.first_room(@limits, @past_attempts, at)
+    :before_requested_time => @requested is some(requested) and at < requested.from
+    :after_requested_time => @deadline() is some(deadline) and deadline <= at
   }
+}
+
+// The moment from which it's too late to call, if there is one.
+fn Case.deadline(self) -> Moment? {
+  if @may_call_after_requested_time { none } else { (try @requested).until }
 }
 
 fn Case.next_allowed(self, now: Moment) -> Moment? {
@@ -61,6 +86,7 @@ fn Case.next_allowed(self, now: Moment) -> Moment? {
     return none
   }
 
-  start = attempts.first_room(@limits, @past_attempts, now)
-  hours.first_open(@windows, @zones, start, start + search_span)
+  start = max(attempts.first_room(@limits, @past_attempts, now), @requested?.from else now)
+  horizon = start + search_span
+  hours.first_open(@windows, @zones, start, min(horizon, @deadline() else horizon))
 }

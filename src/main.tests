@@ -1,8 +1,8 @@
 // These tests run the real main on a simulated network, disk and clock.
 import server/scenarios { checkpoint, move_clock, send_sigterm }
 import ./console {
-  Desk, attempt, check, either_coast, london, new_york, nowhere, summary, error_in, grant, key_of,
-  recorded, sign, withdraw, zones,
+  Desk, attempt, callback, cancel_callback, check, either_coast, london, new_york, nowhere, summary,
+  error_in, grant, key_of, recorded, sign, withdraw, zones,
 }
 
 with scenarios
@@ -135,6 +135,62 @@ test "a client can't use one id for two requests, but another client can use it"
     expect error_in(desk.send("1", grant("fraud"))) == "id_reused"
     expect error_in(Desk { customer: "bo" }.send("1", grant("support"))) == "id_reused"
     expect Desk { client: "globex" }.send("1", grant("fraud")) == recorded
+  })
+}
+
+test "a call waits for the requested time, and the policy says whether it may come later" {
+  with_server(() => {
+    expect desk.send("1", grant("support")) == recorded
+    expect desk.send("2", callback("03-01T11:00", "03-01T12:00")) == recorded
+    expect summary(desk.send("3", check(london))) == "before_requested_time, 03-01T11:00"
+    expect summary(desk.send("4", check(london, "fraud"))) == "before_requested_time, 03-01T11:00"
+
+    move_clock(2h)
+    expect summary(desk.send("5", check(london))) == "clear"
+
+    move_clock(1h)
+    expect summary(desk.send("6", check(london))) == "after_requested_time, never"
+    expect summary(desk.send("7", check(london, "fraud"))) == "clear"
+  })
+}
+
+test "a requested time doesn't override the hours or the limits" {
+  with_server(() => {
+    expect desk.send("1", grant("support")) == recorded
+    expect desk.send("2", callback("03-01T21:00", "03-01T22:00")) == recorded
+    expect summary(desk.send("3", check(london))) == "before_requested_time, never"
+
+    expect desk.send("4", callback("03-01T09:30", "03-01T11:00")) == recorded
+    expect desk.send("5", attempt(london, "2027-03-01T08:15:00Z")) == recorded
+    expect summary(desk.send("6", check(london)))
+      == "attempt_limit before_requested_time, 03-01T10:15"
+  })
+}
+
+test "the newest request or cancellation stands, in whatever order they arrive" {
+  with_server(() => {
+    fraud = check(london, "fraud")
+    newer = callback("03-02T11:00", "03-02T12:00", at: "2027-02-10T00:00:00Z")
+    expect desk.send("1", newer) == recorded
+    expect desk.send("2", callback("03-01T11:00", "03-01T12:00")) == recorded
+    expect desk.send("3", cancel_callback("2027-02-09T00:00:00Z")) == recorded
+    expect summary(desk.send("4", fraud)) == "before_requested_time, 03-02T11:00"
+
+    expect desk.send("5", cancel_callback("2027-02-11T00:00:00Z")) == recorded
+    expect desk.send("6", newer) == recorded
+    expect summary(desk.send("7", fraud)) == "clear"
+  })
+}
+
+test "a requested time may be centuries away, but not empty or reported from the future" {
+  with_server(() => {
+    far = `{"type":"callback","from":"2999-12-31T23:00:00Z","at":"2027-02-01T00:00:00Z"}`
+    expect desk.send("1", far) == recorded
+    expect desk.send("2", check(london, "fraud")).contains(`"next":"2999-12-31T23:00:00.000Z"`)
+    expect error_in(desk.send("3", far.replace("2999", "9999"))) == "malformed"
+    expect error_in(desk.send("3", callback("03-01T11:00", "03-01T11:00"))) == "malformed"
+    expect error_in(desk.send("3", far.replace("2027", "2028"))) == "future_time"
+    expect error_in(desk.send("3", cancel_callback("2028-01-01T00:00:00Z"))) == "future_time"
   })
 }
 

@@ -17,6 +17,7 @@ pub data Terms is Json {
   needs_consent: Bool,
   hours: List<Hours>,
   attempt_limits: List<AttemptLimit>,
+  may_call_after_requested_time: Bool,
 }
 
 type Count = Int where it >= 1

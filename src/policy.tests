@@ -2,8 +2,8 @@ import json
 
 fn read_hours(from: Str, until: Str) -> List<Window> {
   span = json.object().put("days", ["mon", "sun"]).put("from", from).put("until", until).finish()
-  json.decode_strict<Terms>(`{"needs_consent":true,"attempt_limits":[],"hours":[` + span + "]}")
-    .windows()
+  others = `"needs_consent":true,"attempt_limits":[],"may_call_after_requested_time":true`
+  json.decode_strict<Terms>(`{` + others + `,"hours":[` + span + "]}").windows()
 }
 
 expect read_hours("09:30", "24:00")

@@ -12,6 +12,8 @@ pub type Action =
   | withdraw(Withdrawal)
   | attempt(Attempt)
   | zones(Zones)
+  | callback(Callback)
+  | cancel_callback(Cancellation)
 
 pub Action is Json { tag = :member("type") }
 
@@ -22,6 +24,11 @@ pub data Attempt { number: PhoneNumber, at: Time }
 
 pub data Zones { zones: List<ZoneName>, confirmed: Bool = false, at: Time }
   where not (confirmed and zones.is_empty()), "needs a zone if it's confirmed"
+
+pub data Callback { from: Time, until: Time? = none, at: Time }
+  where (until is not some(end) or from < end), "must end after it begins"
+
+pub data Cancellation { at: Time }
 
 pub type Answer =
   | allowed(Clearance)  // The agent may dial, and the attempt has been counted.

@@ -3,6 +3,7 @@ import server/saved_state
 import server/store
 import ./attempts { NewestFirst }
 import ./consent { Statement }
+import ./decision { RequestedTime }
 import ./names { ClientId, CustomerId, PhoneNumber, RequestId }
 import ./protocol { Answer }
 import ./whereabouts { Whereabouts }
@@ -13,6 +14,7 @@ pub type CustomerKey = (ClientId, CustomerId)
 pub data Customer {
   consent: List<Statement> = [],
   whereabouts: Newest<Whereabouts> = Newest { value: Whereabouts {} },
+  requested_time: Newest<RequestedTime?> = Newest { value: none },
 }
 
 // The newest of several reports, which may have arrived in any order.
