@@ -129,13 +129,8 @@ fn repeat_dial(
 
   if receipt.answer is not :allowed(_) { return receipt.answer }
 
-  // The limits had room for this attempt when it was counted, so they don't block it now.
   verdict = decision.decide(gather_case(state, client, customer, call), now)
-  if verdict.reasons.all(reason => reason is :attempt_limit) {
-    receipt.answer
-  } else {
-    blocked(verdict)
-  }
+  if verdict.allows_counted_attempt() { receipt.answer } else { blocked(verdict) }
 }
 
 fn blocked(verdict: Verdict) -> Answer {

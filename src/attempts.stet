@@ -50,3 +50,11 @@ fn first_room_under(limit: Limit, past: NewestFirst, now: Moment) -> Moment {
 
 // How many of the newest attempts `first_room` needs. Older ones can't change its answer.
 pub fn needed_for(limits: [Limit]) -> Int { limits.map(limit => limit.attempts).max() else 0 }
+
+// Whichever stretch of time the customer looks at, a call that had room doesn't take it over the
+// limit.
+pub proof fn no_stretch_is_overfilled(limit: Limit, past: [Moment], call: Moment, start: Moment) {
+  require has_room(limit, past, call)
+  require start <= call < start + limit.span
+  claim (past + [call]).count(at => start <= at < start + limit.span) <= limit.attempts
+}

@@ -58,6 +58,28 @@ fn Statement.supersedes(self, other: Statement) -> Bool {
 // Adds a statement, and keeps only the newest grant and withdrawal for each purpose. A history then
 // needs no quota, which could refuse a withdrawal.
 pub fn record(edit history: List<Statement>, take statement: Statement) {
+  // Nothing is made up, and a statement is dropped only for one that says the same, no earlier.
+  claim every kept in history { kept == statement or (old history).has(kept) }
+  claim every said in old history + [statement] {
+    any kept in history { kept.supersedes(said) }
+  }
+
+  // Once I withdraw, only a newer grant for that purpose lets anyone call me.
+  claim every purpose: Purpose {
+    if statement.withdraws(purpose) and standing(history, purpose) is not :withdrawn {
+      any said in old history { said.grants(purpose) and said.at() > statement.at() }
+    }
+  }
+
+  claim every purpose: Purpose {
+    if standing(old history, purpose) is :withdrawn
+        and standing(history, purpose) is not :withdrawn {
+      statement.grants(purpose) and every said in old history {
+        if said.withdraws(purpose) { said.at() < statement.at() }
+      }
+    }
+  }
+
   if history.any(kept => kept.supersedes(statement)) { return }
   history.retain(kept => not statement.supersedes(kept))
   history.push(statement)
