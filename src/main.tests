@@ -86,6 +86,7 @@ test "a report of zones is refused if it can't be right" {
   with_server(() => {
     at = "2027-02-01T00:00:00Z"
     expect error_in(desk.send("1", zones(["Asia/Atlantis"], at))) == "malformed"
+    expect error_in(desk.send("1", zones(List.filled(101, Text("UTC")), at))) == "malformed"
     expect error_in(desk.send("1", zones([], at, confirmed: true))) == "malformed"
     expect error_in(desk.send("1", zones(["UTC"], "2027-03-02T00:00:00Z"))) == "future_time"
   })

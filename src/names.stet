@@ -22,6 +22,10 @@ pub type PhoneNumber = Prefix where 8 <= it.size <= 16, "must be a + and then 7 
 
 pub type ZoneName = Text where tzdata.load(it) is not none, "must be an IANA time zone"
 
+// Every write waits while a dial searches for the next moment, and that takes longer with each
+// zone.
+pub type ZoneNames = List<ZoneName> where it.size <= 100, "must have at most 100 zones"
+
 const start_of_year_3000 = Moment.from_seconds(32_503_680_000)
 
 // The bound leaves room to look ahead from any such time, and still write the result as a date.

@@ -3,19 +3,16 @@ import json { Json }
 import time
 import ./attempts { Limit }
 import ./hours { Window }
-import ./names { ClientId, PhoneNumber, Prefix, Purpose, ZoneName }
+import ./names { ClientId, PhoneNumber, Prefix, Purpose, ZoneNames }
 
 pub type Policies = Map<ClientId, Policy>
 
-pub data Policy is Json {
-  zones_by_prefix: Map<Prefix, List<ZoneName>>,
-  purposes: Map<Purpose, Terms>,
-}
+pub data Policy is Json { zones_by_prefix: Map<Prefix, ZoneNames>, purposes: Map<Purpose, Terms> }
 
 // The terms for calls with one purpose. None has a default, so leaving one out can't permit a call.
 pub data Terms is Json {
   needs_consent: Bool,
-  hours: List<Hours>,
+  hours: Schedule,
   attempt_limits: List<AttemptLimit>,
   may_call_after_requested_time: Bool,
 }
@@ -27,7 +24,11 @@ pub data AttemptLimit { attempts: Count, minutes: Minutes }
 
 pub type Weekday = mon | tue | wed | thu | fri | sat | sun
 
-pub data Hours { days: List<Weekday>, from: ClockTime, until: ClockTime }
+// These sizes keep the search for the next moment short, since every write waits for it.
+type Schedule = List<Hours> where it.size <= 24, "must have at most 24 entries"
+type Days = List<Weekday> where it.size <= 7, "must have at most 7 days"
+
+pub data Hours { days: Days, from: ClockTime, until: ClockTime }
   where from.since_midnight < until.since_midnight, "must end after they begin, on the same day"
 
 // A time such as 09:30. It may be 24:00, for hours that run to the end of the day.
@@ -70,7 +71,7 @@ pub fn Terms.limits(self) -> List<Limit> {
 }
 
 // The longest prefix decides. A number that matches none has no zones.
-pub fn Policy.zones_of_number(self, number: PhoneNumber) -> List<ZoneName> {
+pub fn Policy.zones_of_number(self, number: PhoneNumber) -> ZoneNames {
   for size in reverse 1..=number.size {
     if @zones_by_prefix.get(number[..size]) is some(zones) { return zones }
   }

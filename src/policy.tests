@@ -1,9 +1,11 @@
 import json
 
-fn read_hours(from: Str, until: Str) -> List<Window> {
+fn read_hours(from: Str, until: Str, copies: Size = 1) -> List<Window> {
   span = json.object().put("days", ["mon", "sun"]).put("from", from).put("until", until).finish()
   others = `"needs_consent":true,"attempt_limits":[],"may_call_after_requested_time":true`
-  json.decode_strict<Terms>(`{` + others + `,"hours":[` + span + "]}").windows()
+  json.decode_strict<Terms>(
+    `{` + others + `,"hours":[` + List.filled(copies, span).join(",") + "]}"
+  ).windows()
 }
 
 expect read_hours("09:30", "24:00")
@@ -12,6 +14,9 @@ expect read_hours("09:30", "24:00")
 test "hours that are empty, backward or misspelled are refused" {
   expect read_hours("09:00", each("09:00", "08:00", "24:01", "9:30", "10:00:30", "")) fails _
 }
+
+expect read_hours("09:00", "09:01", copies: 24).size == 48
+expect read_hours("09:00", "09:01", copies: each(25, 720)) fails _
 
 fn read_zones(table: Str) -> Policy {
   json.decode_strict<Policy>(`{"purposes":{},"zones_by_prefix":` + table + "}")

@@ -1,7 +1,7 @@
 // The JSON of requests and replies. README.md describes it.
 import json { Json }
 import ./decision { Reason }
-import ./names { CustomerId, PhoneNumber, Purpose, RequestId, Time, ZoneName }
+import ./names { CustomerId, PhoneNumber, Purpose, RequestId, Time, ZoneNames }
 
 pub data Request is Json { id: RequestId, customer: CustomerId, action: Action }
 
@@ -22,7 +22,7 @@ pub data Grant { purpose: Purpose, at: Time }
 pub data Withdrawal { purpose: Purpose? = none, at: Time }
 pub data Attempt { number: PhoneNumber, at: Time }
 
-pub data Zones { zones: List<ZoneName>, confirmed: Bool = false, at: Time }
+pub data Zones { zones: ZoneNames, confirmed: Bool = false, at: Time }
   where not (confirmed and zones.is_empty()), "needs a zone if it's confirmed"
 
 pub data Callback { from: Time, until: Time? = none, at: Time }

@@ -1,0 +1,55 @@
+#!/usr/bin/env python3
+"""Sends one request, and prints the reply: KEY=... console.py HOST:PORT CLIENT CUSTOMER ACTION"""
+import hmac
+import json
+import os
+import socket
+import sys
+import time
+import uuid
+
+
+def sign(key, message):
+    return hmac.new(key.encode(), message, "sha256").hexdigest().encode()
+
+
+def ask(address, client, key, customer, action, request_id=None):
+    """Returns the reply. Raises TimeoutError if there's none, and then the agent mustn't dial."""
+    request = {"id": request_id or str(uuid.uuid4()), "customer": customer, "action": action}
+    body = json.dumps(request, separators=(",", ":")).encode()
+    signature = sign(key, b"request %s %s" % (client.encode(), body))
+    family, kind, _, _, endpoint = socket.getaddrinfo(*address, type=socket.SOCK_DGRAM)[0]
+    with socket.socket(family, kind) as udp:
+        for seconds in (0.5, 1, 2, 4, 8):
+            udp.sendto(b"%s %s %s" % (client.encode(), signature, body), endpoint)
+            reply = wait_for_reply(udp, key, signature, time.monotonic() + seconds)
+            if reply is not None:
+                return reply
+    raise TimeoutError("no answer: check the address, the client, its key and the server's log")
+
+
+def wait_for_reply(udp, key, request_signature, deadline):
+    """Ignores forgeries, and `unavailable`, which calls for a retransmission as silence does."""
+    while (seconds_left := deadline - time.monotonic()) > 0:
+        udp.settimeout(seconds_left)
+        try:
+            signature, _, body = udp.recv(65536).partition(b" ")
+        except socket.timeout:
+            break
+        if hmac.compare_digest(signature, sign(key, b"reply %s %s" % (request_signature, body))):
+            reply = json.loads(body)
+            if reply.get("error") != "unavailable":
+                return reply
+    return None
+
+
+if __name__ == "__main__":
+    if len(sys.argv) != 5 or "KEY" not in os.environ:
+        sys.exit(__doc__)
+    host, _, port = sys.argv[1].rpartition(":")
+    client, customer, action = sys.argv[2:]
+    address = (host.strip("[]"), int(port))
+    try:
+        print(json.dumps(ask(address, client, os.environ["KEY"], customer, json.loads(action))))
+    except TimeoutError as error:
+        sys.exit(str(error))

@@ -1,0 +1,114 @@
+#!/usr/bin/env python3
+"""Runs the built server on real sockets, through the example console and the example policies."""
+import json
+import os
+import subprocess
+import sys
+import time
+from concurrent.futures import ThreadPoolExecutor
+from pathlib import Path
+
+EXAMPLES = Path(__file__).resolve().parent.parent / "examples"
+sys.dont_write_bytecode = True
+sys.path.insert(0, str(EXAMPLES))
+import console
+
+KEY = "0123456789abcdef" * 2
+PORT = int(os.environ["PORT"])
+AT = "2020-01-01T00:00:00Z"
+RECORDED = {"result": "recorded"}
+COMMAND = [os.environ["PROGRAM"], "--listen", f"127.0.0.1:{PORT}", "--policies", "policies.json"]
+EUROPE = """Amsterdam Andorra Athens Belgrade Berlin Bratislava Brussels Bucharest Budapest Copenhagen
+    Dublin Gibraltar Helsinki Istanbul Lisbon Ljubljana London Luxembourg Madrid Malta Minsk Monaco
+    Moscow Oslo Paris Prague Riga Rome Sarajevo Skopje Sofia Stockholm Tallinn Tirane Vienna Warsaw"""
+AMERICA = """Adak Anchorage Asuncion Barbados Belize Bogota Boise Cancun Caracas Cayenne Chicago Denver
+    Detroit Edmonton Guatemala Halifax Havana Jamaica Juneau Lima Managua Manaus Montevideo Nassau
+    Nome Nuuk Panama Phoenix Regina Santiago Sitka Tijuana Toronto Vancouver Winnipeg Yakutat"""
+servers = []
+
+
+def start():
+    env = {**os.environ, "CLIENT_KEYS": f"acme={KEY}"}
+    servers.append(subprocess.Popen(COMMAND, env=env, stdout=subprocess.PIPE))
+    assert servers[-1].stdout.readline().startswith(b"listening"), "the server didn't start"
+    return servers[-1]
+
+
+def ask(customer, request_id=None, **action):
+    return console.ask(("127.0.0.1", PORT), "acme", KEY, customer, action, request_id)
+
+
+def dial(customer, request_id=None, number="+12125550100", purpose="fraud"):
+    return ask(customer, request_id, type="dial", number=number, purpose=purpose)
+
+
+def write_policies():
+    """Adds a purpose that makes the search slow: as many windows as are allowed."""
+    policies = json.loads((EXAMPLES / "policies.json").read_text())
+    purposes = policies["acme"]["purposes"]
+    days = purposes["fraud"]["hours"][0]["days"]
+    hours = [{"days": days, "from": f"{h:02}:00", "until": f"{h:02}:01"} for h in range(24)]
+    purposes["fragments"] = {**purposes["fraud"], "hours": hours}
+    Path("policies.json").write_text(json.dumps(policies))
+
+
+def check_bad_settings():
+    for keys in ["", "acme=short", f"stranger={KEY}"]:
+        env = {**os.environ, "CLIENT_KEYS": keys}
+        result = subprocess.run(COMMAND, env=env, capture_output=True, timeout=20)
+        assert result.returncode == 2 and KEY.encode() not in result.stderr, result
+
+
+def check_many_agents():
+    """Five agents dial each of 400 customers at once, on different numbers. Two may get through."""
+    calls = [(f"customer-{c}", f"+1212555010{n}") for c in range(400) for n in range(5)]
+    began = time.monotonic()
+    with ThreadPoolExecutor(50) as agents:
+        replies = list(agents.map(lambda call: dial(call[0], number=call[1]), calls))
+    print(f"{len(calls)} dials took {time.monotonic() - began:.2f} s")
+    for first in range(0, len(calls), 5):
+        results = sorted(reply["result"] for reply in replies[first : first + 5])
+        assert results == ["allowed"] * 2 + ["blocked"] * 3, results
+
+
+def check_largest_search():
+    """There are 100 zones. All but the last are open at the top of every hour, and it never is."""
+    zones = [f"Etc/GMT{hours:+}" for hours in range(-14, 13)]
+    zones += [f"Europe/{city}" for city in EUROPE.split()]
+    zones += [f"America/{city}" for city in AMERICA.split()]
+    zones += ["Asia/Kathmandu"]
+    assert len(set(zones)) == 100, len(set(zones))
+    assert ask("roamer", type="zones", zones=zones, confirmed=True, at=AT) == RECORDED
+    began = time.monotonic()
+    reply = dial("roamer", purpose="fragments")
+    print(f"the longest search took {time.monotonic() - began:.2f} s")
+    assert reply == {"result": "blocked", "reasons": ["outside_hours"], "next": None}, reply
+
+
+def check_kill(server):
+    permission = dial("ann", "first")
+    assert permission["result"] == "allowed", permission
+    assert ask("bo", type="withdraw", at=AT) == RECORDED
+    server.kill()
+    server.wait()
+
+    server = start()
+    assert dial("ann", "first") == permission
+    assert dial("ann")["result"] == "allowed"
+    assert dial("ann")["reasons"] == ["attempt_limit"]
+    assert dial("bo")["reasons"] == ["consent_withdrawn"]
+    return server
+
+
+try:
+    write_policies()
+    check_bad_settings()
+    server = start()
+    check_many_agents()
+    check_largest_search()
+    server = check_kill(server)
+    server.terminate()
+    assert server.wait(20) == 0, "the server didn't stop cleanly"
+finally:
+    for server in servers:
+        server.kill()
