@@ -24,3 +24,21 @@ SPEC.md is a short brief. These are the readings that were chosen, for the owner
 5. A request that's sent twice counts once, and what the server has confirmed survives a crash.
 6. The next moment that an agent is told is the first one at which the call would be allowed.
 7. Nobody but a client's own consoles can read or change its customers' records.
+
+## Other rules that a user would notice
+- A withdrawal blocks calls as soon as it's recorded, even if it's dated in the future. It isn't
+  refused for that, but its date is taken to be at most five minutes ahead of the server's clock.
+- A withdrawal that's dated before the newest grant doesn't block calls for that grant's purpose.
+- Consent is for a customer and a purpose, on all their numbers. A grant lifts a withdrawal of all
+  purposes only for the purpose that it names.
+- Attempts for every purpose count toward the limits of the call that's being asked about.
+- An attempt stops counting when it's exactly as old as a limit's span. One that's ahead of the
+  server's clock, because that was set back, still counts.
+- A call with no candidate zone is blocked. So is one whose saved zone is no longer in the database.
+- A customer has one requested time, which applies to every purpose and isn't cleared by a call.
+- Of several reports of zones, or of requested times and cancellations, the one with the latest `at`
+  stands. If they tie, the one that arrived last does.
+- A retransmitted dial that was blocked gets the same reply. One that was allowed is checked again
+  against everything but the limits, so it's blocked if, say, consent has been withdrawn since. Its
+  attempt stays counted.
+- A `check`, and a request that's refused with an error, doesn't use up its id.

@@ -1,3 +1,109 @@
 # Courteous Callback Check
 
-A UDP server that decides whether an agent may call a customer now. SPEC.md has the brief.
+A UDP server that decides whether an agent may call a customer now. It checks the client's policy
+against the customer's consent, possible time zones, recent attempts and requested callback time. It
+replies with permission or the blocking reasons, and the next moment when the call would be allowed.
+
+## Try it
+
+    stet build
+    export KEY=$(python3 -c 'import secrets; print(secrets.token_hex(32))')
+    CLIENT_KEYS="acme=$KEY" tmp/main --listen 127.0.0.1:9000 --policies examples/policies.json &
+
+    ask() { python3 examples/console.py 127.0.0.1:9000 acme ann "$1"; }
+    ask '{"type":"grant","purpose":"support","at":"2026-12-01T10:00:00-05:00"}'
+    ask '{"type":"dial","number":"+18505550100","purpose":"support"}'
+    ask '{"type":"withdraw","at":"2026-12-02T10:00:00-05:00"}'
+    ask '{"type":"dial","number":"+18505550100","purpose":"support"}'
+    kill $!
+
+The first dial is `allowed` if it's calling hours in both New York and Chicago, and otherwise says
+when it will be. The second is `blocked`, with `consent_withdrawn`.
+
+`CLIENT_KEYS` holds `name=key` pairs, separated by commas. Each client needs its own random key of at
+least 32 bytes. Records are kept in the folder that `--data` names, or `data`. SIGTERM stops the server.
+
+## Policies
+The policy file is read at startup, and maps each client's name to its policy.
+[examples/policies.json](examples/policies.json) is a whole one. Every field is required.
+
+- `zones_by_prefix` lists the IANA zones, up to 100, that a number with each prefix might be in. The
+  longest prefix that matches is used.
+- `purposes` has the terms for each purpose of a call:
+  - `needs_consent`: whether the customer has to have agreed. A withdrawal blocks calls either way.
+  - `hours`: up to 24 spans of the customer's local time. `until` isn't included, and may be `24:00`.
+    Write a span that crosses midnight as two.
+  - `attempt_limits`: each allows at most `attempts` in any `minutes`. One attempt in 120 minutes
+    keeps calls two hours apart.
+  - `may_call_after_requested_time`: whether calls resume once a requested time has ended. If not,
+    they're blocked until it's replaced or canceled.
+
+## The protocol
+A request is one datagram of up to 8,192 bytes, and so is its reply:
+
+    CLIENT SIGNATURE {"id":"…","customer":"…","action":{"type":"…",…}}
+    SIGNATURE {"result":"…",…}
+
+A signature is the HMAC-SHA-256 under the client's key, in lower-case hex. A request signs
+`request CLIENT JSON`, and its reply signs `reply REQUEST-SIGNATURE JSON`. A datagram that's too long
+or wrongly signed gets no reply. [examples/console.py](examples/console.py) is a whole console.
+
+Give each request an `id` that its client has never used, such as a UUID. If no reply comes, send the
+same request again. Ids, customers, purposes and clients' names have 1 to 64 letters, digits or `-_.:`.
+A number is `+` and 7 to 15 digits. Times are RFC 3339, in the years 1970 to 2999, and `at` is when
+the thing happened. Fields in brackets are optional.
+
+| `type` | Fields | What it does |
+|-|-|-|
+| `dial` | `number`, `purpose` | Asks permission to call. If it's `allowed`, that counts as an attempt |
+| `check` | `number`, `purpose` | Asks the same, but only to look. It's `clear` or `blocked`, and counts nothing |
+| `grant` | `purpose`, `at` | Records consent |
+| `withdraw` | [`purpose`], `at` | Withdraws consent for one purpose, or all of them |
+| `zones` | `zones`, [`confirmed`], `at` | Sets the customer's zones, up to 100. They add to the number's, or replace them if `confirmed` |
+| `callback` | `from`, [`until`], `at` | Sets the time that the customer asked to be called |
+| `cancel_callback` | `at` | Clears that time |
+| `attempt` | `number`, `at` | Counts a call that was made without a `dial`, as by another system |
+
+| `result` | Fields | What it means |
+|-|-|-|
+| `allowed` | `next` | Dial now. `next` is the moment of the decision |
+| `clear` | `next` | A `dial` would have been allowed at that moment |
+| `blocked` | `reasons`, `next` | Don't dial. `next` is the first moment when all the conditions will be met, if nothing more is recorded. It's null if waiting 400 days wouldn't help |
+| `recorded` | | It's on disk |
+| `error` | `error`, `detail` | Don't dial. Nothing was saved, unless it's `unavailable` |
+
+The reasons are `consent_withdrawn`, `consent_missing`, `zone_unknown`, `outside_hours`,
+`attempt_limit`, `before_requested_time` and `after_requested_time`. All that apply are listed.
+
+The errors are `malformed`, `unknown_purpose`, `future_time` (`at` is ahead of the server's clock),
+`id_reused` (by a different request), `expired` (a `dial` was repeated over a minute after it was
+decided, so ask with a new id) and `unavailable` (the store failed, so send the same request again).
+
+## What's proved, and what's tested
+These are **proved** of the functions that decide, for any facts that they're given:
+- Consent stands withdrawn exactly when a withdrawal has no strictly newer grant for that purpose.
+  Recording any other statement never lifts it, and silence never counts as consent.
+- A decision has no blocking reasons exactly when consent is in order, there's a candidate zone, every
+  candidate is within hours, every limit has room, and the requested time permits the call.
+- A call that has room under a limit takes no stretch of that length over the limit.
+- The next moment meets all those conditions, and no earlier one does, even across clock changes. If
+  none is given, no moment in the next 400 days meets them.
+- The candidate zones are the customer's recorded ones, and the number's unless those are confirmed.
+
+These are **checked on every write**, which is refused if it breaks one: an attempt or a request's
+receipt is never changed or removed, and an attempt is counted only with the first copy of its request.
+
+The rest is **only tested**. That includes finding the right customer's records and newest attempts,
+reading policies and prefixes, working out a zone's local weekday and hour, which reasons are named,
+turning a decision into a reply, signatures, keeping clients apart, retransmissions, and agents who dial
+at once. Tests also crash the server, cut its power and break its disk during a dial and a withdrawal.
+
+## What it leaves out
+- Datagrams are signed but not encrypted, so run it on a private network.
+- Zone rules are built in (IANA 2026f), so a change to a country's clocks needs a build with newer ones.
+- Nothing is ever erased, and clients have no quotas, so watch the disk. It doesn't know about holidays.
+
+## The code
+In src/, `decision` combines the rules in `consent`, `hours` and `attempts`. `actions` gathers the
+facts from `policy`, `whereabouts` and `state`, and carries out each request. `talk`, `envelope` and
+`protocol` handle datagrams, and `names` checks the values in them.
