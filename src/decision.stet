@@ -65,7 +65,7 @@ pub fn decide(case: Case, now: Moment) -> Verdict {
   // The next moment is one at which the call is allowed, and no earlier one is passed over.
   claim if result.next is some(next) { now <= next and may_call(case, next) }
   claim every at: Moment {
-    if now <= at < (result.next else now + search_span) { not may_call(case, at) }
+    if now <= at < (result.next else now + 400 * 24h) { not may_call(case, at) }
   }
 
   reasons = Reason.all.filter(reason => case.is_blocked_by(reason, now))
