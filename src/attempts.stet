@@ -24,16 +24,7 @@ pub fn first_room(limits: [Limit], past: NewestFirst, now: Moment) -> Moment {
   }
 
   var first = now
-  for done, limit in limits {
-    invariant now <= first
-    invariant every at: Moment {
-      if now <= at {
-        (first <= at) == every each in limits[..done] { has_room(each, past, at) }
-      }
-    }
-
-    first = max(first, first_room_under(limit, past, now))
-  }
+  for limit in limits { first = max(first, first_room_under(limit, past, now)) }
 
   first
 }

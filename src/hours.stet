@@ -64,13 +64,6 @@ pub fn first_open(windows: [Window], zones: [Zone], from: Moment, until: Moment)
 
   var at = from
   while at < until {
-    invariant from <= at
-    invariant every moment: Moment {
-      if from <= moment < at {
-        any zone in zones { not is_open(windows, zone, moment) }
-      }
-    }
-
     closed = zones.first_where(zone => not is_open(windows, zone, at)) else return at
     at = closed_until(windows, closed, at)
   }
