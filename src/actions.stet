@@ -61,10 +61,10 @@ fn apply(edit state: State, client: Client, request: Request, now: Moment) -> An
       // A misspelled purpose would otherwise be confirmed, and stop no calls.
       if withdrawal.purpose is some(purpose) { _ = client.terms(purpose) }
 
-      // A wrong clock mustn't get a withdrawal refused, or let it outrank years of later consent.
-      at = min(withdrawal.at, now + max_clock_lead)
-      statement = consent.Statement.withdrawal(withdrawal.purpose, at)
-      state.edit_customer(key, it => consent.record(edit it.consent, statement))
+      state.edit_customer(key, it => {
+        at = consent.withdrawal_time(it.consent, withdrawal.at, now + max_clock_lead)
+        consent.record(edit it.consent, :withdrawal(withdrawal.purpose, at))
+      })
     }
     :attempt(attempt) => {
       check_is_past(attempt.at, now)

@@ -46,6 +46,18 @@ pub fn standing(history: [Statement], purpose: Purpose) -> Standing {
   if history.any(said => said.grants(purpose)) { :granted } else { :unknown }
 }
 
+// The time to record for a withdrawal that's dated `stated`. A console's wrong clock mustn't let it
+// outrank years of later consent, so it's brought back to `limit`. But the wrong clock may be the
+// server's, so it's never brought back past a grant.
+pub fn withdrawal_time(history: [Statement], stated: Moment, limit: Moment) -> Moment {
+  var latest = limit
+  for said in history {
+    if said is :grant(_, at) { latest = max(latest, at) }
+  }
+
+  min(stated, latest)
+}
+
 // Whether this says the same as `other`, and no earlier, so that `other` can't affect any standing.
 fn Statement.supersedes(self, other: Statement) -> Bool {
   match (self, other) {

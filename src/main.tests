@@ -50,6 +50,15 @@ test "a withdrawal from a clock that's far ahead blocks at once, but not for goo
   })
 }
 
+test "a withdrawal outranks an earlier grant, even if the server's clock has been set back" {
+  with_server(() => {
+    expect desk.send("1", grant("fraud", at: "2027-03-01T08:50:00Z")) == recorded
+    move_clock(-3h)
+    expect desk.send("2", withdraw("2027-03-01T09:00:00Z")) == recorded
+    expect summary(desk.send("3", check(london, "fraud"))) == "consent_withdrawn, never"
+  })
+}
+
 test "the hour has to suit every zone that the number might be in" {
   with_server(() => {
     expect desk.send("1", grant("support")) == recorded
