@@ -1,2 +1,8 @@
 expect load_zones(Set.of(["UTC", "Asia/Manila"])).size == 2
 expect load_zones(Set.of(["UTC", "Asia/Atlantis"])).is_empty()
+
+test "a time within the current millisecond isn't in the future" {
+  now = Moment.from_seconds(1_800_000_000)
+  expect check_is_past(now + 999us, now) succeeds
+  expect check_is_past(now + 1ms, now) fails Problem { error: :future_time, .. }
+}
