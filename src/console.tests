@@ -34,10 +34,15 @@ pub const new_york = "+12125550100"
 pub const either_coast = "+15555550100"
 pub const nowhere = "+999555010"
 
+fn policy(fraud_terms: Str) -> Text {
+  purposes = `{"support":` + support + `,"fraud":` + fraud_terms + "}"
+  `{"zones_by_prefix":` + zones_by_prefix + `,"purposes":` + purposes + "}"
+}
+
+// Globex allows only one call about fraud in an hour, so that a test can tell whose policy is used.
 pub fn policies() -> Text {
-  purposes = `{"support":` + support + `,"fraud":` + fraud + "}"
-  policy = `{"zones_by_prefix":` + zones_by_prefix + `,"purposes":` + purposes + "}"
-  `{"acme":` + policy + `,"globex":` + policy + "}"
+  stricter = fraud.replace(`"attempts": 2`, `"attempts": 1`)
+  `{"acme":` + policy(fraud) + `,"globex":` + policy(stricter) + "}"
 }
 
 pub fn with_server(main: concurrent fn() -> u8, scenario: fn()) {

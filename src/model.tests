@@ -1,0 +1,179 @@
+// A slow, plain version of the server, written from README.md and NOTES.md, for the policies in
+// console.tests. It keeps every request, and reads them all again for each answer. It must share no
+// code with the server.
+import tzdata
+
+pub type Client = acme | globex
+pub type Purpose = support | fraud
+
+pub table Place | zone_name: Str {
+  london        | "Europe/London"
+  eastern       | "US/Eastern"
+  pacific       | "US/Pacific"
+  manila        | "Asia/Manila"
+}
+
+pub type Number = london | london_mobile | new_york | either_coast | nowhere
+
+pub data Call { number: Number, purpose: Purpose }
+
+pub type Action =
+  | dial(Call)
+  | check(Call)
+  | grant(purpose: Purpose, at: Moment)
+  | withdraw(purpose: Purpose?, at: Moment)
+  | attempt(number: Number, at: Moment)
+  | zones(places: List<Place>, confirmed: Bool, at: Moment)
+  | callback(from: Moment, until: Moment?, at: Moment)
+  | cancel_callback(at: Moment)
+
+pub data Request { client: Client, id: Int, customer: Text, action: Action }
+
+data Entry { request: Request, received: Moment, reply: Text }
+
+pub type Model { log: List<Entry> = [] }
+
+pub fn Model.new() -> Model { Model {} }
+
+// Returns the reply as `console.summary` shortens it, or the name of its error.
+pub fn Model.answer(edit self, request: Request, now: Moment) -> Text {
+  own = @log.filter(entry => entry.request.client == request.client)
+  history = History {
+    client: request.client,
+    entries: own.filter(entry => entry.request.customer == request.customer),
+  }
+
+  if request.action is :check(call) { return history.blockage(call, now) else "clear" }
+  if own.first_where(entry => entry.request.id == request.id) is some(first) {
+    return if first.request == request { history.repeat(first, now) } else { "id_reused" }
+  }
+
+  reply: Text = match request.action {
+    :dial(call) => history.blockage(call, now) else "allowed"
+    :withdraw(_, _) => "recorded"
+    else => if request.action.at() > now { return "future_time" } else { "recorded" }
+  }
+
+  @log.push(Entry { request, received: now, reply })
+  reply
+}
+
+fn Action.at(self) -> Moment {
+  match self {
+    :grant(_, at) | :withdraw(_, at) | :attempt(_, at) | :cancel_callback(at) => at
+    :zones(_, _, at) | :callback(_, _, at) => at
+    :dial(_) | :check(_) => panic("only a report has a time")
+  }
+}
+
+// One customer's entries, in the order that they arrived.
+data History { client: Client, entries: List<Entry> }
+
+fn History.repeat(self, first: Entry, now: Moment) -> Text {
+  :dial(call) = first.request.action else return first.reply
+  if (now - first.received).abs() > 1m { return "expired" }
+  is_unwelcome = @reasons(call, now).any(reason => reason != "attempt_limit")
+  if first.reply == "allowed" and is_unwelcome and @blockage(call, now) is some(reply) {
+    return reply
+  }
+
+  first.reply
+}
+
+// Every time in a run is on the hour. Its zones share an hour every week or never, and its other
+// waits are under a week, so a call that isn't allowed within two weeks never is.
+fn History.blockage(self, call: Call, now: Moment) -> Text? {
+  reasons = @reasons(call, now).join(" ")
+  if reasons == "" { return none }
+  if not reasons.contains("consent") and not reasons.contains("zone_unknown") {
+    for hours in 1..14 * 24 {
+      at = now + hours * 1h
+      if @reasons(call, at).is_empty() { return "{reasons}, {"{at}"[5..16]}" }
+    }
+  }
+
+  "{reasons}, never"
+}
+
+fn History.reasons(self, call: Call, at: Moment) -> List<Text> {
+  var reasons = List<Text>()
+  is_support = call.purpose is :support
+  consents = @consents(call.purpose)
+  if consents == false { reasons.push("consent_withdrawn") }
+  if consents is none and is_support { reasons.push("consent_missing") }
+
+  places = @places(call.number)
+  if places.is_empty() { reasons.push("zone_unknown") }
+  if not places.all(place => is_open(call.purpose, place, at)) { reasons.push("outside_hours") }
+
+  is_full = if is_support {
+    @attempts_since(at - 2h) >= 1 or @attempts_since(at - 24h) >= 3
+  } else {
+    @attempts_since(at - 1h) >= if @client is :acme { 2 } else { 1 }
+  }
+
+  if is_full { reasons.push("attempt_limit") }
+
+  requested = @latest(action => action is :callback(_, _, _) | :cancel_callback(_))
+  if requested is some(:callback(from, until, _)) {
+    if at < from { reasons.push("before_requested_time") }
+    if is_support and until is some(end) and at >= end { reasons.push("after_requested_time") }
+  }
+
+  reasons
+}
+
+// Returns none if the customer has said nothing about this purpose.
+fn History.consents(self, purpose: Purpose) -> Bool? {
+  var grants = List<Moment>(), withdrawals = List<Moment>(), newest_grant = Moment.epoch()
+  for entry in @entries {
+    match entry.request.action {
+      :grant(named, at) => {
+        newest_grant = max(newest_grant, at)
+        if named == purpose { grants.push(at) }
+      }
+      :withdraw(named, at) if (named else purpose) == purpose => {
+        withdrawals.push(min(at, max(entry.received + 5m, newest_grant)))
+      }
+      else => {}
+    }
+  }
+
+  if grants.is_empty() and withdrawals.is_empty() { return none }
+  grants.any(granted => withdrawals.all(withdrawn => granted > withdrawn))
+}
+
+fn History.places(self, number: Number) -> List<Place> {
+  of_number: List<Place> = match number {
+    :london | :london_mobile => [:london]
+    :new_york => [:eastern]
+    :either_coast => [:eastern, :pacific]
+    :nowhere => []
+  }
+
+  match @latest(action => action is :zones(_, _, _)) {
+    some(:zones(places, confirmed, _)) => if confirmed { places } else { places + of_number }
+    else => of_number
+  }
+}
+
+// The sort is stable, so a tie goes to the one that arrived last.
+fn History.latest(self, is_wanted: fn(Action) -> Bool) -> Action? {
+  reports = @entries.map(entry => entry.request.action).filter(action => is_wanted(action))
+  reports.sorted_by(action => action.at()).last()
+}
+
+fn History.attempts_since(self, start: Moment) -> Int {
+  @entries.count(entry => match entry.request.action {
+    :attempt(_, at) => at > start
+    else => entry.reply == "allowed" and entry.received > start
+  })
+}
+
+fn is_open(purpose: Purpose, place: Place, at: Moment) -> Bool {
+  local = (tzdata.load(place.zone_name) else panic("no such zone")).to_local(at)
+  match purpose {
+    :support => local.date.weekday() <= 5 and 9 <= local.time.hour < 20
+    :fraud => local.date.weekday() <= 2
+  }
+}

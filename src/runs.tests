@@ -1,0 +1,122 @@
+// Drawn runs of mixed requests, with retransmissions, restarts and a clock that jumps. The real
+// main has to give each request the same reply as the plain model does.
+import json
+import random
+import server/scenarios { checkpoint, kill, move_clock, power_loss, send_sigterm, start }
+import ./console { Desk, error_in, summary }
+import ./main
+import ./model { Action, Call, Model, Number, Place, Purpose, Request }
+
+with scenarios
+
+const steps_in_run = 100
+
+// Monday 2027-03-01, at 10:00 UTC.
+const first_hour = Moment.from_seconds(1_803_895_200)
+
+fn pick<T: Copy + Owned>(edit rng: random.Rng, choices: [T]) -> T {
+  choices[rng.below(choices.size)]
+}
+
+// The choices are weighted so that many dials are allowed, and many reports' times tie.
+fn draw_action(edit rng: random.Rng, now: Moment) -> Action {
+  purpose = pick(edit rng, Purpose.all)
+  number = if rng.below(2) == 0 { Number.london } else { pick(edit rng, Number.all) }
+  at = now + pick(edit rng, [0h, 0h, 0h, -1h, -1h, -2h, -23h, 1h, 3h])
+  match rng.below(16) {
+    0..=5 => :dial(Call { number, purpose })
+    6..=7 => :check(Call { number, purpose })
+    8..=10 => :grant(purpose, at)
+    11 => :withdraw(if rng.below(2) == 0 { none } else { purpose }, at)
+    12 => :attempt(number, at)
+    13 => {
+      places = Place.all.filter(_ => rng.below(4) == 0)
+      :zones(places, not places.is_empty() and rng.below(2) == 0, at)
+    }
+    14 => {
+      from = now + pick(edit rng, [-2h, 0h, 1h, 3h])
+      :callback(from, if rng.below(3) == 0 { none } else { from + 2h }, at)
+    }
+    else => :cancel_callback(at)
+  }
+}
+
+// Both clients have customers with the same ids, and use some of the same ids for their requests.
+fn draw_request(edit rng: random.Rng, sent: [Request], now: Moment) -> Request {
+  fresh = Request {
+    client: if rng.below(4) == 0 { :globex } else { :acme },
+    id: sent.size,
+    customer: if rng.below(6) == 0 { "an" } else { "ann" },
+    action: draw_action(edit rng, now),
+  }
+
+  if sent.is_empty() { return fresh }
+  match rng.below(16) {
+    0..=2 => pick(edit rng, sent.last_items(4))
+    3 => pick(edit rng, sent)
+    4 => Request { ..fresh, id: pick(edit rng, sent).id }
+    5 => Request { ..pick(edit rng, sent.last_items(4)), client: fresh.client }
+    else => fresh
+  }
+}
+
+table digits(number: Number) -> Str {
+  :london        => console.london
+  :london_mobile => "+447700900000"
+  :new_york      => console.new_york
+  :either_coast  => console.either_coast
+  :nowhere       => console.nowhere
+}
+
+fn encode(action: Action) -> Text {
+  match action {
+    :dial(call) => console.dial(digits(call.number), call.purpose.name)
+    :check(call) => console.check(digits(call.number), call.purpose.name)
+    :grant(purpose, at) => console.grant(purpose.name, "{at}")
+    :withdraw(none, at) => console.withdraw("{at}")
+    :withdraw(some(purpose), at) => {
+      json.object().put("type", "withdraw").put("purpose", purpose.name).put("at", at).finish()
+    }
+    :attempt(number, at) => console.attempt(digits(number), "{at}")
+    :zones(places, confirmed, at) => {
+      console.zones(places.map(place => Text(place.zone_name)), "{at}", confirmed)
+    }
+    :callback(from, until, at) => {
+      fields = json.object().put("type", "callback").put("from", from).put("at", at)
+      if until is some(end) { fields.put("until", end).finish() } else { fields.finish() }
+    }
+    :cancel_callback(at) => console.cancel_callback("{at}")
+  }
+}
+
+fn ask_server(request: Request) -> Text {
+  desk = Desk { client: request.client.name, customer: request.customer }
+  reply = desk.send("{request.id}", encode(request.action))
+  if summary(reply) == "error" { error_in(reply) } else { summary(reply) }
+}
+
+fn restart(edit rng: random.Rng) {
+  match rng.below(3) {
+    0 => kill()
+    1 => power_loss()
+    else => send_sigterm()
+  }
+
+  start([])
+}
+
+test "the server agrees with the plain model" (seed: u64) {
+  console.with_server(main.main, () => {
+    var rng = random.new(seed), plain = Model(), sent = List<Request>(), hour = first_hour
+    for step in 0..steps_in_run {
+      if rng.below(8) == 0 { hour += pick(edit rng, [1h, 1h, 1h, 2h, 2h, 3h, 15h, -2h]) }
+      if rng.below(40) == 0 { restart(edit rng) }
+
+      // The server's clock creeps on, but stays within the minute that the model's is at.
+      move_clock(hour + step * 500ms - Moment.from_ms(checkpoint().at))
+      request = draw_request(edit rng, sent, hour)
+      expect ask_server(request) == plain.answer(request, hour)
+      sent.push(request)
+    }
+  })
+}
