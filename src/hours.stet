@@ -1,4 +1,5 @@
 // The hours of the week in which calls are acceptable, by the clocks of each of several zones.
+import time
 import zone { Zone }
 
 pub const day = 24h
@@ -7,7 +8,29 @@ const week = 7 * day
 // Both ends are times on a local clock, counted from the start of Monday. `closes` isn't included.
 pub data Window { opens: Duration, closes: Duration } where 0s <= opens < closes <= week
 
+// What a zone's calendar and clock show, in the words that claims use. Monday is 1.
+pub spec fn weekday(zone: Zone, at: Moment) -> Int {
+  (local_micros(zone, at).floor_div(24h.micros()) + 3).floor_mod(7) + 1
+}
+
+pub spec fn since_midnight(zone: Zone, at: Moment) -> Duration {
+  local_micros(zone, at).floor_mod(24h.micros()) * 1us
+}
+
+spec fn local_micros(zone: Zone, at: Moment) -> Int {
+  at.micros() + zone.offset_at(at).seconds * 1_000_000
+}
+
+// They agree with the library's calendar, from 1970 until it ends in the year 9999.
+pub proof fn matches_the_calendar(zone: Zone, at: Moment) {
+  require 0 <= at.ms() <= time.max_millis - (8 * 24h).ms()
+  claim weekday(zone, at) == zone.to_local(at).date.weekday()
+  claim since_midnight(zone, at).ms() == zone.to_local(at).time.ms_since_midnight()
+}
+
 fn time_in_week(zone: Zone, at: Moment) -> Duration {
+  claim result == (weekday(zone, at) - 1) * 24h + since_midnight(zone, at)
+
   local = at.micros() + 1_000_000 * zone.offset_at(at).seconds
   since_a_monday = local + (3 * day).micros()  // 1970 began on a Thursday.
   since_a_monday.floor_mod(week.micros()) * 1us

@@ -1,6 +1,7 @@
 // What each client allows, as read from the policy file. README.md describes that file.
 import json { Json }
 import time
+import zone { Zone }
 import ./attempts { Limit }
 import ./hours { Window }
 import ./names { ClientId, PhoneNumber, Prefix, Purpose, ZoneNames }
@@ -51,10 +52,53 @@ pub ClockTime is FromText {
   }
 }
 
+// Whether the hours, as the client wrote them, cover what a zone's calendar and clock show.
+pub spec fn Terms.is_within_hours(self, zone: Zone, at: Moment) -> Bool {
+  any span in @hours { span.covers(span.days, zone, at) }
+}
+
+spec fn Hours.covers(self, days: [Weekday], zone: Zone, at: Moment) -> Bool {
+  @from.since_midnight <= hours.since_midnight(zone, at) < @until.since_midnight
+    and any day in days { day_number(day) == hours.weekday(zone, at) }
+}
+
+spec fn day_number(day: Weekday) -> Int {
+  match day {
+    :mon => 1
+    :tue => 2
+    :wed => 3
+    :thu => 4
+    :fri => 5
+    :sat => 6
+    :sun => 7
+  }
+}
+
 pub fn Terms.windows(self) -> List<Window> {
+  claim every zone: Zone {
+    every at: Moment {
+      hours.is_open(result, zone, at) == @is_within_hours(zone, at)
+    }
+  }
+
   var windows = List<Window>()
-  for span in @hours {
-    for weekday in span.days {
+  for i, span in @hours {
+    invariant every zone: Zone {
+      every at: Moment {
+        hours.is_open(windows, zone, at)
+          == any done in @hours[..i] { done.covers(done.days, zone, at) }
+      }
+    }
+
+    spec earlier = windows
+    for j, weekday in span.days {
+      invariant every zone: Zone {
+        every at: Moment {
+          hours.is_open(windows, zone, at)
+            == (hours.is_open(earlier, zone, at) or span.covers(span.days[..j], zone, at))
+        }
+      }
+
       midnight = Int(weekday) * hours.day
       windows.push(Window {
         opens: midnight + span.from.since_midnight,
