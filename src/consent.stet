@@ -50,6 +50,14 @@ pub fn standing(history: [Statement], purpose: Purpose) -> Standing {
 // outrank years of later consent, so it's brought back to `limit`. But the wrong clock may be the
 // server's, so it's never brought back past a grant.
 pub fn withdrawal_time(history: [Statement], stated: Moment, limit: Moment) -> Moment {
+  claim min(stated, limit) <= result <= stated
+  claim result <= limit or any said in history { said is :grant(_, at) and result <= at }
+
+  // No clock lets a grant outrank a withdrawal that came after it.
+  claim every said in history {
+    if said is :grant(_, at) and at <= stated { at <= result }
+  }
+
   var latest = limit
   for said in history {
     if said is :grant(_, at) { latest = max(latest, at) }

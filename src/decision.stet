@@ -58,7 +58,29 @@ spec fn suits(requested: RequestedTime, may_be_late: Bool, at: Moment) -> Bool {
   requested.from <= at and (may_be_late or requested.until is not some(until) or at < until)
 }
 
+// What each reason tells the agent.
+spec fn applies(reason: Reason, case: Case, at: Moment) -> Bool {
+  match reason {
+    :consent_withdrawn => case.standing is :withdrawn
+    :consent_missing => case.standing is :unknown and case.needs_consent
+    :zone_unknown => case.zones.size == 0
+    :outside_hours => any zone in case.zones { not hours.is_open(case.windows, zone, at) }
+    :attempt_limit => any limit in case.limits {
+      not attempts.has_room(limit, case.past_attempts, at)
+    }
+    :before_requested_time => case.requested is some(requested) and at < requested.from
+    :after_requested_time => {
+      not case.may_call_after_requested_time and case.requested?.until is some(end) and end <= at
+    }
+  }
+}
+
 pub fn decide(case: Case, now: Moment) -> Verdict {
+  // Each reason that applies is named once, and no other is.
+  claim every reason: Reason {
+    result.reasons.count_of(reason) == Int(applies(reason, case, now))
+  }
+
   claim result.reasons.is_empty() == may_call(case, now)
   claim result.allows_counted_attempt() == is_welcome(case, now)
 

@@ -114,8 +114,20 @@ pub fn Terms.limits(self) -> List<Limit> {
   @attempt_limits.map(limit => Limit { attempts: limit.attempts, span: limit.minutes * 1m })
 }
 
+spec fn Policy.is_longest_match(self, prefix: Prefix, number: PhoneNumber) -> Bool {
+  number.starts_with(prefix) and every other, _ in @zones_by_prefix {
+    if number.starts_with(other) { other.size <= prefix.size }
+  }
+}
+
 // The longest prefix decides. A number that matches none has no zones.
 pub fn Policy.zones_of_number(self, number: PhoneNumber) -> ZoneNames {
+  claim every prefix, zones in @zones_by_prefix {
+    if @is_longest_match(prefix, number) { result == zones }
+  }
+
+  claim result.is_empty() or any prefix, _ in @zones_by_prefix { number.starts_with(prefix) }
+
   for size in reverse 1..=number.size {
     if @zones_by_prefix.get(number[..size]) is some(zones) { return zones }
   }

@@ -21,6 +21,10 @@ pub data Customer {
 pub data Newest<T> { value: T, at: Moment = Moment.epoch() }
 
 pub fn Newest.report(edit self, take value: T, at: Moment) {
+  // The latest stands, and of two that tie, the one that arrived last.
+  claim @at == max(old @at, at)
+  claim identical(@value, if at < old @at { old @value } else { old value })
+
   if at >= @at { self = Newest { value, at } }
 }
 
