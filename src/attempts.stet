@@ -39,8 +39,22 @@ fn first_room_under(limit: Limit, past: NewestFirst, now: Moment) -> Moment {
   max(now, oldest_that_fills + limit.span)
 }
 
-// How many of the newest attempts `first_room` needs. Older ones can't change its answer.
-pub fn needed_for(limits: [Limit]) -> Int { limits.map(limit => limit.attempts).max() else 0 }
+// How many of the newest attempts `first_room` needs.
+pub fn needed_for(limits: [Limit]) -> Int {
+  claim every limit in limits { limit.attempts <= result }
+
+  limits.map(limit => limit.attempts).max() else 0
+}
+
+// A limit has room among that many of the newest attempts exactly when it has among them all.
+pub proof fn older_ones_change_nothing(limit: Limit, newest: [Moment], past: [Moment], at: Moment) {
+  require every i in 0..past.size {
+    every j in i..past.size { past[j] <= past[i] }
+  }
+
+  require newest.is_prefix_of(past), newest.size >= min(limit.attempts, past.size)
+  claim has_room(limit, newest, at) == has_room(limit, past, at)
+}
 
 // Whichever stretch of time the customer looks at, a call that had room doesn't take it over the
 // limit.

@@ -27,3 +27,5 @@ test "an agent who calls as soon as there's room never exceeds a limit" (pauses:
     }
   }
 }
+
+expect needed_for([]) == 0

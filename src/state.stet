@@ -1,4 +1,6 @@
 // The saved data. It only grows, so its tables are on disk.
+part past_attempts
+
 import server/saved_state
 import server/store
 import ./attempts { NewestFirst }
@@ -79,8 +81,4 @@ pub fn State.add_attempt(
   at: Moment,
 ) {
   @attempts.insert((key.0, key.1, at, id), Attempt { number })
-}
-
-pub fn State.newest_attempts(self, key: CustomerKey, count: Int) -> NewestFirst {
-  @attempts.all().under(key).reversed().limit(count).keys().map(((_, _, at, _)) => at)
 }

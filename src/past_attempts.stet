@@ -1,0 +1,62 @@
+// Reads a customer's newest attempts, and proves that none is skipped.
+part of state
+
+type AttemptKey = (ClientId, CustomerId, Moment, RequestId)
+
+spec fn State.has_attempt(self, key: CustomerKey, attempt: AttemptKey) -> Bool {
+  attempt.0 == key.0 and attempt.1 == key.1 and @attempts.row(attempt) is not none
+}
+
+spec fn State.attempt_keys(self, key: CustomerKey) -> [AttemptKey] {
+  claim every attempt: AttemptKey { result.has(attempt) == @has_attempt(key, attempt) }
+  claim is_descending(result)
+
+  @attempts.entries().map(entry => entry.0).filter(it => it.0 == key.0 and it.1 == key.1).reversed()
+}
+
+// The times of all a customer's attempts, on any number, newest first.
+pub spec fn State.attempt_times(self, key: CustomerKey) -> [Moment] {
+  claim every i in 0..result.size {
+    every j in i..result.size { result[j] <= result[i] }
+  }
+
+  @attempt_keys(key).map(it => it.2)
+}
+
+pub fn State.newest_attempts(self, key: CustomerKey, count: Int) -> NewestFirst {
+  claim result.is_prefix_of(@attempt_times(key))
+  claim result.size >= min(count, @attempt_times(key).size)
+
+  keys = @attempts.all().under(key).reversed().limit(count).keys()
+
+  // The walk has only this customer's rows, in order. It leaves one out only when it's full, and
+  // then it's an older one.
+  prove is_descending(keys) and every found in keys { @has_attempt(key, found) }
+  prove every other: AttemptKey {
+    if @has_attempt(key, other) and not keys.has(other) {
+      keys.size >= count and every found in keys { other < found }
+    }
+  }
+
+  proof is_prefix_if_none_is_skipped(keys, @attempt_keys(key))
+  keys.map(((_, _, at, _)) => at)
+}
+
+spec fn is_descending(keys: [AttemptKey]) -> Bool {
+  every j in 0..keys.size {
+    every i in 0..j { keys[j] < keys[i] }
+  }
+}
+
+proof fn is_prefix_if_none_is_skipped(part: [AttemptKey], whole: [AttemptKey]) {
+  require is_descending(part), is_descending(whole), every key in part { whole.has(key) }
+  require every key in whole {
+    part.has(key) or every other in part { key < other }
+  }
+
+  claim part.is_prefix_of(whole)
+  claim if part.size < whole.size { not part.has(whole[part.size]) }
+  decreases part.size
+
+  if part.size > 0 { is_prefix_if_none_is_skipped(part[1..], whole[1..]) }
+}
