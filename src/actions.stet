@@ -3,8 +3,9 @@ import json
 import tzdata
 import zone { Zone }
 import ./attempts
+import ./conditions { facts_of }
 import ./consent
-import ./decision { Case, RequestedTime, Verdict }
+import ./decision { Case, Reason, RequestedTime, Verdict }
 import ./names { ClientId, CustomerId, Purpose }
 import ./policy { Policy, Terms }
 import ./protocol { Answer, Blockage, Call, Clearance, Problem, Request }
@@ -108,6 +109,16 @@ pub fn check(
   call: Call,
   now: Moment,
 ) -> Answer {
+  claim if facts_of(state, client.policy, (client.id, customer), call) is some(facts) {
+    succeeds and match result {
+      :clear(clearance) => facts.allow(now) and clearance.next == now
+      :blocked(blockage) => facts.explain(blockage, now)
+      else => false
+    }
+  } else {
+    fails Problem { error: :unknown_purpose, .. }
+  }
+
   verdict = decision.decide(gather_case(state, client, customer, call), now)
   if verdict.reasons.is_empty() { :clear(Clearance { next: now }) } else { blocked(verdict) }
 }
@@ -138,12 +149,22 @@ fn blocked(verdict: Verdict) -> Answer {
 }
 
 fn gather_case(state: State, client: Client, customer_id: CustomerId, call: Call) -> Case {
+  claim if facts_of(state, client.policy, (client.id, customer_id), call) is some(facts) {
+    succeeds and every reason: Reason {
+      every at: Moment {
+        decision.applies(reason, result, at) == facts.has_reason(reason, at)
+      }
+    }
+  } else {
+    fails Problem { error: :unknown_purpose, .. }
+  }
+
   terms = client.terms(call.purpose)
   key = (client.id, customer_id)
   customer = state.customer(key)
   zone_names = customer.whereabouts.value.candidates(client.policy.zones_of_number(call.number))
   limits = terms.limits()
-  Case {
+  case = Case {
     needs_consent: terms.needs_consent,
     standing: consent.standing(customer.consent, call.purpose),
     windows: terms.windows(),
@@ -153,11 +174,18 @@ fn gather_case(state: State, client: Client, customer_id: CustomerId, call: Call
     requested: customer.requested_time.value,
     may_call_after_requested_time: terms.may_call_after_requested_time,
   }
+
+  spec facts = facts_of(state, client.policy, key, call) else never
+  proof conditions.zones_agree(facts, case, zone_names)
+  proof conditions.limits_agree(facts, case)
+  case
 }
 
 // A saved name could be dropped from a later zone database. The customer's zone is then unknown, so
 // this returns no zones at all, and not just the others.
 fn load_zones(names: Set<Text>) -> List<Zone> {
+  claim conditions.are_loaded(names, result)
+
   var zones = List<Zone>()
   for name in names { zones.push(tzdata.load(name) else return []) }
 

@@ -8,6 +8,12 @@ pub type NewestFirst = List<Moment>
     every j in i..it.size { it[j] <= it[i] }
   }
 
+pub spec fn is_newest_first(past: [Moment]) -> Bool {
+  every i in 0..past.size {
+    every j in i..past.size { past[j] <= past[i] }
+  }
+}
+
 // An attempt counts until it's `span` old. So one that's dated after `at`, as when the clock has
 // been set back, counts too.
 pub spec fn has_room(limit: Limit, past: [Moment], at: Moment) -> Bool {
@@ -48,10 +54,7 @@ pub fn needed_for(limits: [Limit]) -> Int {
 
 // A limit has room among that many of the newest attempts exactly when it has among them all.
 pub proof fn older_ones_change_nothing(limit: Limit, newest: [Moment], past: [Moment], at: Moment) {
-  require every i in 0..past.size {
-    every j in i..past.size { past[j] <= past[i] }
-  }
-
+  require is_newest_first(past)
   require newest.is_prefix_of(past), newest.size >= min(limit.attempts, past.size)
   claim has_room(limit, newest, at) == has_room(limit, past, at)
 }

@@ -59,7 +59,7 @@ spec fn suits(requested: RequestedTime, may_be_late: Bool, at: Moment) -> Bool {
 }
 
 // What each reason tells the agent.
-spec fn applies(reason: Reason, case: Case, at: Moment) -> Bool {
+pub spec fn applies(reason: Reason, case: Case, at: Moment) -> Bool {
   match reason {
     :consent_withdrawn => case.standing is :withdrawn
     :consent_missing => case.standing is :unknown and case.needs_consent

@@ -16,9 +16,7 @@ spec fn State.attempt_keys(self, key: CustomerKey) -> [AttemptKey] {
 
 // The times of all a customer's attempts, on any number, newest first.
 pub spec fn State.attempt_times(self, key: CustomerKey) -> [Moment] {
-  claim every i in 0..result.size {
-    every j in i..result.size { result[j] <= result[i] }
-  }
+  claim is_newest_first(result)
 
   @attempt_keys(key).map(it => it.2)
 }

@@ -3,7 +3,7 @@ part past_attempts
 
 import server/saved_state
 import server/store
-import ./attempts { NewestFirst }
+import ./attempts { NewestFirst, is_newest_first }
 import ./consent { Statement }
 import ./decision { RequestedTime }
 import ./names { ClientId, CustomerId, PhoneNumber, RequestId }
@@ -66,6 +66,11 @@ pub const database = saved_state.Database<State>.new()
 
 // A customer who has never been mentioned has an empty record.
 pub fn State.customer(self, key: CustomerKey) -> Customer { @customers.get(key) else Customer {} }
+
+// The same for a claim, which can't read the disk.
+pub spec fn State.saved_customer(self, key: CustomerKey) -> Customer {
+  @customers.row(key) else Customer {}
+}
 
 pub fn State.edit_customer(edit self, key: CustomerKey, change: fn(edit Customer)) {
   var customer = @customer(key)

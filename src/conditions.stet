@@ -1,0 +1,130 @@
+// The conditions for a call, in terms of the saved records and the policy as its client wrote it.
+// Only claims use this, so keep it apart from the code that gathers the facts and decides.
+import tzdata
+import zone { Zone }
+import ./attempts
+import ./consent
+import ./decision { Case, Reason }
+import ./hours
+import ./policy { Policy, Terms }
+import ./protocol { Blockage, Call }
+import ./state { Customer, CustomerKey, State }
+
+pub spec data Facts {
+  terms: Terms,
+  customer: Customer,
+  standing: consent.Standing,
+  zones_of_number: List<Text>,
+  attempts: List<Moment>,  // every one that's saved
+}
+
+// Returns none if the policy doesn't have the call's purpose.
+pub spec fn facts_of(state: State, policy: Policy, key: CustomerKey, call: Call) -> Facts? {
+  customer = state.saved_customer(key)
+  Facts {
+    terms: try policy.purposes.get(call.purpose),
+    customer,
+    standing: consent.standing(customer.consent, call.purpose),
+    zones_of_number: policy.zones_of_number(call.number),
+    attempts: state.attempt_times(key),
+  }
+}
+
+pub spec fn Facts.has_reason(self, reason: Reason, at: Moment) -> Bool {
+  requested = @customer.requested_time.value
+  match reason {
+    :consent_withdrawn => @standing is :withdrawn
+    :consent_missing => @standing is :unknown and @terms.needs_consent
+    :zone_unknown => not @has_known_zones()
+    :outside_hours => @has_known_zones() and any name: Text {
+      @might_be_in(name)
+        and tzdata.load(name) is some(zone)
+        and not @terms.is_within_hours(zone, at)
+    }
+    :attempt_limit => any limit in @terms.attempt_limits {
+      @attempts.count(attempt => at < attempt + limit.minutes * 1m) >= limit.attempts
+    }
+    :before_requested_time => requested?.from is some(start) and at < start
+    :after_requested_time => {
+      not @terms.may_call_after_requested_time and requested?.until is some(end) and end <= at
+    }
+  }
+}
+
+spec fn Facts.might_be_in(self, zone_name: Text) -> Bool {
+  known = @customer.whereabouts.value
+  known.zones.has(zone_name) or (not known.is_confirmed and @zones_of_number.has(zone_name))
+}
+
+spec fn Facts.has_known_zones(self) -> Bool {
+  any name: Text { @might_be_in(name) } and every name: Text {
+    if @might_be_in(name) { tzdata.load(name) is not none }
+  }
+}
+
+pub spec fn Facts.allow(self, at: Moment) -> Bool {
+  every reason: Reason { not @has_reason(reason, at) }
+}
+
+// It names each reason that applies, once. Its `next` is the first moment at which none does.
+pub spec fn Facts.explain(self, blockage: Blockage, now: Moment) -> Bool {
+  not @allow(now)
+    and every reason: Reason {
+      blockage.reasons.count_of(reason) == Int(@has_reason(reason, now))
+    }
+    and (blockage.next is not some(next) or (now < next and @allow(next)))
+    and every at: Moment {
+      if now <= at < (blockage.next else now + 400 * 24h) { not @allow(at) }
+    }
+}
+
+// ## Why a gathered Case has the same reasons
+
+pub spec fn are_loaded(names: Set<Text>, zones: [Zone]) -> Bool {
+  if every name in names { tzdata.load(name) is not none } {
+    every name in names {
+      any zone in zones { identical(tzdata.load(name), some(zone)) }
+    }
+      and every zone in zones {
+        any name in names { identical(tzdata.load(name), some(zone)) }
+      }
+  } else {
+    zones.size == 0
+  }
+}
+
+pub proof fn zones_agree(facts: Facts, case: Case, names: Set<Text>) {
+  require are_loaded(names, case.zones)
+  require every name: Text { names.has(name) == facts.might_be_in(name) }
+  require every zone: Zone {
+    every at: Moment {
+      hours.is_open(case.windows, zone, at) == facts.terms.is_within_hours(zone, at)
+    }
+  }
+
+  claim (case.zones.size > 0) == facts.has_known_zones()
+  claim every at: Moment {
+    decision.applies(:outside_hours, case, at) == facts.has_reason(:outside_hours, at)
+  }
+}
+
+pub proof fn limits_agree(facts: Facts, case: Case) {
+  require case.limits == facts.terms.limits()
+  require attempts.is_newest_first(facts.attempts), case.past_attempts.is_prefix_of(facts.attempts)
+  require every limit in case.limits {
+    case.past_attempts.size >= min(limit.attempts, facts.attempts.size)
+  }
+
+  claim every at: Moment {
+    decision.applies(:attempt_limit, case, at) == facts.has_reason(:attempt_limit, at)
+  }
+
+  prove every at: Moment {
+    every limit in case.limits {
+      attempts.has_room(limit, case.past_attempts, at)
+        == attempts.has_room(limit, facts.attempts, at)
+    }
+  } by {
+    attempts.older_ones_change_nothing(limit, case.past_attempts, facts.attempts, at)
+  }
+}
