@@ -6,10 +6,10 @@ import ./attempts
 import ./conditions { facts_of }
 import ./consent
 import ./decision { Case, Reason, RequestedTime, Verdict }
-import ./names { ClientId, CustomerId, Purpose }
+import ./names { ClientId, CustomerId, Purpose, RequestId }
 import ./policy { Policy, Terms }
 import ./protocol { Answer, Blockage, Call, Clearance, Problem, Request }
-import ./state { Receipt, State }
+import ./state { CustomerKey, Receipt, State }
 import ./whereabouts { Whereabouts }
 
 // How far ahead of the server's clock a console's is expected to be, at worst.
@@ -27,6 +27,54 @@ fn Client.terms(self, purpose: Purpose) -> Terms fails Problem {
 
 // Carries out a request, unless it's a retransmission of one that has been carried out already.
 pub fn apply_once(edit state: State, client: Client, request: Request, now: Moment) -> Answer {
+  spec key = (client.id, request.customer)
+  spec earlier = (old state).receipts.row((client.id, request.id))
+
+  // A request that's refused changes nothing, and nor does one whose id has been used.
+  claim if fails or earlier is not none { identical(state, old state) }
+
+  // Any other uses up its id.
+  claim if succeeds and earlier is none {
+    state.receipts.differs_only_at(old state.receipts, (client.id, request.id))
+      and state.receipts.row((client.id, request.id)) is some(saved)
+      and saved.request_json == json.encode(request)
+      and saved.at == now
+      and saved.answer == result
+  }
+
+  // A new dial is allowed exactly when no reason applies, and only then saves an attempt.
+  claim if earlier is none and request.action is :dial(call) {
+    if facts_of(old state, client.policy, key, call) is some(facts) {
+      succeeds
+        and facts.answer_dial(result, now)
+        and counts_if_allowed(old state, state, key, request.id, result)
+    } else {
+      fails Problem { error: :unknown_purpose, .. }
+    }
+  }
+
+  // A retransmission gets the first answer, unless it's a dial that's too old or no longer welcome.
+  claim if earlier is some(first) {
+    if first.request_json != json.encode(request) {
+      fails Problem { error: :id_reused, .. }
+    } else if request.action is :dial(_) and not (first.at - 1m <= now <= first.at + 1m) {
+      fails Problem { error: :expired, .. }
+    } else if request.action is :dial(call) and first.answer is :allowed(_) {
+      if facts_of(old state, client.policy, key, call) is some(facts) {
+        succeeds
+          and if facts.allow_but_for_limits(now) {
+            result == first.answer
+          } else {
+            result is :blocked(blockage) and facts.explain(blockage, now)
+          }
+      } else {
+        fails Problem { error: :unknown_purpose, .. }
+      }
+    } else {
+      succeeds and result == first.answer
+    }
+  }
+
   request_json = json.encode(request)
   if state.receipts.get((client.id, request.id)) is some(receipt) {
     if receipt.request_json != request_json {
@@ -45,12 +93,7 @@ pub fn apply_once(edit state: State, client: Client, request: Request, now: Mome
 fn apply(edit state: State, client: Client, request: Request, now: Moment) -> Answer {
   key = (client.id, request.customer)
   match request.action {
-    :dial(call) => {
-      verdict = decision.decide(gather_case(state, client, request.customer, call), now)
-      if not verdict.reasons.is_empty() { return blocked(verdict) }
-      state.add_attempt(key, request.id, call.number, now)
-      return :allowed(Clearance { next: now })
-    }
+    :dial(call) => return dial(edit state, client, request, call, now)
     :check(call) => return check(state, client, request.customer, call, now)
     :grant(grant) => {
       _ = client.terms(grant.purpose)
@@ -99,6 +142,34 @@ fn apply(edit state: State, client: Client, request: Request, now: Moment) -> An
 fn check_is_past(at: Moment, now: Moment) fails Problem {
   if at >= now + 1ms {
     fail Problem { error: :future_time, detail: "the server's clock reads {now}" }
+  }
+}
+
+fn dial(edit state: State, client: Client, request: Request, call: Call, now: Moment) -> Answer {
+  spec key = (client.id, request.customer)
+  claim if facts_of(old state, client.policy, key, call) is some(facts) {
+    succeeds
+      and facts.answer_dial(result, now)
+      and counts_if_allowed(old state, state, key, request.id, result)
+  }
+
+  verdict = decision.decide(gather_case(state, client, request.customer, call), now)
+  if not verdict.reasons.is_empty() { return blocked(verdict) }
+  state.add_attempt((client.id, request.customer), request.id, call.number, now)
+  :allowed(Clearance { next: now })
+}
+
+spec fn counts_if_allowed(
+  before: State,
+  after: State,
+  key: CustomerKey,
+  id: RequestId,
+  answer: Answer,
+) -> Bool {
+  if answer is :allowed(clearance) {
+    after.has_one_more_attempt(before, key, id, clearance.next)
+  } else {
+    after.has_attempts_of(before)
   }
 }
 

@@ -7,7 +7,7 @@ import ./consent
 import ./decision { Case, Reason }
 import ./hours
 import ./policy { Policy, Terms }
-import ./protocol { Blockage, Call }
+import ./protocol { Answer, Blockage, Call }
 import ./state { Customer, CustomerKey, State }
 
 pub spec data Facts {
@@ -66,6 +66,10 @@ pub spec fn Facts.allow(self, at: Moment) -> Bool {
   every reason: Reason { not @has_reason(reason, at) }
 }
 
+pub spec fn Facts.allow_but_for_limits(self, at: Moment) -> Bool {
+  every reason: Reason { reason is :attempt_limit or not @has_reason(reason, at) }
+}
+
 // It names each reason that applies, once. Its `next` is the first moment at which none does.
 pub spec fn Facts.explain(self, blockage: Blockage, now: Moment) -> Bool {
   not @allow(now)
@@ -76,6 +80,14 @@ pub spec fn Facts.explain(self, blockage: Blockage, now: Moment) -> Bool {
     and every at: Moment {
       if now <= at < (blockage.next else now + 400 * 24h) { not @allow(at) }
     }
+}
+
+pub spec fn Facts.answer_dial(self, answer: Answer, now: Moment) -> Bool {
+  match answer {
+    :allowed(clearance) => @allow(now) and clearance.next == now
+    :blocked(blockage) => @explain(blockage, now)
+    else => false
+  }
 }
 
 // ## Why a gathered Case has the same reasons

@@ -87,3 +87,20 @@ pub fn State.add_attempt(
 ) {
   @attempts.insert((key.0, key.1, at, id), Attempt { number })
 }
+
+// ## How a claim says what a request has changed
+
+pub spec fn State.has_attempts_of(self, was: State) -> Bool { identical(@attempts, was.attempts) }
+
+pub spec fn State.has_one_more_attempt(
+  self,
+  was: State,
+  key: CustomerKey,
+  id: RequestId,
+  at: Moment,
+) -> Bool {
+  added = (key.0, key.1, at, id)
+  @attempts.differs_only_at(was.attempts, added)
+    and was.attempts.row(added) is none
+    and @attempts.row(added) is not none
+}
