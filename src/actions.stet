@@ -9,6 +9,7 @@ import ./decision { Case, Reason, RequestedTime, Verdict }
 import ./names { ClientId, CustomerId, Purpose, RequestId }
 import ./policy { Policy, Terms }
 import ./protocol { Answer, Blockage, Call, Clearance, Problem, Request }
+import ./reports
 import ./state { CustomerKey, Receipt, State }
 import ./whereabouts { Whereabouts }
 
@@ -50,6 +51,39 @@ pub fn apply_once(edit state: State, client: Client, request: Request, now: Mome
         and counts_if_allowed(old state, state, key, request.id, result)
     } else {
       fails Problem { error: :unknown_purpose, .. }
+    }
+  }
+
+  // A new report is recorded unless there's cause to refuse it. Only an attempt counts as one.
+  claim if earlier is none and request.action is not :dial(_) | :check(_) {
+    if reports.refusal(client.policy, request.action, now) is some(code) {
+      fails problem and problem.error == code
+    } else if request.action is :attempt(attempt) {
+      succeeds
+        and result is :recorded
+        and state.has_one_more_attempt(old state, key, request.id, attempt.at)
+    } else {
+      succeeds and result is :recorded and state.has_attempts_of(old state)
+    }
+  }
+
+  // Each part of the customer's record is set by its own kind of report, and by no other request.
+  spec was = (old state).saved_customer(key)
+  claim if succeeds and earlier is none {
+    reports.sets_consent(was, state.saved_customer(key), request.action, now)
+      and reports.sets_zones(was, state.saved_customer(key), request.action)
+      and reports.sets_requested_time(was, state.saved_customer(key), request.action)
+  }
+
+  // Whatever the server's clock reads, my withdrawal stops calls unless I gave consent after it.
+  claim if succeeds and earlier is none and request.action is :withdraw(withdrawal) {
+    every purpose: Purpose {
+      if (withdrawal.purpose else purpose) == purpose {
+        consent.standing(state.saved_customer(key).consent, purpose) is :withdrawn
+          or any said in was.consent {
+            said is :grant(named, at) and named == purpose and at > withdrawal.at
+          }
+      }
     }
   }
 

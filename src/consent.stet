@@ -75,14 +75,35 @@ fn Statement.supersedes(self, other: Statement) -> Bool {
   }
 }
 
+// Whether a history has this statement, or one that says the same and no earlier. It's what checks
+// `record`, so it mustn't call `supersedes`.
+pub fn remembers(history: [Statement], said: Statement) -> Bool {
+  match said {
+    :grant(purpose, at) =>
+      history.any(kept => kept is :grant(named, time) and named == purpose and time >= at)
+    :withdrawal(scope, at) =>
+      history.any(kept => kept is :withdrawal(named, time) and named == scope and time >= at)
+  }
+}
+
+// Nothing is made up, and a statement is dropped only for one that says the same, no earlier.
+pub spec fn summarizes(kept: [Statement], whole: [Statement]) -> Bool {
+  every said in kept { whole.has(said) } and every said in whole { remembers(kept, said) }
+}
+
+pub proof fn a_summary_has_the_same_standing(
+  kept: [Statement],
+  whole: [Statement],
+  purpose: Purpose,
+) {
+  require summarizes(kept, whole)
+  claim standing(kept, purpose) == standing(whole, purpose)
+}
+
 // Adds a statement, and keeps only the newest grant and withdrawal for each purpose. A history then
 // needs no quota, which could refuse a withdrawal.
 pub fn record(edit history: List<Statement>, take statement: Statement) {
-  // Nothing is made up, and a statement is dropped only for one that says the same, no earlier.
-  claim every kept in history { kept == statement or (old history).has(kept) }
-  claim every said in old history + [statement] {
-    any kept in history { kept.supersedes(said) }
-  }
+  claim summarizes(history, old history + [statement])
 
   // Once I withdraw, only a newer grant for that purpose lets anyone call me.
   claim every purpose: Purpose {

@@ -1,0 +1,74 @@
+// When each kind of report is refused, and what it does to a customer's record. Only claims use
+// this.
+import ./consent { Statement }
+import ./policy { Policy }
+import ./protocol { Action, ErrorCode }
+import ./state { Customer }
+
+pub spec fn refusal(policy: Policy, action: Action, now: Moment) -> ErrorCode? {
+  match action {
+    :grant(grant) => if policy.purposes.has(grant.purpose) {
+      refusal_of_time(grant.at, now)
+    } else {
+      :unknown_purpose
+    }
+    :withdraw(withdrawal) => {
+      if withdrawal.purpose is some(purpose) and not policy.purposes.has(purpose) {
+        :unknown_purpose
+      } else {
+        none
+      }
+    }
+    :attempt(attempt) => refusal_of_time(attempt.at, now)
+    :zones(report) => refusal_of_time(report.at, now)
+    :callback(callback) => refusal_of_time(callback.at, now)
+    :cancel_callback(cancellation) => refusal_of_time(cancellation.at, now)
+    :dial(_) | :check(_) => none
+  }
+}
+
+spec fn refusal_of_time(at: Moment, now: Moment) -> ErrorCode? {
+  if at >= now + 1ms { :future_time } else { none }
+}
+
+pub spec fn sets_consent(before: Customer, after: Customer, action: Action, now: Moment) -> Bool {
+  match action {
+    :grant(grant) =>
+      consent.summarizes(after.consent, before.consent + [Statement.grant(grant.purpose, grant.at)])
+    :withdraw(withdrawal) => {
+      at = consent.withdrawal_time(before.consent, withdrawal.at, now + 5m)
+      consent.summarizes(
+        after.consent,
+        before.consent + [Statement.withdrawal(withdrawal.purpose, at)],
+      )
+    }
+    else => after.consent == before.consent
+  }
+}
+
+pub spec fn sets_zones(before: Customer, after: Customer, action: Action) -> Bool {
+  saved = after.whereabouts
+  if action is :zones(report) and before.whereabouts.at <= report.at {
+    saved.at == report.at
+      and saved.value.zones == report.zones
+      and saved.value.is_confirmed == report.confirmed
+  } else {
+    saved == before.whereabouts
+  }
+}
+
+pub spec fn sets_requested_time(before: Customer, after: Customer, action: Action) -> Bool {
+  saved = after.requested_time
+  match action {
+    :callback(callback) if before.requested_time.at <= callback.at => {
+      saved.at == callback.at
+        and saved.value is some(time)
+        and time.from == callback.from
+        and time.until == callback.until
+    }
+    :cancel_callback(cancellation) if before.requested_time.at <= cancellation.at => {
+      saved.at == cancellation.at and saved.value is none
+    }
+    else => saved == before.requested_time
+  }
+}
