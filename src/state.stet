@@ -47,18 +47,45 @@ pub type State {
 pub State is store.Tables
 
 pub State is saved_state.Stored {
+  // These are proved for every request, and checked on every write too.
   fn rules(before: State, after: State, edit tx: saved_state.Tx) {
     attempts_are_kept = after.attempts.all_old_rows(before.attempts, _ => false)
-    tx.guard_rule("an attempt is never changed or removed", attempts_are_kept)
+    kept_attempts = tx.keeps_rule("an attempt is never changed or removed", attempts_are_kept)
+    proved require kept_attempts
 
     receipts_are_kept = after.receipts.all_old_rows(before.receipts, _ => false)
-    tx.guard_rule("a receipt is never changed or removed", receipts_are_kept)
+    kept_receipts = tx.keeps_rule("a receipt is never changed or removed", receipts_are_kept)
+    proved require kept_receipts
 
     is_counted_once = after.attempts.all_changes(before.attempts, ((client, _, _, id), _, _) => {
       after.receipts.has((client, id)) and not before.receipts.has((client, id))
     })
 
-    tx.guard_rule("an attempt is counted only along with its request's receipt", is_counted_once)
+    kept_count =
+      tx.keeps_rule("an attempt is counted only along with its request's receipt", is_counted_once)
+    proved require kept_count
+
+    consent_is_kept = after.customers.all_changes(before.customers, (_, old_row, new_row) => {
+      was = old_row else return true
+      new_row is some(row) and was.consent.all(said => consent.remembers(row.consent, said))
+    })
+
+    kept_consent = tx.keeps_rule(
+      "a grant or a withdrawal is only replaced by a later one like it",
+      consent_is_kept,
+    )
+    proved require kept_consent
+
+    reports_move_on = after.customers.all_changes(before.customers, (_, old_row, new_row) => {
+      was = old_row else return true
+      new_row is some(row)
+        and was.whereabouts.at <= row.whereabouts.at
+        and was.requested_time.at <= row.requested_time.at
+    })
+
+    kept_reports =
+      tx.keeps_rule("zones and requested times never give way to older ones", reports_move_on)
+    proved require kept_reports
   }
 }
 

@@ -1,0 +1,82 @@
+// No request breaks a rule in `State.rules`, so only these tests would notice if one were weakened.
+
+const ann: CustomerKey = ("acme", "ann")
+const number: PhoneNumber = "+442079460000"
+
+fn at(seconds: Int) -> Moment { Moment.from_seconds(seconds) }
+
+fn receipt(seconds: Int) -> Receipt {
+  Receipt { request_json: "", at: at(seconds), answer: :recorded }
+}
+
+// Makes a change to a State that has one of everything, and returns the rule that refuses it.
+fn rule_broken_by(change: fn(edit State)) -> Text? {
+  var before = State {}
+  before.receipts.put(("acme", "1"), receipt(5))
+  before.add_attempt(ann, "1", number, at(5))
+  before.edit_customer(ann, it => {
+    it.consent = [:grant("sales", at(4)), :withdrawal(none, at(5))]
+    it.whereabouts.at = at(5)
+    it.requested_time.at = at(5)
+  })
+
+  var after = copy before, tx = saved_state.fake_tx("", at(9))
+  change(edit after)
+  saved_state.run_rules(before, after, edit tx)
+  "{(try tx.broken_rule).text()}"
+}
+
+fn rule_broken_by_edit(change: fn(edit Customer)) -> Text? {
+  rule_broken_by(state => state.edit_customer(ann, it => change(edit it)))
+}
+
+test "a withdrawal can't be lost, backdated, narrowed or turned into a grant" {
+  rule = "a grant or a withdrawal is only replaced by a later one like it"
+  expect rule_broken_by(state => state.customers.remove(ann)) == rule
+  expect rule_broken_by_edit(it => it.consent.truncate(1)) == rule
+  expect rule_broken_by_edit(it => it.consent[1] = :withdrawal(none, at(3))) == rule
+  expect rule_broken_by_edit(it => it.consent[1] = :withdrawal("sales", at(6))) == rule
+  expect rule_broken_by_edit(it => it.consent[1] = :grant("sales", at(6))) == rule
+  expect rule_broken_by_edit(it => it.consent[1] = :withdrawal(none, at(6))) is none
+}
+
+test "a grant can't be backdated or moved to another purpose" {
+  rule = "a grant or a withdrawal is only replaced by a later one like it"
+  expect rule_broken_by_edit(it => it.consent[0] = :grant("sales", at(3))) == rule
+  expect rule_broken_by_edit(it => it.consent[0] = :grant("support", at(6))) == rule
+  expect rule_broken_by_edit(it => it.consent[0] = :grant("sales", at(6))) is none
+}
+
+test "a report can't be replaced by an older one" {
+  rule = "zones and requested times never give way to older ones"
+  expect rule_broken_by_edit(it => it.whereabouts.at = at(4)) == rule
+  expect rule_broken_by_edit(it => it.requested_time.at = at(4)) == rule
+  expect rule_broken_by_edit(it => it.requested_time.at = at(6)) is none
+}
+
+test "an attempt can't be changed or removed" {
+  rule = "an attempt is never changed or removed"
+  key: AttemptKey = ("acme", "ann", at(5), "1")
+  expect rule_broken_by(state => state.attempts.remove(key)) == rule
+  expect rule_broken_by(state => state.attempts.put(key, Attempt { number: "+12125550100" }))
+    == rule
+}
+
+test "a receipt can't be changed or removed" {
+  rule = "a receipt is never changed or removed"
+  expect rule_broken_by(state => state.receipts.remove(("acme", "1"))) == rule
+  expect rule_broken_by(state => state.receipts.put(("acme", "1"), receipt(6))) == rule
+}
+
+test "an attempt needs a new receipt of its own client's" {
+  rule = "an attempt is counted only along with its request's receipt"
+  expect rule_broken_by(state => state.add_attempt(ann, "1", number, at(6))) == rule
+  for client in ["acme", "globex"] {
+    broken = rule_broken_by(state => {
+      state.add_attempt(ann, "2", number, at(6))
+      state.receipts.put((client, "2"), receipt(6))
+    })
+
+    expect broken == if client == "acme" { none } else { rule }
+  }
+}
