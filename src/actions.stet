@@ -2,7 +2,7 @@
 import json
 import tzdata
 import zone { Zone }
-import ./attempts
+import ./attempts { NewestFirst }
 import ./conditions { facts_of }
 import ./consent
 import ./decision { Case, Reason, RequestedTime, Verdict }
@@ -10,7 +10,7 @@ import ./names { ClientId, CustomerId, Purpose, RequestId }
 import ./policy { Policy, Terms }
 import ./protocol { Answer, Blockage, Call, Clearance, Problem, Request }
 import ./reports
-import ./state { CustomerKey, Receipt, State }
+import ./state { Customer, CustomerKey, Receipt, State }
 import ./whereabouts { Whereabouts }
 
 // How far ahead of the server's clock a console's is expected to be, at worst.
@@ -43,11 +43,15 @@ pub fn apply_once(edit state: State, client: Client, request: Request, now: Mome
       and saved.answer == result
   }
 
+  // It leaves alone every other customer, and all that belongs to another client.
+  claim every other: CustomerKey { other == key or state.agrees_on_customer(old state, other) }
+  claim every other: ClientId { other == client.id or state.agrees_with(old state, other) }
+
   // A new dial is allowed exactly when no reason applies, and only then saves an attempt.
   claim if earlier is none and request.action is :dial(call) {
     if facts_of(old state, client.policy, key, call) is some(facts) {
       succeeds
-        and facts.answer_dial(result, now)
+        and facts.justify_dial(result, now)
         and counts_if_allowed(old state, state, key, request.id, result)
     } else {
       fails Problem { error: :unknown_purpose, .. }
@@ -95,12 +99,7 @@ pub fn apply_once(edit state: State, client: Client, request: Request, now: Mome
       fails Problem { error: :expired, .. }
     } else if request.action is :dial(call) and first.answer is :allowed(_) {
       if facts_of(old state, client.policy, key, call) is some(facts) {
-        succeeds
-          and if facts.allow_but_for_limits(now) {
-            result == first.answer
-          } else {
-            result is :blocked(blockage) and facts.explain(blockage, now)
-          }
+        succeeds and facts.justify_repeat(result, first.answer, now)
       } else {
         fails Problem { error: :unknown_purpose, .. }
       }
@@ -183,7 +182,7 @@ fn dial(edit state: State, client: Client, request: Request, call: Call, now: Mo
   spec key = (client.id, request.customer)
   claim if facts_of(old state, client.policy, key, call) is some(facts) {
     succeeds
-      and facts.answer_dial(result, now)
+      and facts.justify_dial(result, now)
       and counts_if_allowed(old state, state, key, request.id, result)
   }
 
@@ -239,6 +238,11 @@ fn repeat_dial(
   receipt: Receipt,
   now: Moment,
 ) -> Answer {
+  claim if succeeds and receipt.answer is :allowed(_) {
+    facts_of(state, client.policy, (client.id, customer), call) is some(facts)
+      and facts.justify_repeat(result, receipt.answer, now)
+  }
+
   if (now - receipt.at).abs() > repeat_period {
     fail Problem { error: :expired, detail: "ask again with a new id" }
   }
@@ -264,26 +268,58 @@ fn gather_case(state: State, client: Client, customer_id: CustomerId, call: Call
     fails Problem { error: :unknown_purpose, .. }
   }
 
+  // It depends on no rows but this customer's.
+  claim if client.terms(call.purpose) fails problem { fails problem }
+  claim if client.terms(call.purpose) returns terms {
+    succeeds
+      and identical(
+        result,
+        build_case(
+          client.policy,
+          terms,
+          state.saved_customer((client.id, customer_id)),
+          call,
+          result.past_attempts,
+        ),
+      )
+      and result.past_attempts == state.attempt_times((client.id, customer_id))
+        .first_items(attempts.needed_for(terms.limits()))
+  }
+
   terms = client.terms(call.purpose)
   key = (client.id, customer_id)
   customer = state.customer(key)
-  zone_names = customer.whereabouts.value.candidates(client.policy.zones_of_number(call.number))
-  limits = terms.limits()
-  case = Case {
+  past = state.newest_attempts(key, attempts.needed_for(terms.limits()))
+  case = build_case(client.policy, terms, customer, call, past)
+
+  spec facts = facts_of(state, client.policy, key, call) else never
+  proof conditions.zones_agree(
+    facts,
+    case,
+    customer.whereabouts.value.candidates(client.policy.zones_of_number(call.number)),
+  )
+  proof conditions.limits_agree(facts, case)
+  case
+}
+
+fn build_case(
+  policy: Policy,
+  terms: Terms,
+  customer: Customer,
+  call: Call,
+  take past_attempts: NewestFirst,
+) -> Case {
+  zone_names = customer.whereabouts.value.candidates(policy.zones_of_number(call.number))
+  Case {
     needs_consent: terms.needs_consent,
     standing: consent.standing(customer.consent, call.purpose),
     windows: terms.windows(),
     zones: load_zones(zone_names),
-    limits,
-    past_attempts: state.newest_attempts(key, attempts.needed_for(limits)),
+    limits: terms.limits(),
+    past_attempts,
     requested: customer.requested_time.value,
     may_call_after_requested_time: terms.may_call_after_requested_time,
   }
-
-  spec facts = facts_of(state, client.policy, key, call) else never
-  proof conditions.zones_agree(facts, case, zone_names)
-  proof conditions.limits_agree(facts, case)
-  case
 }
 
 // A saved name could be dropped from a later zone database. The customer's zone is then unknown, so

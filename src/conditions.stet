@@ -66,10 +66,6 @@ pub spec fn Facts.allow(self, at: Moment) -> Bool {
   every reason: Reason { not @has_reason(reason, at) }
 }
 
-pub spec fn Facts.allow_but_for_limits(self, at: Moment) -> Bool {
-  every reason: Reason { reason is :attempt_limit or not @has_reason(reason, at) }
-}
-
 // It names each reason that applies, once. Its `next` is the first moment at which none does.
 pub spec fn Facts.explain(self, blockage: Blockage, now: Moment) -> Bool {
   not @allow(now)
@@ -82,11 +78,20 @@ pub spec fn Facts.explain(self, blockage: Blockage, now: Moment) -> Bool {
     }
 }
 
-pub spec fn Facts.answer_dial(self, answer: Answer, now: Moment) -> Bool {
+pub spec fn Facts.justify_dial(self, answer: Answer, now: Moment) -> Bool {
   match answer {
     :allowed(clearance) => @allow(now) and clearance.next == now
     :blocked(blockage) => @explain(blockage, now)
     else => false
+  }
+}
+
+// A permission that was counted is repeated unless there's a reason other than the limits.
+pub spec fn Facts.justify_repeat(self, answer: Answer, permission: Answer, now: Moment) -> Bool {
+  if every reason: Reason { reason is :attempt_limit or not @has_reason(reason, now) } {
+    answer == permission
+  } else {
+    answer is :blocked(blockage) and @explain(blockage, now)
   }
 }
 
@@ -129,14 +134,5 @@ pub proof fn limits_agree(facts: Facts, case: Case) {
 
   claim every at: Moment {
     decision.applies(:attempt_limit, case, at) == facts.has_reason(:attempt_limit, at)
-  }
-
-  prove every at: Moment {
-    every limit in case.limits {
-      attempts.has_room(limit, case.past_attempts, at)
-        == attempts.has_room(limit, facts.attempts, at)
-    }
-  } by {
-    attempts.older_ones_change_nothing(limit, case.past_attempts, facts.attempts, at)
   }
 }

@@ -12,6 +12,7 @@ import server/saved_state
 import server/saved_state_disk
 import ./envelope { Keyring }
 import ./policy { Policies }
+import ./privacy
 import ./state { database }
 import ./talk { Clients }
 

@@ -23,7 +23,7 @@ pub spec fn State.attempt_times(self, key: CustomerKey) -> [Moment] {
 
 pub fn State.newest_attempts(self, key: CustomerKey, count: Int) -> NewestFirst {
   claim result.is_prefix_of(@attempt_times(key))
-  claim result.size >= min(count, @attempt_times(key).size)
+  claim result.size == min(max(count, 0), @attempt_times(key).size)
 
   keys = @attempts.all().under(key).reversed().limit(count).keys()
 
@@ -38,6 +38,13 @@ pub fn State.newest_attempts(self, key: CustomerKey, count: Int) -> NewestFirst 
 
   proof is_prefix_if_none_is_skipped(keys, @attempt_keys(key))
   keys.map(((_, _, at, _)) => at)
+}
+
+pub proof fn same_rows_give_same_times(a: State, b: State, key: CustomerKey) {
+  require a.agrees_on_customer(b, key)
+  claim a.attempt_times(key) == b.attempt_times(key)
+
+  is_prefix_if_none_is_skipped(a.attempt_keys(key), b.attempt_keys(key))
 }
 
 spec fn is_descending(keys: [AttemptKey]) -> Bool {

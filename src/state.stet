@@ -131,3 +131,19 @@ pub spec fn State.has_one_more_attempt(
     and was.attempts.row(added) is none
     and @attempts.row(added) is not none
 }
+
+// Whether one client's rows are the same in both. A new table has to be added here.
+pub spec fn State.agrees_with(self, other: State, client: ClientId) -> Bool {
+  every customer: CustomerId { @agrees_on_customer(other, (client, customer)) }
+    and every id: RequestId {
+      identical(@receipts.row((client, id)), other.receipts.row((client, id)))
+    }
+}
+
+pub spec fn State.agrees_on_customer(self, other: State, key: CustomerKey) -> Bool {
+  identical(@customers.row(key), other.customers.row(key)) and every attempt: AttemptKey {
+    if attempt.0 == key.0 and attempt.1 == key.1 {
+      identical(@attempts.row(attempt), other.attempts.row(attempt))
+    }
+  }
+}
