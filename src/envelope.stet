@@ -41,7 +41,24 @@ pub type Signed {
   signature: List<u8>,
 }
 
+spec fn carries(datagram: [u8], signed: Signed) -> Bool {
+  start = signed.client.size + 1
+  end = datagram.size - signed.body.size - 1
+  start <= end
+    and datagram == signed.client.bytes + [' '] + datagram[start..end] + [' '] + signed.body
+    and codec.from_hex(datagram[start..end]) == some(signed.signature)
+}
+
 pub fn Keyring.open(self, datagram: [u8]) -> Signed? {
+  // The body that's let in was signed with the key of the client that it's let in for.
+  claim if result is some(signed) {
+    @keys.get(signed.client) is some(key)
+      and signed.key == key
+      and carries(datagram, signed)
+      and sha256.hmac(key, concat(["request {signed.client} ", signed.body]))
+        .matches(signed.signature)
+  }
+
   (name, rest) = datagram.cut(' ')
   (hex, after_signature) = (try rest).cut(' ')
   body = try after_signature

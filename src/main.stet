@@ -10,11 +10,17 @@ import tasks
 import server/config
 import server/saved_state
 import server/saved_state_disk
+import server/store
 import ./envelope { Keyring }
 import ./policy { Policies }
 import ./privacy
 import ./state { database }
 import ./talk { Clients }
+
+// The records are only reached by way of a datagram whose signature has been checked.
+claim never uses saved_state.Database.change except [talk.run]
+claim never uses store.read_state except [talk.run]
+claim never uses talk.run except [talk.handle_datagram]
 
 data Options is cli.Cli {
   listen: net.Address,  // where consoles send their requests

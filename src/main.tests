@@ -223,6 +223,16 @@ test "a datagram that its client didn't sign gets no reply" {
   })
 }
 
+test "a datagram may have 8,192 bytes, and a longer one gets no reply and changes nothing" {
+  with_server(() => {
+    body = `{"id":"1","customer":"ann","action":` + grant("support") + "}"
+    room = 8_192 - "acme {sign("any key", "")} ".size
+    expect desk.send_body(body.pad_end(room + 1)) == ""
+    expect summary(desk.send("2", check(london))) == "consent_missing, never"
+    expect desk.send_body(body.pad_end(room)) == recorded
+  })
+}
+
 test "the server stops cleanly" {
   with_server(() => {
     since = checkpoint()

@@ -42,6 +42,21 @@ fn next_datagram(socket: net.Socket) -> tasks.Next<Datagram> {
 }
 
 fn handle_datagram(socket: net.Socket, clients: Clients, datagram: Datagram) {
+  // A request is answered only as the client that signed it, and under that client's policy.
+  claim before run(client, request) {
+    last Keyring.open(keyring, bytes) returned some(signed)
+      and identical(keyring, clients.keyring)
+      and bytes == datagram.bytes
+      and client.id == signed.client
+      and clients.policies.get(signed.client) is some(policy)
+      and identical(client.policy, policy)
+      and last protocol.parse(body) returned parsed
+      and body == signed.body
+      and identical(parsed, request)
+  }
+
+  claim before Udp.reply(_, _, _) { last Keyring.open returned some(_) }
+
   // A stranger gets no reply, so the server can't be made to flood a forged sender with errors.
   signed = clients.keyring.open(datagram.bytes) else return
   policy = clients.policies.get(signed.client) else panic("a client has no policy")
@@ -64,6 +79,14 @@ fn respond(client: Client, body: [u8]) -> Answer {
 }
 
 fn run(client: Client, request: Request) -> Answer {
+  claim before actions.apply_once(_, by, asked, _) {
+    identical(by, client) and identical(asked, request)
+  }
+
+  claim before actions.check(_, by, customer, _, _) {
+    identical(by, client) and customer == request.customer
+  }
+
   // A check saves nothing, so it needn't wait in line with the writes.
   if request.action is :check(call) {
     now = Clock.now()
