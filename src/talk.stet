@@ -4,12 +4,13 @@ import json
 import net
 import tasks
 import server/rules
+import server/saved_state
 import server/store
 import ./actions { Client }
 import ./envelope { Keyring }
 import ./policy { Policies }
 import ./protocol { Answer, Problem, Request }
-import ./state { database }
+import ./state { State, database }
 
 const max_datagram_size = 8_192
 const max_requests_at_once = 256
@@ -83,8 +84,13 @@ fn run(client: Client, request: Request) -> Answer {
     identical(by, client) and identical(asked, request)
   }
 
-  claim before actions.check(_, by, customer, _, _) {
-    identical(by, client) and customer == request.customer
+  claim before actions.check(_, by, customer, asked, _) {
+    identical(by, client) and customer == request.customer and request.action == :check(asked)
+  }
+
+  // A write is only answered with the result of a change that the store has confirmed.
+  claim if succeeds and request.action is not :check(_) {
+    any saved_state.Database<State>.change<Answer>(_, _, _) returned saved { saved == result }
   }
 
   // A check saves nothing, so it needn't wait in line with the writes.
