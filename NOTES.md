@@ -14,6 +14,8 @@ SPEC.md is a short brief. These are the readings that were chosen, for the owner
 - **Do clients share what is known of a customer?** No. Consent, zones, attempts and requested times
   all belong to one client, so two clients may each call the same person up to their own limits.
 - **How does a client supply its policy?** In a file that the operator gives the server at startup.
+- **What if a console's clock is a little ahead?** Its reports get `future_time`, apart from
+  withdrawals, and it has to send them again. Until it does, a requested time or an attempt isn't known.
 
 ## Rules that must always hold
 1. Once I withdraw my consent, I'm not called until I give it again.
@@ -41,5 +43,6 @@ SPEC.md is a short brief. These are the readings that were chosen, for the owner
   stands. If they tie, the one that arrived last does.
 - A retransmitted dial that was blocked gets the same reply. One that was allowed is checked again
   against everything but the limits, so it's blocked if, say, consent has been withdrawn since. Its
-  attempt stays counted.
+  attempt stays counted, so those reasons may then include `attempt_limit`, as a new dial's would.
+- A report isn't from the future if its `at` is within the server's current millisecond.
 - A `check`, and a request that's refused with an error, doesn't use up its id.

@@ -80,23 +80,43 @@ The errors are `malformed`, `unknown_purpose`, `future_time` (`at` is ahead of t
 decided, so ask with a new id) and `unavailable` (the store failed, so send the same request again).
 
 ## What's proved, and what's tested
-These are **proved** of the functions that decide, for any facts that they're given:
-- Consent stands withdrawn exactly when a withdrawal has no strictly newer grant for that purpose.
-  Recording any other statement never lifts it, and silence never counts as consent.
-- A decision has no blocking reasons exactly when consent is in order, there's a candidate zone, every
-  candidate is within hours, every limit has room, and the requested time permits the call.
-- A call that has room under a limit takes no stretch of that length over the limit.
-- The next moment meets all those conditions, and no earlier one does, even across clock changes. If
-  none is given, no moment in the next 400 days meets them.
-- The candidate zones are the customer's recorded ones, and the number's unless those are confirmed.
+These are **proved** of the answer to one request, for any policy, saved records and time:
+- **Permission.** A new `dial` is `allowed`, and a `check` is `clear`, exactly when consent is in order,
+  there's a candidate zone, every candidate is within hours, every limit has room, and the requested
+  time permits the call. Otherwise every reason that applies is named once, and no other is.
+- **The next moment** meets all those conditions, and no earlier one does, even across clock changes.
+  If none is given, no moment in the next 400 days meets them.
+- **Consent** stands withdrawn exactly when a withdrawal has no strictly newer grant for that purpose,
+  and silence never counts as consent. Whatever the server's clock reads, a withdrawal blocks calls
+  when it's recorded, unless a grant is dated after it. No other kind of request changes consent.
+- **Hours** are the policy's days and times, by each zone's own calendar and clock. The candidates are
+  the customer's recorded zones and, unless those are confirmed, those of the number's longest prefix.
+- **Attempts.** An allowed dial or a reported attempt saves exactly one, and nothing else saves any.
+  The limits hold over all of a customer's saved attempts, on any number, though only the newest are
+  read. A call that has room under a limit takes no stretch of that length over the limit.
+- **Reports** are recorded unless their purpose is unknown, their id has been used, or they're from the
+  future, which a withdrawal may be. The latest report of zones, or of a requested time, stands.
+- **Retransmissions** and refused requests change nothing. A retransmission gets the first answer, with
+  the reasons and `next` of that time, except that a dial expires after a minute, and one that was
+  allowed is blocked if any reason but the limits now applies.
+- **Clients are kept apart.** No answer or refusal depends on another client's records, and no request
+  changes them. A request is only carried out, or replied to, if its client's key signed it, and then
+  as that client and under its policy. This says nothing of timing, or of `unavailable`: clients share
+  a disk and a queue.
 
-These are **checked on every write**, which is refused if it breaks one: an attempt or a request's
-receipt is never changed or removed, and an attempt is counted only with the first copy of its request.
+These are **proved of every write, and also checked as it's made**: an attempt or a request's receipt
+is never changed or removed, an attempt is counted only with the first copy of its request, a grant or
+a withdrawal is only replaced by a later one like it, and no report gives way to an older one.
 
-The rest is **only tested**. That includes finding the right customer's records and newest attempts,
-reading policies and prefixes, working out a zone's local weekday and hour, which reasons are named,
-turning a decision into a reply, signatures, keeping clients apart, retransmissions, and agents who dial
-at once. Tests also crash the server, cut its power and break its disk during a dial and a withdrawal.
+The proofs cover requests that finish without a panic. They take the word of Stet's libraries for the
+store, the calendar, the zones' offsets and HMAC. Two requests count as the same if they encode to the
+same JSON.
+
+The rest is **only tested**. That includes reading keys, policies and requests, accepting a rightly
+signed datagram, writing and signing the reply, passing in the right time, agents who dial at once, and
+that what's confirmed survives a crash. Tests crash the server, cut its power and break its disk during
+a dial and a withdrawal. They also compare it with a plain model, over drawn runs of every kind of
+request from two clients, with retransmissions, restarts and a clock that jumps both ways.
 
 ## What it leaves out
 - Datagrams are signed but not encrypted, so run it on a private network.
@@ -107,3 +127,7 @@ at once. Tests also crash the server, cut its power and break its disk during a 
 In src/, `decision` combines the rules in `consent`, `hours` and `attempts`. `actions` gathers the
 facts from `policy`, `whereabouts` and `state`, and carries out each request. `talk`, `envelope` and
 `protocol` handle datagrams, and `names` checks the values in them.
+
+The main claims are on `actions.apply_once` and `actions.check`, in terms that `conditions` and
+`reports` define. `privacy` proves that answers reveal nothing of other clients. model.tests is the
+plain model, and runs.tests compares the server with it.
