@@ -59,6 +59,20 @@ test "a withdrawal outranks an earlier grant, even if the server's clock has bee
   })
 }
 
+test "a grant that's sent again doesn't lift the withdrawal that followed it" {
+  with_server(() => {
+    // The console's clock is ahead, or the server's is behind.
+    granted = Moment.from_ms(checkpoint().at) + each(10m, 8h, 26h)
+    consent = grant("fraud", at: "{granted}")
+    expect error_in(desk.send("1", consent)) == "future_time"
+    expect desk.send("2", withdraw("{granted + 1m}")) == recorded
+
+    move_clock(granted - Moment.from_ms(checkpoint().at))
+    expect desk.send("1", consent) == recorded
+    expect summary(desk.send("3", check(london, "fraud"))) == "consent_withdrawn, never"
+  })
+}
+
 test "the hour has to suit every zone that the number might be in" {
   with_server(() => {
     expect desk.send("1", grant("support")) == recorded
