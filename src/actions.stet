@@ -91,6 +91,15 @@ pub fn apply_once(edit state: State, client: Client, request: Request, now: Mome
     }
   }
 
+  // It keeps its date if the clocks are within two days, so an earlier grant that arrives late
+  // can't lift it either.
+  claim if succeeds and earlier is none and request.action is :withdraw(withdrawal) {
+    if withdrawal.at <= now + 48h {
+      said = consent.Statement.withdrawal(withdrawal.purpose, withdrawal.at)
+      consent.remembers(state.saved_customer(key).consent, said)
+    }
+  }
+
   // A retransmission gets the first answer, unless it's a dial that's too old or no longer welcome.
   claim if earlier is some(first) {
     if first.request_json != json.encode(request) {

@@ -133,7 +133,10 @@ fn History.consents(self, purpose: Purpose) -> Bool? {
         if named == purpose { grants.push(at) }
       }
       :withdraw(named, at) if (named else purpose) == purpose => {
-        withdrawals.push(min(at, max(entry.received + 5m, newest_grant)))
+        is_misdated = at > entry.received + 48h
+        withdrawals.push(
+          if is_misdated { min(at, max(entry.received + 5m, newest_grant)) } else { at }
+        )
       }
       else => {}
     }
