@@ -29,8 +29,9 @@ SPEC.md is a short brief. These are the readings that were chosen, for the owner
 
 ## Other rules that a user would notice
 - A withdrawal blocks calls as soon as it's recorded, even if it's dated in the future. It isn't
-  refused for that, but its date is taken to be at most five minutes ahead of the server's clock,
-  or that of the customer's newest grant if that's later, as when the clock has been set back.
+  refused for that. If it's up to two days ahead of the server's clock, it keeps its date, so consent
+  can't be renewed before then. A later date is cut to five minutes ahead, or to that of the
+  customer's newest grant if that's later.
 - A withdrawal that's dated before the newest grant doesn't block calls for that grant's purpose.
 - Consent is for a customer and a purpose, on all their numbers. A grant lifts a withdrawal of all
   purposes only for the purpose that it names.

@@ -88,7 +88,8 @@ These are **proved** of the answer to one request, for any policy, saved records
   If none is given, no moment in the next 400 days meets them.
 - **Consent** stands withdrawn exactly when a withdrawal has no strictly newer grant for that purpose,
   and silence never counts as consent. Whatever the server's clock reads, a withdrawal blocks calls
-  when it's recorded, unless a grant is dated after it. No other kind of request changes consent.
+  when it's recorded, unless a grant is dated after it. If it's dated no more than two days ahead of
+  that clock, only such a grant ever lifts it. No other kind of request changes consent.
 - **Hours** are the policy's days and times, by each zone's own calendar and clock. The candidates are
   the customer's recorded zones and, unless those are confirmed, those of the number's longest prefix.
 - **Attempts.** An allowed dial or a reported attempt saves exactly one, and nothing else saves any.

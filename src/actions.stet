@@ -13,9 +13,6 @@ import ./reports
 import ./state { Customer, CustomerKey, Receipt, State }
 import ./whereabouts { Whereabouts }
 
-// How far ahead of the server's clock a console's is expected to be, at worst.
-const max_clock_lead = 5m
-
 // How long a dial may be retransmitted. A later copy could be a second call under the old id.
 const repeat_period = 1m
 
@@ -148,7 +145,7 @@ fn apply(edit state: State, client: Client, request: Request, now: Moment) -> An
       if withdrawal.purpose is some(purpose) { _ = client.terms(purpose) }
 
       state.edit_customer(key, it => {
-        at = consent.withdrawal_time(it.consent, withdrawal.at, now + max_clock_lead)
+        at = consent.withdrawal_time(it.consent, withdrawal.at, now)
         consent.record(edit it.consent, :withdrawal(withdrawal.purpose, at))
       })
     }

@@ -1,6 +1,12 @@
 // What a customer has said about being called, and what follows from it.
 import ./names { Purpose }
 
+// How far ahead of the server's clock a console's may be, as when one is set to the wrong zone.
+const max_clock_lead = 48h
+
+// How far ahead of the server's clock a misdated withdrawal is put.
+const misdated_lead = 5m
+
 // Each has the time at which the customer said it, so the order of arrival doesn't matter.
 pub type Statement =
   | grant(purpose: Purpose, at: Moment)
@@ -46,19 +52,25 @@ pub fn standing(history: [Statement], purpose: Purpose) -> Standing {
   if history.any(said => said.grants(purpose)) { :granted } else { :unknown }
 }
 
-// The time to record for a withdrawal that's dated `stated`. A console's wrong clock mustn't let it
-// outrank years of later consent, so it's brought back to `limit`. But the wrong clock may be the
-// server's, so it's never brought back past a grant.
-pub fn withdrawal_time(history: [Statement], stated: Moment, limit: Moment) -> Moment {
-  claim min(stated, limit) <= result <= stated
-  claim result <= limit or any said in history { said is :grant(_, at) and result <= at }
+// The time to record for a withdrawal that's dated `stated`. A grant from the same console may
+// still be on its way, so the date is kept if a clock could be that far ahead. Any later one is a
+// mistake, which mustn't outrank years of new consent. It's brought back, but never past a grant.
+pub fn withdrawal_time(history: [Statement], stated: Moment, now: Moment) -> Moment {
+  claim if stated <= now + 48h {
+    result == stated
+  } else {
+    now + 5m <= result <= stated
+      and (result == now + 5m or any said in history { said is :grant(_, at) and result <= at })
+  }
 
-  // No clock lets a grant outrank a withdrawal that came after it.
+  // No clock lets a saved grant outrank a withdrawal that came after it.
   claim every said in history {
     if said is :grant(_, at) and at <= stated { at <= result }
   }
 
-  var latest = limit
+  if stated <= now + max_clock_lead { return stated }
+
+  var latest = now + misdated_lead
   for said in history {
     if said is :grant(_, at) { latest = max(latest, at) }
   }

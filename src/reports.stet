@@ -36,7 +36,7 @@ pub spec fn sets_consent(before: Customer, after: Customer, action: Action, now:
     :grant(grant) =>
       consent.summarizes(after.consent, before.consent + [Statement.grant(grant.purpose, grant.at)])
     :withdraw(withdrawal) => {
-      at = consent.withdrawal_time(before.consent, withdrawal.at, now + 5m)
+      at = consent.withdrawal_time(before.consent, withdrawal.at, now)
       consent.summarizes(
         after.consent,
         before.consent + [Statement.withdrawal(withdrawal.purpose, at)],
