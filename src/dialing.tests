@@ -5,7 +5,7 @@ import server/scenarios {
   checkpoint, move_clock, power_loss, send_sigterm, set_disk_fault, start, wait,
 }
 import ./console {
-  Desk, check, dial, error_in, grant, london, new_york, recorded, summary, withdraw,
+  Desk, attempt, check, dial, error_in, grant, london, new_york, recorded, summary, withdraw,
 }
 import ./main
 
@@ -90,6 +90,26 @@ test "setting the server's clock back doesn't free any attempts" {
     for id in ["1", "2"] { expect summary(dial_about_fraud(desk, id)) == "allowed" }
     move_clock(-3h)
     expect summary(dial_about_fraud(desk, "3")) == "attempt_limit, 03-01T10:00"
+  })
+}
+
+test "a dial at the very moment that it was told to wait for is allowed" {
+  with_server(() => {
+    for id in ["1", "2"] {
+      expect desk.send(id, attempt(london, "2027-03-01T08:30:00.000001Z")) == recorded
+    }
+
+    move_clock(next_in(dial_about_fraud(desk, "3")) - Clock.now())
+    expect summary(dial_about_fraud(desk, "4")) == "allowed"
+  })
+}
+
+test "a dial keeps to the hours as a check does, just after the clock is set back a little" {
+  with_server(() => {
+    expect desk.send("1", grant("support")) == recorded
+    move_clock(-50s)
+    expect summary(desk.send("2", check(london))) == "outside_hours, 03-01T09:00"
+    expect summary(desk.send("3", dial(london))) == "outside_hours, 03-01T09:00"
   })
 }
 
