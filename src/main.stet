@@ -16,11 +16,16 @@ import ./policy { Policies }
 import ./privacy
 import ./state { database }
 import ./talk { Clients }
+import ./actions
 
 // The records are only reached by way of a datagram whose signature has been checked.
 claim never uses saved_state.Database.change except [talk.run]
 claim never uses store.read_state except [talk.run]
 claim never uses talk.run except [talk.handle_datagram]
+
+// Every request is judged at exactly the time that the clock shows.
+claim never uses actions.apply_once except [talk.apply_now]
+claim never uses actions.check except [talk.apply_now, talk.check_now]
 
 data Options is cli.Cli {
   listen: net.Address,  // where consoles send their requests

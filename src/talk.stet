@@ -8,8 +8,9 @@ import server/saved_state
 import server/store
 import ./actions { Client }
 import ./envelope { Keyring }
+import ./names { CustomerId }
 import ./policy { Policies }
-import ./protocol { Answer, Problem, Request }
+import ./protocol { Answer, Call, Problem, Request }
 import ./state { State, database }
 
 const max_datagram_size = 8_192
@@ -95,15 +96,24 @@ fn run(client: Client, request: Request) -> Answer {
 
   // A check saves nothing, so it needn't wait in line with the writes.
   if request.action is :check(call) {
-    now = Clock.now()
-    return store.read_state(
-      database.state(),
-      state => actions.check(state, client, request.customer, call, now),
-    )
+    return check_now(database.state(), client, request.customer, call)
   }
 
   database.change(rules.no_caller(), (state, tx) => {
     if request.action is :withdraw(_) { tx.allow_when_full() }
-    actions.apply_once(edit state, client, request, tx.now)
+    apply_now(edit state, client, request, tx.now)
   })
+}
+
+fn check_now(saved: Frozen<State>, client: Client, customer: CustomerId, call: Call) -> Answer {
+  claim before actions.check(_, _, _, _, at) { last Clock.now returned time and time == at }
+
+  now = Clock.now()
+  store.read_state(saved, state => actions.check(state, client, customer, call, now))
+}
+
+fn apply_now(edit state: State, client: Client, request: Request, now: Moment) -> Answer {
+  claim before actions.apply_once(_, _, _, at) { last Clock.now returned time and time == at }
+
+  actions.apply_once(edit state, client, request, now)
 }
