@@ -45,5 +45,5 @@ SPEC.md is a short brief. These are the readings that were chosen, for the owner
 - A retransmitted dial that was blocked gets the same reply. One that was allowed is checked again
   against everything but the limits, so it's blocked if, say, consent has been withdrawn since. Its
   attempt stays counted, so those reasons may then include `attempt_limit`, as a new dial's would.
-- A report isn't from the future if its `at` is within the server's current millisecond.
+- A report isn't from the future if its `at` is less than a millisecond ahead of the server's clock.
 - A `check`, and a request that's refused with an error, doesn't use up its id.

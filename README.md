@@ -86,6 +86,7 @@ These are **proved** of the answer to one request, for any policy, saved records
   time permits the call. Otherwise every reason that applies is named once, and no other is.
 - **The next moment** meets all those conditions, and no earlier one does, even across clock changes.
   If none is given, no moment in the next 400 days meets them.
+- **The time** that a request is judged at is exactly what the server's clock gave for it.
 - **Consent** stands withdrawn exactly when a withdrawal has no strictly newer grant for that purpose,
   and silence never counts as consent. Whatever the server's clock reads, a withdrawal blocks calls
   when it's recorded, unless a grant is dated after it. If it's dated no more than two days ahead of
@@ -114,7 +115,7 @@ store, the calendar, the zones' offsets and HMAC. Two requests count as the same
 same JSON.
 
 The rest is **only tested**. That includes reading keys, policies and requests, accepting a rightly
-signed datagram, writing and signing the reply, passing in the right time, agents who dial at once, and
+signed datagram, writing and signing the reply, agents who dial at once, and
 that what's confirmed survives a crash. Tests crash the server, cut its power and break its disk during
 a dial and a withdrawal. They also compare it with a plain model, over drawn runs of every kind of
 request from two clients, with retransmissions, restarts and a clock that jumps both ways.

@@ -177,7 +177,7 @@ fn apply(edit state: State, client: Client, request: Request, now: Moment) -> An
 }
 
 // A statement from the future would outrank what the customer says next, and an attempt from the
-// future would count for too long. A change's time is in whole milliseconds, and `at` may be finer.
+// future would count for too long. A console may round `at` up to the millisecond.
 fn check_is_past(at: Moment, now: Moment) fails Problem {
   if at >= now + 1ms {
     fail Problem { error: :future_time, detail: "the server's clock reads {now}" }

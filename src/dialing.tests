@@ -99,7 +99,10 @@ test "a dial at the very moment that it was told to wait for is allowed" {
       expect desk.send(id, attempt(london, "2027-03-01T08:30:00.000001Z")) == recorded
     }
 
-    move_clock(next_in(dial_about_fraud(desk, "3")) - Clock.now())
+    // The clock only moves by whole milliseconds, and rounds them down.
+    next = next_in(dial_about_fraud(desk, "3"))
+    move_clock(next + 1ms - Clock.now())
+    expect next <= Clock.now() and Clock.now().ms() == next.ms()
     expect summary(dial_about_fraud(desk, "4")) == "allowed"
   })
 }

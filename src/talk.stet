@@ -101,7 +101,7 @@ fn run(client: Client, request: Request) -> Answer {
 
   database.change(rules.no_caller(), (state, tx) => {
     if request.action is :withdraw(_) { tx.allow_when_full() }
-    apply_now(edit state, client, request, tx.now)
+    apply_now(edit state, client, request)
   })
 }
 
@@ -112,8 +112,9 @@ fn check_now(saved: Frozen<State>, client: Client, customer: CustomerId, call: C
   store.read_state(saved, state => actions.check(state, client, customer, call, now))
 }
 
-fn apply_now(edit state: State, client: Client, request: Request, now: Moment) -> Answer {
+// A change's own `tx.now` won't do, since it's rounded down, and pauses if the clock is set back.
+fn apply_now(edit state: State, client: Client, request: Request) -> Answer {
   claim before actions.apply_once(_, _, _, at) { last Clock.now returned time and time == at }
 
-  actions.apply_once(edit state, client, request, now)
+  actions.apply_once(edit state, client, request, Clock.now())
 }
