@@ -2,6 +2,7 @@
 """Runs the built server on real sockets, through the example console and the example policies."""
 import json
 import os
+import socket
 import subprocess
 import sys
 import time
@@ -43,12 +44,14 @@ def dial(customer, request_id=None, number="+12125550100", purpose="fraud"):
 
 
 def write_policies():
-    """Adds a purpose that makes the search slow: as many windows as are allowed."""
+    """Adds two slow purposes: one has all the windows allowed, and one reads every attempt."""
     policies = json.loads((EXAMPLES / "policies.json").read_text())
     purposes = policies["acme"]["purposes"]
     days = purposes["fraud"]["hours"][0]["days"]
     hours = [{"days": days, "from": f"{h:02}:00", "until": f"{h:02}:01"} for h in range(24)]
     purposes["fragments"] = {**purposes["fraud"], "hours": hours}
+    limits = [{"attempts": 999_999, "minutes": 60}]
+    purposes["unlimited"] = {**purposes["fraud"], "attempt_limits": limits}
     Path("policies.json").write_text(json.dumps(policies))
 
 
@@ -85,6 +88,31 @@ def check_largest_search():
     assert reply == {"result": "blocked", "reasons": ["outside_hours"], "next": None}, reply
 
 
+def report_attempts(customer, batches):
+    """Reports 50 attempts in each batch, which is much quicker than the console's one at a time."""
+    action = {"type": "attempt", "number": "+12125550100", "at": AT}
+    with socket.socket(socket.AF_INET, socket.SOCK_DGRAM) as udp:
+        udp.settimeout(20)
+        for batch in range(batches):
+            for n in range(50):
+                request = {"id": f"{customer}-{batch}-{n}", "customer": customer, "action": action}
+                body = json.dumps(request).encode()
+                signature = console.sign(KEY, b"request acme " + body)
+                udp.sendto(b"acme %s %s" % (signature, body), ("127.0.0.1", PORT))
+            for _ in range(50):
+                assert json.loads(udp.recv(8192).partition(b" ")[2]) == RECORDED
+
+
+def check_long_history():
+    """Every client's writes wait while a dial reads this customer's 150,000 attempts."""
+    report_attempts("switchboard", 3_000)
+    began = time.monotonic()
+    reply = dial("switchboard", purpose="unlimited")
+    seconds = time.monotonic() - began
+    print(f"the longest history took {seconds:.2f} s")
+    assert reply["result"] == "allowed" and seconds < 3, (reply, seconds)
+
+
 def check_kill(server):
     permission = dial("ann", "first")
     assert permission["result"] == "allowed", permission
@@ -106,6 +134,7 @@ try:
     server = start()
     check_many_agents()
     check_largest_search()
+    check_long_history()
     server = check_kill(server)
     server.terminate()
     assert server.wait(20) == 0, "the server didn't stop cleanly"
