@@ -3,15 +3,21 @@
 // At most `attempts` in any stretch of time as long as `span`.
 pub data Limit { attempts: Int, span: Duration } where attempts >= 1
 
-pub type NewestFirst = List<Moment>
-  where every i in 0..it.size {
-    every j in i..it.size { it[j] <= it[i] }
-  }
+// The `where` is tested on every dial, so it mustn't compare every pair, as `is_newest_first` does.
+pub type NewestFirst = List<Moment> where it.reversed().is_sorted()
 
 pub spec fn is_newest_first(past: [Moment]) -> Bool {
   every i in 0..past.size {
     every j in i..past.size { past[j] <= past[i] }
   }
+}
+
+proof fn is_in_order_throughout(past: [Moment]) {
+  require every i in 1..past.size { past[i] <= past[i - 1] }
+  claim is_newest_first(past)
+  decreases past.size
+
+  if past.size > 0 { is_in_order_throughout(past[1..]) }
 }
 
 // An attempt counts until it's `span` old. So one that's dated after `at`, as when the clock has
@@ -41,6 +47,7 @@ fn first_room_under(limit: Limit, past: NewestFirst, now: Moment) -> Moment {
     if now <= at { (result <= at) == has_room(limit, past, at) }
   }
 
+  proof is_in_order_throughout(past)
   oldest_that_fills = past.get(limit.attempts - 1) else return now
   max(now, oldest_that_fills + limit.span)
 }

@@ -37,6 +37,8 @@ pub fn State.newest_attempts(self, key: CustomerKey, count: Int) -> NewestFirst 
   }
 
   proof is_prefix_if_none_is_skipped(keys, @attempt_keys(key))
+
+  // allow(slow-guard): It takes one pass over the times, as reading them did.
   keys.map(((_, _, at, _)) => at)
 }
 
