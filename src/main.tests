@@ -237,6 +237,15 @@ test "a datagram that its client didn't sign gets no reply" {
   })
 }
 
+test "a signature in upper case gets no reply, and its request isn't carried out" {
+  with_server(() => {
+    body = `{"id":"1","customer":"ann","action":` + grant("support") + "}"
+    signature = sign(key_of("acme"), "request acme {body}").upper_ascii()
+    expect desk.send_datagram("acme {signature} {body}") == ""
+    expect summary(desk.send("2", check(london))) == "consent_missing, never"
+  })
+}
+
 test "a datagram may have 8,192 bytes, and a longer one gets no reply and changes nothing" {
   with_server(() => {
     body = `{"id":"1","customer":"ann","action":` + grant("support") + "}"
