@@ -41,12 +41,9 @@ pub type Signed {
   signature: List<u8>,
 }
 
+// The signature is spelled as it is in what the reply signs.
 spec fn carries(datagram: [u8], signed: Signed) -> Bool {
-  start = signed.client.size + 1
-  end = datagram.size - signed.body.size - 1
-  start <= end
-    and datagram == signed.client.bytes + [' '] + datagram[start..end] + [' '] + signed.body
-    and codec.from_hex(datagram[start..end]) == some(signed.signature)
+  datagram == signed.client.bytes + [' '] + codec.hex(signed.signature).bytes + [' '] + signed.body
 }
 
 pub fn Keyring.open(self, datagram: [u8]) -> Signed? {

@@ -13,10 +13,10 @@ test "a signed request is opened, and its reply is signed" {
     == "d7d1211241c5cf3181cf28db479c0877474f6fe039ac4b6b2d204df717d944c5 bye"
 }
 
-test "a request is refused if it's cut short or any byte is changed" {
+test "a request is refused if it's cut short or any bit is changed" {
   at = each(0..datagram.size)
   var changed = copy datagram.bytes
-  changed[at] ^= 1
+  changed[at] ^= u8(1 << each(0..8))
   expect keyring().open(changed) is none
   expect keyring().open(datagram.bytes[..at]) is none
 }
