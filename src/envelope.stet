@@ -62,6 +62,7 @@ pub fn Keyring.open(self, datagram: [u8]) -> Signed? {
   client = try ClientId.of(try name.utf8())
   key = try @keys.get(client)
   signature = try codec.from_hex(hex)
+  if codec.hex(signature).bytes != hex { return none }
   if not sha256.hmac(key, concat(["request {client} ", body])).matches(signature) { return none }
   Signed { client, body, key, signature }
 }
