@@ -7,6 +7,7 @@ import subprocess
 import sys
 import time
 from concurrent.futures import ThreadPoolExecutor
+from datetime import datetime, timedelta, timezone
 from pathlib import Path
 
 EXAMPLES = Path(__file__).resolve().parent.parent / "examples"
@@ -113,6 +114,14 @@ def check_long_history():
     assert reply["result"] == "allowed" and seconds < 3, (reply, seconds)
 
 
+def check_fast_clock():
+    """The console's clock is a second ahead, and its report of a requested time still counts."""
+    at = datetime.now(timezone.utc) + timedelta(seconds=1)
+    times = {"at": at.isoformat(), "from": (at + timedelta(days=1)).isoformat()}
+    assert ask("cy", type="callback", **times) == RECORDED
+    assert dial("cy")["reasons"] == ["before_requested_time"]
+
+
 def check_kill(server):
     permission = dial("ann", "first")
     assert permission["result"] == "allowed", permission
@@ -132,6 +141,7 @@ try:
     write_policies()
     check_bad_settings()
     server = start()
+    check_fast_clock()
     check_many_agents()
     check_largest_search()
     check_long_history()
