@@ -75,9 +75,10 @@ the thing happened. Fields in brackets are optional.
 The reasons are `consent_withdrawn`, `consent_missing`, `zone_unknown`, `outside_hours`,
 `attempt_limit`, `before_requested_time` and `after_requested_time`. All that apply are listed.
 
-The errors are `malformed`, `unknown_purpose`, `future_time` (`at` is ahead of the server's clock),
-`id_reused` (by a different request), `expired` (a `dial` was repeated over a minute after it was
-decided, so ask with a new id) and `unavailable` (the store failed, so send the same request again).
+The errors are `malformed`, `unknown_purpose`, `future_time` (`at` is ahead of the server's clock, so
+send the same request again once it isn't), `id_reused` (by a different request), `expired` (a `dial`
+was repeated over a minute after it was decided, so ask with a new id) and `unavailable` (the store
+failed, so send the same request again).
 
 ## What's proved, and what's tested
 These are **proved** of the answer to one request, for any policy, saved records and time:

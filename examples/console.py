@@ -8,6 +8,8 @@ import sys
 import time
 import uuid
 
+WAITS = (0.5, 1, 2, 4, 8)  # seconds, after each time that a request is sent
+
 
 def sign(key, message):
     return hmac.new(key.encode(), message, "sha256").hexdigest().encode()
@@ -20,11 +22,14 @@ def ask(address, client, key, customer, action, request_id=None):
     signature = sign(key, b"request %s %s" % (client.encode(), body))
     family, kind, _, _, endpoint = socket.getaddrinfo(*address, type=socket.SOCK_DGRAM)[0]
     with socket.socket(family, kind) as udp:
-        for seconds in (0.5, 1, 2, 4, 8):
+        for seconds in WAITS:
             udp.sendto(b"%s %s %s" % (client.encode(), signature, body), endpoint)
             reply = wait_for_reply(udp, key, signature, time.monotonic() + seconds)
-            if reply is not None:
+            if reply is None:
+                continue
+            if reply.get("error") != "future_time" or seconds == WAITS[-1]:
                 return reply
+            time.sleep(seconds)  # This clock may be a little ahead of the server's.
     raise TimeoutError("no answer: check the address, the client, its key and the server's log")
 
 
