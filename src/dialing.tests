@@ -138,6 +138,34 @@ test "copies of one dial that arrive together count once" {
   })
 }
 
+test "a copy of a dial isn't allowed while the first is still being saved" {
+  with_server(() => {
+    set_disk_fault(:slow(2s))
+    began = Clock.now()
+    waits = tasks.map_index(2, i => {
+      wait(i * 500ms)
+      expect summary(dial_about_fraud(Desk { name: "desk-{i}" }, "1")) == "allowed"
+      Clock.now() - began
+    })
+
+    expect waits.all(waited => waited >= 2s)
+  })
+}
+
+test "a dial is blocked by a withdrawal that's still being saved" {
+  with_server(() => {
+    set_disk_fault(:slow(1s))
+    (withdrawn, dialed) = tasks.all(
+      () => desk.send("1", withdraw("2027-03-01T09:00:00Z")),
+      () => {
+        wait(100ms)
+        dial_about_fraud(Desk { name: "another desk" }, "2")
+      },
+    )
+    expect withdrawn == recorded and summary(dialed) == "consent_withdrawn, never"
+  })
+}
+
 test "no permission is given while the attempt can't be saved" {
   with_server(() => {
     expect summary(dial_about_fraud(desk, "1")) == "allowed"
