@@ -15,7 +15,20 @@ SPEC.md is a short brief. These are the readings that were chosen, for the owner
   all belong to one client, so two clients may each call the same person up to their own limits.
 - **How does a client supply its policy?** In a file that the operator gives the server at startup.
 - **What if a console's clock is a little ahead?** Its reports get `future_time`, apart from
-  withdrawals, and it has to send them again. Until it does, a requested time or an attempt isn't known.
+  withdrawals, and it has to send them again. Until it does, a requested time or an attempt isn't known,
+  so rules 3 and 4 can be broken. The server could accept them early, but a cancellation from a fast
+  clock would then outrank a request that's made just after it.
+- **How wrong may a withdrawal's date be?** Up to two days ahead of the server's clock. Beyond that it's
+  cut, and rule 1 can be broken by an earlier grant that arrives later. If it were never cut, one
+  mistyped year would block the customer for good.
+- **Is the network trusted not to replay requests?** Yes. Whoever captures a `check` can send it again
+  at any time, and read that customer's current answer, despite rule 7. To stop that, every request
+  would need the time that it was sent, or replies would have to be encrypted.
+- **Do the limits apply to a retransmitted permission?** No, it's repeated for a minute even if other
+  attempts have been recorded since. If something else blocks it, `next` is that of a new dial, though
+  the old id may be allowed sooner. The alternative is to count every attempt but its own.
+- **May one client slow the others?** Yes, they share a queue, and have no quotas. With the most zones
+  and hours that are allowed, ten dials a second delay everyone's writes by seconds.
 
 ## Rules that must always hold
 1. Once I withdraw my consent, I'm not called until I give it again.

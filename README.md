@@ -22,6 +22,8 @@ when it will be. The second is `blocked`, with `consent_withdrawn`.
 
 `CLIENT_KEYS` holds `name=key` pairs, separated by commas. Each client needs its own random key of at
 least 32 bytes. Records are kept in the folder that `--data` names, or `data`. SIGTERM stops the server.
+After the first start, set `DATA_THERE=1`. Without it, a wrong path or an unmounted disk starts the server
+with no records, and so with no withdrawals.
 
 ## Policies
 The policy file is read at startup, and maps each client's name to its policy.
@@ -104,8 +106,8 @@ These are **proved** of the answer to one request, for any policy, saved records
   allowed is blocked if any reason but the limits now applies.
 - **Clients are kept apart.** No answer or refusal depends on another client's records, and no request
   changes them. A request is only carried out, or replied to, if its client's key signed it, and then
-  as that client and under its policy. This says nothing of timing, or of `unavailable`: clients share
-  a disk and a queue.
+  as that client and under its policy. This says nothing of who sent it. Nor does it cover timing, or
+  `unavailable`: clients share a disk and a queue.
 
 These are **proved of every write, and also checked as it's made**: an attempt or a request's receipt
 is never changed or removed, an attempt is counted only with the first copy of its request, a grant or
@@ -122,7 +124,8 @@ a dial and a withdrawal. They also compare it with a plain model, over drawn run
 request from two clients, with retransmissions, restarts and a clock that jumps both ways.
 
 ## What it leaves out
-- Datagrams are signed but not encrypted, so run it on a private network.
+- Datagrams are signed but not encrypted, so run it on a private network. A captured `check` can be
+  sent again by anyone, and gets the current answer.
 - Zone rules are built in (IANA 2026f), so a change to a country's clocks needs a build with newer ones.
 - Nothing is ever erased, and clients have no quotas, so watch the disk. It doesn't know about holidays.
 
