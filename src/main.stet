@@ -11,12 +11,12 @@ import server/config
 import server/saved_state
 import server/saved_state_disk
 import server/store
+import ./actions
 import ./envelope { Keyring }
 import ./policy { Policies }
 import ./privacy
 import ./state { database }
 import ./talk { Clients }
-import ./actions
 
 // The records are only reached by way of a datagram whose signature has been checked.
 claim never uses saved_state.Database.change except [talk.run]

@@ -115,6 +115,7 @@ fn check_now(saved: Frozen<State>, client: Client, customer: CustomerId, call: C
 // A change's own `tx.now` won't do, since it's rounded down, and pauses if the clock is set back.
 fn apply_now(edit state: State, client: Client, request: Request) -> Answer {
   claim before actions.apply_once(_, _, _, at) { last Clock.now returned time and time == at }
+  claim never uses actions.check except [actions.apply_once]
 
   actions.apply_once(edit state, client, request, Clock.now())
 }
