@@ -1,34 +1,13 @@
 # Notes
 
 ## Open questions
-SPEC.md is a short brief. These are the readings that were chosen, for the owner to confirm.
-
-- **Does asking count as an attempt?** A permission to dial does, at the moment that it's given,
-  whether or not the agent dials. Otherwise two agents could both be given the last attempt. A
-  console can also just look, which counts nothing and permits nothing.
-- **Which consent is "newer"?** The one that the customer gave later, and not the one whose datagram
-  arrived later. If a grant and a withdrawal have the same time, the withdrawal wins.
-- **Does a requested time override the policy?** No. A customer who asks for 23:00 isn't called then
-  if the client's hours end at 20:00.
-- **What if the requested time has passed?** Each client's policy says whether calls may resume.
-- **Do clients share what is known of a customer?** No. Consent, zones, attempts and requested times
-  all belong to one client, so two clients may each call the same person up to their own limits.
-- **How does a client supply its policy?** In a file that the operator gives the server at startup.
 - **What if a console's clock is a little ahead?** Its reports get `future_time`, apart from
   withdrawals, and it has to send them again. Until it does, a requested time or an attempt isn't known,
   so rules 3 and 4 can be broken. The server could accept them early, but a cancellation from a fast
   clock would then outrank a request that's made just after it.
-- **How wrong may a withdrawal's date be?** Up to two days ahead of the server's clock. Beyond that it's
-  cut, and rule 1 can be broken by an earlier grant that arrives later. If it were never cut, one
-  mistyped year would block the customer for good.
-- **Is the network trusted not to replay requests?** Yes. Whoever captures a `check` can send it again
-  at any time, and read that customer's current answer, despite rule 7. To stop that, every request
-  would need the time that it was sent, or replies would have to be encrypted.
 - **Do the limits apply to a retransmitted permission?** No, it's repeated for a minute even if other
   attempts have been recorded since. If something else blocks it, `next` is that of a new dial, though
   the old id may be allowed sooner. The alternative is to count every attempt but its own.
-- **May one client slow the others?** Yes, they share a queue, and have no quotas. With the most zones
-  and hours that are allowed, ten dials a second delay everyone's writes by seconds.
 
 ## Rules that must always hold
 1. Once I withdraw my consent, I'm not called until I give it again.
@@ -38,9 +17,19 @@ SPEC.md is a short brief. These are the readings that were chosen, for the owner
 4. If I asked to be called at a certain time, I'm not called before it.
 5. A request that's sent twice counts once, and what the server has confirmed survives a crash.
 6. The next moment that an agent is told is the first one at which the call would be allowed.
-7. Nobody but a client's own consoles can read or change its customers' records.
+7. Nobody but a client's own consoles can read or change its customers' records. The network is
+   private, and is trusted not to replay requests.
 
 ## Other rules that a user would notice
+- A permission to dial counts as an attempt at the moment that it's given, whether or not the agent
+  dials. Otherwise two agents could both be given the last attempt.
+- The newer consent is the one that the customer gave later, and not the one whose datagram arrived
+  later. If a grant and a withdrawal have the same time, the withdrawal wins.
+- A requested time doesn't override the policy. A customer who asks for 23:00 isn't called then if
+  the client's hours end at 20:00. Once that time has passed, the policy says whether calls resume.
+- Consent, zones, attempts and requested times all belong to one client, so two clients may each call
+  the same person up to their own limits.
+- A client's policy is in a file that the operator gives the server at startup.
 - A withdrawal blocks calls as soon as it's recorded, even if it's dated in the future. It isn't
   refused for that. If it's up to two days ahead of the server's clock, it keeps its date, so consent
   can't be renewed before then. A later date is cut to five minutes ahead, or to that of the

@@ -124,10 +124,14 @@ a dial and a withdrawal. They also compare it with a plain model, over drawn run
 request from two clients, with retransmissions, restarts and a clock that jumps both ways.
 
 ## What it leaves out
-- Datagrams are signed but not encrypted, so run it on a private network. A captured `check` can be
-  sent again by anyone, and gets the current answer.
+- Datagrams are signed but not encrypted, so run it on a private network that's trusted not to replay
+  them. A captured `check` can be sent again by anyone, and gets the current answer.
+- A withdrawal's date is cut if it's over two days ahead of the server's clock, so that a mistyped year
+  doesn't block a customer for good. An earlier grant that arrives later can then lift it.
+- Clients share a queue, and have no quotas. With the most zones and hours that are allowed, ten dials
+  a second delay everyone's writes by seconds.
 - Zone rules are built in (IANA 2026f), so a change to a country's clocks needs a build with newer ones.
-- Nothing is ever erased, and clients have no quotas, so watch the disk. It doesn't know about holidays.
+- Nothing is ever erased, so watch the disk. It doesn't know about holidays.
 
 ## The code
 In src/, `decision` combines the rules in `consent`, `hours` and `attempts`. `actions` gathers the
