@@ -45,12 +45,31 @@ pub fn policies() -> Text {
   `{"acme":` + policy(fraud) + `,"globex":` + policy(stricter) + "}"
 }
 
-pub fn with_server(main: concurrent fn() -> u8, scenario: fn()) {
+// Calls need no consent, and may be made at any hour.
+fn open_terms(attempts: Int) -> Text {
+  days = `["mon", "tue", "wed", "thu", "fri", "sat", "sun"]`
+  """
+    \{
+      "needs_consent": false,
+      "may_call_after_requested_time": true,
+      "attempt_limits": [\{"attempts": {attempts}, "minutes": 120}],
+      "hours": [\{"days": {days}, "from": "00:00", "until": "24:00"}]
+    }
+    """
+}
+
+pub fn open_policies() -> Text {
+  purposes = `{"support":` + open_terms(1) + `,"billing":` + open_terms(2) + "}"
+  open = `{"zones_by_prefix":{"+1":["America/New_York"]},"purposes":` + purposes + "}"
+  `{"acme":` + open + `,"globex":` + open + "}"
+}
+
+pub fn with_server(main: concurrent fn() -> u8, policy_json: Str, scenario: fn()) {
   keys = "CLIENT_KEYS=acme={key_of("acme")},globex={key_of("globex")}"
   scenarios.run(
     main,
     settings: ["--listen", "127.0.0.1:8090", "--policies", "policies.json", keys],
-    files: [("policies.json", policies())],
+    files: [("policies.json", policy_json)],
     scenario,
   )
 }
@@ -107,6 +126,8 @@ pub fn cancel_callback(at: Str) -> Text {
 }
 
 pub fn error_in(reply: Str) -> Text { json.parse(reply).at("error").text() }
+
+pub fn next_in(reply: Str) -> Moment { json.parse(reply).at("next").decode<Moment>() }
 
 fn call(type: Str, number: Str, purpose: Str) -> Text {
   json.object().put("type", type).put("number", number).put("purpose", purpose).finish()

@@ -1,11 +1,11 @@
 // Permission to dial, through the real main: retransmissions, races, crashes and a bad disk.
-import json
 import tasks
 import server/scenarios {
   checkpoint, move_clock, power_loss, send_sigterm, set_disk_fault, start, wait,
 }
 import ./console {
-  Desk, attempt, check, dial, error_in, grant, london, new_york, recorded, summary, withdraw,
+  Desk, attempt, check, dial, error_in, grant, london, new_york, next_in, recorded, summary,
+  withdraw,
 }
 import ./main
 
@@ -13,14 +13,12 @@ with scenarios
 
 const desk = Desk {}
 
-fn with_server(scenario: fn()) { console.with_server(main.main, scenario) }
+fn with_server(scenario: fn()) { console.with_server(main.main, console.policies(), scenario) }
 
 // The policy allows two of these an hour.
 fn dial_about_fraud(from: Desk, id: Str, number: Str = london) -> Text {
   from.send(id, dial(number, "fraud"))
 }
-
-fn next_in(reply: Str) -> Moment { json.parse(reply).at("next").decode<Moment>() }
 
 test "a dial counts as an attempt, and a check or a blocked dial doesn't" {
   with_server(() => {

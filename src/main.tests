@@ -9,7 +9,7 @@ with scenarios
 
 const desk = Desk {}
 
-fn with_server(scenario: fn()) { console.with_server(main, scenario) }
+fn with_server(scenario: fn()) { console.with_server(main, console.policies(), scenario) }
 
 test "consent is recorded, unless it's a grant from the future" {
   with_server(() => {

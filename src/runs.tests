@@ -106,7 +106,7 @@ fn restart(edit rng: random.Rng) {
 }
 
 test "the server agrees with the plain model" (seed: u64) {
-  console.with_server(main.main, () => {
+  console.with_server(main.main, console.policies(), () => {
     var rng = random.new(seed), plain = Model(), sent = List<Request>(), hour = first_hour
     for step in 0..steps_in_run {
       if rng.below(8) == 0 { hour += pick(edit rng, [1h, 1h, 1h, 2h, 2h, 3h, 15h, -2h]) }

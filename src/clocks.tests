@@ -1,0 +1,70 @@
+// Consoles whose clocks are a little fast or slow, through the real main.
+import json
+import server/scenarios
+import ./console {
+  Desk, attempt, cancel_callback, dial, error_in, grant, new_york, next_in, recorded, summary,
+  zones,
+}
+import ./main
+
+with scenarios
+
+const desk = Desk {}
+
+fn with_server(scenario: fn()) {
+  console.with_server(main.main, console.open_policies(), scenario)
+}
+
+fn callback(from: Moment, at: Moment) -> Text {
+  json.object().put("type", "callback").put("from", from).put("at", at).finish()
+}
+
+test "a requested time from a fast console blocks calls at once" {
+  with_server(() => {
+    now = Clock.now()
+    expect desk.send("1", callback(now + 1h, now + each(2s, 5m))) == recorded
+    reply = desk.send("2", dial(new_york))
+    expect summary(reply) == "before_requested_time, 03-01T10:00" and next_in(reply) == now + 1h
+  })
+}
+
+test "an attempt from a fast console counts at once, and keeps its date" {
+  with_server(() => {
+    now = Clock.now()
+    expect desk.send("1", attempt(new_york, "{now + 4m}")) == recorded
+    reply = desk.send("2", dial(new_york))
+    expect summary(reply) == "attempt_limit, 03-01T11:04" and next_in(reply) == now + 124m
+  })
+}
+
+test "zones from a fast console apply at once" {
+  with_server(() => {
+    expect desk.send("1", zones(["Europe/London"], "{Clock.now() + 5m}")) == recorded
+    expect summary(desk.send("2", dial("+442071234567"))) == "allowed"
+  })
+}
+
+test "a report may be only five minutes ahead, and a grant or a cancellation not at all" {
+  with_server(() => {
+    now = Clock.now()
+    far = now + 5m + 1s
+    refused = [
+      zones(["Europe/London"], "{far}"),
+      attempt(new_york, "{far}"),
+      callback(now + 1h, far),
+      grant("support", "{now + 2s}"),
+      cancel_callback("{now + 2s}"),
+    ]
+
+    for report in refused { expect error_in(desk.send("1", report)) == "future_time" }
+  })
+}
+
+test "a fast console's report outranks one that's made just after it elsewhere" {
+  with_server(() => {
+    now = Clock.now()
+    expect desk.send("1", callback(now + 1h, now + 4m)) == recorded
+    expect desk.send("2", each(callback(now + 2h, now), cancel_callback("{now}"))) == recorded
+    expect next_in(desk.send("3", dial(new_york))) == now + 1h
+  })
+}
