@@ -97,6 +97,24 @@ pub fn apply_once(edit state: State, client: Client, request: Request, now: Mome
     }
   }
 
+  // Even if the console is five minutes fast, the time that I asked for holds off every earlier
+  // call at once, unless a report with a later date stands.
+  claim if earlier is none and request.action is :callback(callback) and callback.at <= now + 5m {
+    succeeds
+      and (callback.at < was.requested_time.at or every call: Call {
+        if facts_of(state, client.policy, key, call) is some(facts) {
+          every at: Moment {
+            callback.from <= at or facts.has_reason(:before_requested_time, at)
+          }
+        }
+      })
+  }
+
+  // And a call that it reports is at once among those that the limits count.
+  claim if earlier is none and request.action is :attempt(attempt) and attempt.at <= now + 5m {
+    succeeds and state.attempt_times(key).has(attempt.at)
+  }
+
   // A retransmission gets the first answer, unless it's a dial that's too old or no longer welcome.
   claim if earlier is some(first) {
     if first.request_json != json.encode(request) {

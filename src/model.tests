@@ -51,7 +51,8 @@ pub fn Model.answer(edit self, request: Request, now: Moment) -> Text {
   reply: Text = match request.action {
     :dial(call) => history.blockage(call, now) else "allowed"
     :withdraw(_, _) => "recorded"
-    else => if request.action.at() > now { return "future_time" } else { "recorded" }
+    :grant(_, at) | :cancel_callback(at) => if at > now { return "future_time" } else { "recorded" }
+    else => if request.action.at() > now + 5m { return "future_time" } else { "recorded" }
   }
 
   @log.push(Entry { request, received: now, reply })
@@ -80,15 +81,17 @@ fn History.repeat(self, first: Entry, now: Moment) -> Text {
   first.reply
 }
 
-// Every time in a run is on the hour. Its zones share an hour every week or never, and its other
-// waits are under a week, so a call that isn't allowed within two weeks never is.
+// Every wait in a run ends on the hour, or five minutes past it. Its zones share an hour every week
+// or never, and its other waits are under a week, so a call that isn't allowed within two weeks
+// never is.
 fn History.blockage(self, call: Call, now: Moment) -> Text? {
   reasons = @reasons(call, now).join(" ")
   if reasons == "" { return none }
   if not reasons.contains("consent") and not reasons.contains("zone_unknown") {
-    for hours in 1..14 * 24 {
-      at = now + hours * 1h
-      if @reasons(call, at).is_empty() { return "{reasons}, {"{at}"[5..16]}" }
+    for hours in 0..14 * 24 {
+      for at in [now + hours * 1h, now + hours * 1h + 5m] {
+        if @reasons(call, at).is_empty() { return "{reasons}, {"{at}"[5..16]}" }
+      }
     }
   }
 

@@ -8,7 +8,7 @@ import ./state { Customer }
 pub spec fn refusal(policy: Policy, action: Action, now: Moment) -> ErrorCode? {
   match action {
     :grant(grant) => if policy.purposes.has(grant.purpose) {
-      refusal_of_time(grant.at, now)
+      refusal_if_ahead(grant.at, now)
     } else {
       :unknown_purpose
     }
@@ -19,16 +19,20 @@ pub spec fn refusal(policy: Policy, action: Action, now: Moment) -> ErrorCode? {
         none
       }
     }
-    :attempt(attempt) => refusal_of_time(attempt.at, now)
-    :zones(report) => refusal_of_time(report.at, now)
-    :callback(callback) => refusal_of_time(callback.at, now)
-    :cancel_callback(cancellation) => refusal_of_time(cancellation.at, now)
+    :attempt(attempt) => refusal_if_far_ahead(attempt.at, now)
+    :zones(report) => refusal_if_far_ahead(report.at, now)
+    :callback(callback) => refusal_if_far_ahead(callback.at, now)
+    :cancel_callback(cancellation) => refusal_if_ahead(cancellation.at, now)
     :dial(_) | :check(_) => none
   }
 }
 
-spec fn refusal_of_time(at: Moment, now: Moment) -> ErrorCode? {
+spec fn refusal_if_ahead(at: Moment, now: Moment) -> ErrorCode? {
   if at >= now + 1ms { :future_time } else { none }
+}
+
+spec fn refusal_if_far_ahead(at: Moment, now: Moment) -> ErrorCode? {
+  if at > now + 5m { :future_time } else { none }
 }
 
 pub spec fn sets_consent(before: Customer, after: Customer, action: Action, now: Moment) -> Bool {

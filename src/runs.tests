@@ -22,7 +22,7 @@ fn pick<T: Copy + Owned>(edit rng: random.Rng, choices: [T]) -> T {
 fn draw_action(edit rng: random.Rng, now: Moment) -> Action {
   purpose = pick(edit rng, Purpose.all)
   number = if rng.below(2) == 0 { Number.london } else { pick(edit rng, Number.all) }
-  at = now + pick(edit rng, [0h, 0h, 0h, -1h, -1h, -2h, -23h, 1h, 3h, 72h])
+  at = now + pick(edit rng, [0h, 0h, 0h, -1h, -1h, -2h, -23h, 5m, 5m, 6m, 1h, 3h, 72h])
   match rng.below(16) {
     0..=5 => :dial(Call { number, purpose })
     6..=7 => :check(Call { number, purpose })
