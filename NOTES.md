@@ -1,10 +1,6 @@
 # Notes
 
 ## Open questions
-- **What if a console's clock is a little ahead?** Its reports get `future_time`, apart from
-  withdrawals, and it has to send them again. Until it does, a requested time or an attempt isn't known,
-  so rules 3 and 4 can be broken. The server could accept them early, but a cancellation from a fast
-  clock would then outrank a request that's made just after it.
 - **Do the limits apply to a retransmitted permission?** No, it's repeated for a minute even if other
   attempts have been recorded since. If something else blocks it, `next` is that of a new dial, though
   the old id may be allowed sooner. The alternative is to count every attempt but its own.
@@ -19,6 +15,8 @@
 6. The next moment that an agent is told is the first one at which the call would be allowed.
 7. Nobody but a client's own consoles can read or change its customers' records. The network is
    private, and is trusted not to replay requests.
+8. A requested time or an attempt from a console that's up to five minutes fast protects me from the
+   moment that it's confirmed.
 
 ## Other rules that a user would notice
 - A permission to dial counts as an attempt at the moment that it's given, whether or not the agent
@@ -39,7 +37,7 @@
   purposes only for the purpose that it names.
 - Attempts for every purpose count toward the limits of the call that's being asked about.
 - An attempt stops counting when it's exactly as old as a limit's span. One that's ahead of the
-  server's clock, because that was set back, still counts.
+  server's clock counts already.
 - A call with no candidate zone is blocked. So is one whose saved zone is no longer in the database.
 - A customer has one requested time, which applies to every purpose and isn't cleared by a call.
 - Of several reports of zones, or of requested times and cancellations, the one with the latest `at`
@@ -47,5 +45,6 @@
 - A retransmitted dial that was blocked gets the same reply. One that was allowed is checked again
   against everything but the limits, so it's blocked if, say, consent has been withdrawn since. Its
   attempt stays counted, so those reasons may then include `attempt_limit`, as a new dial's would.
-- A report isn't from the future if its `at` is less than a millisecond ahead of the server's clock.
+- A grant or a cancellation isn't from the future if its `at` is less than a millisecond ahead of the
+  server's clock.
 - A `check`, and a request that's refused with an error, doesn't use up its id.

@@ -77,10 +77,18 @@ the thing happened. Fields in brackets are optional.
 The reasons are `consent_withdrawn`, `consent_missing`, `zone_unknown`, `outside_hours`,
 `attempt_limit`, `before_requested_time` and `after_requested_time`. All that apply are listed.
 
-The errors are `malformed`, `unknown_purpose`, `future_time` (`at` is ahead of the server's clock, so
-send the same request again once it isn't), `id_reused` (by a different request), `expired` (a `dial`
-was repeated over a minute after it was decided, so ask with a new id) and `unavailable` (the store
-failed, so send the same request again).
+The errors are `malformed`, `unknown_purpose`, `future_time` (`at` is too far ahead of the server's
+clock, so send the same request again once it isn't), `id_reused` (by a different request), `expired` (a
+`dial` was repeated over a minute after it was decided, so ask with a new id) and `unavailable` (the
+store failed, so send the same request again).
+
+### When a console's clock is wrong
+A `callback`, an `attempt` or a `zones` may be dated up to five minutes ahead of the server's clock. It
+keeps that date, and takes effect at once. A `grant` or a `cancel_callback` may not be ahead at all, and
+a `withdraw` is never refused for being ahead.
+
+The report with the latest `at` stands. So a fast console's requested time or zones can outrank a report
+or a cancellation that's made elsewhere up to five minutes later, though that one is `recorded` too.
 
 ## What's proved, and what's tested
 These are **proved** of the answer to one request, for any policy, saved records and time:
@@ -99,8 +107,10 @@ These are **proved** of the answer to one request, for any policy, saved records
 - **Attempts.** An allowed dial or a reported attempt saves exactly one, and nothing else saves any.
   The limits hold over all of a customer's saved attempts, on any number, though only the newest are
   read. A call that has room under a limit takes no stretch of that length over the limit.
-- **Reports** are recorded unless their purpose is unknown, their id has been used, or they're from the
-  future, which a withdrawal may be. The latest report of zones, or of a requested time, stands.
+- **Reports** are recorded unless their purpose is unknown, their id has been used, or they're dated
+  further ahead than their kind may be. The latest report of zones, or of a requested time, stands.
+  Even from five minutes ahead, an attempt counts at once, and a requested time blocks every earlier
+  call at once, unless a report with a later date stands.
 - **Retransmissions** and refused requests change nothing. A retransmission gets the first answer, with
   the reasons and `next` of that time, except that a dial expires after a minute, and one that was
   allowed is blocked if any reason but the limits now applies.

@@ -16,6 +16,9 @@ import ./whereabouts { Whereabouts }
 // How long a dial may be retransmitted. A later copy could be a second call under the old id.
 const repeat_period = 1m
 
+// How far ahead of the server's clock an attempt, a requested time or zones may be dated.
+const max_report_lead = 5m
+
 pub data Client { id: ClientId, policy: read Policy }
 
 fn Client.terms(self, purpose: Purpose) -> Terms fails Problem {
@@ -168,11 +171,11 @@ fn apply(edit state: State, client: Client, request: Request, now: Moment) -> An
       })
     }
     :attempt(attempt) => {
-      check_is_past(attempt.at, now)
+      check_is_not_far_ahead(attempt.at, now)
       state.add_attempt(key, request.id, attempt.number, attempt.at)
     }
     :zones(report) => {
-      check_is_past(report.at, now)
+      check_is_not_far_ahead(report.at, now)
       known = Whereabouts {
         zones: report.zones.map(name => Text(name)),
         is_confirmed: report.confirmed,
@@ -181,7 +184,7 @@ fn apply(edit state: State, client: Client, request: Request, now: Moment) -> An
       state.edit_customer(key, it => it.whereabouts.report(known, report.at))
     }
     :callback(callback) => {
-      check_is_past(callback.at, now)
+      check_is_not_far_ahead(callback.at, now)
       requested = RequestedTime { from: callback.from, until: callback.until }
       state.edit_customer(key, it => it.requested_time.report(requested, callback.at))
     }
@@ -194,12 +197,19 @@ fn apply(edit state: State, client: Client, request: Request, now: Moment) -> An
   :recorded
 }
 
-// A statement from the future would outrank what the customer says next, and an attempt from the
-// future would count for too long. A console may round `at` up to the millisecond.
+// A grant or a cancellation from the future would outrank what the customer says next, and they
+// only permit calls, so they can wait. A console may round `at` up to the millisecond.
 fn check_is_past(at: Moment, now: Moment) fails Problem {
-  if at >= now + 1ms {
-    fail Problem { error: :future_time, detail: "the server's clock reads {now}" }
-  }
+  if at >= now + 1ms { fail future_time(now) }
+}
+
+// A report that may block calls can't wait for a fast clock, since another agent could dial first.
+fn check_is_not_far_ahead(at: Moment, now: Moment) fails Problem {
+  if at > now + max_report_lead { fail future_time(now) }
+}
+
+fn future_time(now: Moment) -> Problem {
+  Problem { error: :future_time, detail: "the server's clock reads {now}" }
 }
 
 fn dial(edit state: State, client: Client, request: Request, call: Call, now: Moment) -> Answer {

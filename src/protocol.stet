@@ -49,7 +49,7 @@ pub data Problem { error: ErrorCode, detail: Text }
 pub type ErrorCode =
   | malformed        // The JSON isn't a request.
   | unknown_purpose  // The client's policy doesn't have it.
-  | future_time      // It reports something that hasn't happened yet.
+  | future_time      // Its date is too far ahead of the server's clock.
   | id_reused        // A different request has had its id.
   | expired          // It repeats a dial that was answered too long ago.
   | unavailable      // The store failed. The request may have been saved, and should be sent again.

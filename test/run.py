@@ -115,11 +115,14 @@ def check_long_history():
 
 
 def check_fast_clock():
-    """The console's clock is a second ahead, and its report of a requested time still counts."""
-    at = datetime.now(timezone.utc) + timedelta(seconds=1)
+    """A requested time counts at once, and the console sends a grant again until it's recorded."""
+    at = datetime.now(timezone.utc) + timedelta(minutes=4)
     times = {"at": at.isoformat(), "from": (at + timedelta(days=1)).isoformat()}
     assert ask("cy", type="callback", **times) == RECORDED
     assert dial("cy")["reasons"] == ["before_requested_time"]
+
+    at = datetime.now(timezone.utc) + timedelta(seconds=1)
+    assert ask("cy", type="grant", purpose="support", at=at.isoformat()) == RECORDED
 
 
 def check_kill(server):
