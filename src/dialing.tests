@@ -15,6 +15,11 @@ const desk = Desk {}
 
 fn with_server(scenario: fn()) { console.with_server(main.main, console.policies(), scenario) }
 
+// In two hours, this allows one call about support or two about billing.
+fn with_open_server(scenario: fn()) {
+  console.with_server(main.main, console.open_policies(), scenario)
+}
+
 // The policy allows two of these an hour.
 fn dial_about_fraud(from: Desk, id: Str, number: Str = london) -> Text {
   from.send(id, dial(number, "fraud"))
@@ -63,6 +68,56 @@ test "a permission isn't repeated once consent is withdrawn" {
     expect summary(dial_about_fraud(desk, "1")) == "allowed"
     expect desk.send("2", withdraw("2027-03-01T09:00:00Z")) == recorded
     expect summary(dial_about_fraud(desk, "1")) == "consent_withdrawn, never"
+  })
+}
+
+test "a permission isn't repeated once other attempts fill the limit" {
+  with_open_server(() => {
+    first = desk.send("a", dial(new_york))
+    expect summary(first) == "allowed"
+    expect desk.send("1", attempt(new_york, "{next_in(first) - 10m}")) == recorded
+
+    move_clock(5s)
+    again = desk.send("a", dial(new_york))
+    expect summary(again) == "attempt_limit, 03-01T11:00"
+    expect next_in(again) == next_in(first) + 120m
+  })
+}
+
+test "permissions that fill the limit between them are each repeated" {
+  with_open_server(() => {
+    billing = dial(new_york, "billing")
+    b = desk.send("b", billing)
+    c = desk.send("c", billing)
+    expect summary(b) == "allowed" and summary(c) == "allowed"
+
+    move_clock(5s)
+    expect desk.send("b", billing) == b and desk.send("c", billing) == c
+    d = desk.send("d", billing)
+    expect summary(d) == "attempt_limit, 03-01T11:00" and next_in(d) == next_in(b) + 120m
+  })
+}
+
+test "another attempt blocks a repeat whether it's older, newer or from the very same moment" {
+  with_open_server(() => {
+    given = next_in(desk.send("a", dial(new_york)))
+    expect desk.send(each("1", "z"), attempt(london, "{given + each(-1us, 0s, 4m)}")) == recorded
+    expect summary(desk.send("a", dial(new_york))).starts_with("attempt_limit, ")
+  })
+}
+
+test "a permission is repeated once the attempt that blocked it is too old to count" {
+  with_open_server(() => {
+    first = desk.send("a", dial(new_york))
+    expect desk.send("1", attempt(new_york, "{next_in(first) - 120m + 30s}")) == recorded
+    expect summary(desk.send("a", dial(new_york))) == "attempt_limit, 03-01T11:00"
+
+    move_clock(30s)
+    expect desk.send("a", dial(new_york)) == first
+
+    // It has counted once.
+    expect summary(desk.send("b", dial(new_york, "billing"))) == "allowed"
+    expect summary(desk.send("c", dial(new_york, "billing"))) == "attempt_limit, 03-01T11:00"
   })
 }
 
@@ -161,6 +216,21 @@ test "a dial is blocked by a withdrawal that's still being saved" {
       },
     )
     expect withdrawn == recorded and summary(dialed) == "consent_withdrawn, never"
+  })
+}
+
+test "a repeat is blocked by another system's attempt that's still being saved" {
+  with_open_server(() => {
+    expect summary(desk.send("a", dial(new_york))) == "allowed"
+    set_disk_fault(:slow(1s))
+    (reported, repeated) = tasks.all(
+      () => Desk { name: "another system" }.send("1", attempt(new_york, "2027-03-01T08:50:00Z")),
+      () => {
+        wait(100ms)
+        desk.send("a", dial(new_york))
+      },
+    )
+    expect reported == recorded and summary(repeated) == "attempt_limit, 03-01T11:00"
   })
 }
 
