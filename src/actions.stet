@@ -126,13 +126,22 @@ pub fn apply_once(edit state: State, client: Client, request: Request, now: Mome
       fails Problem { error: :expired, .. }
     } else if request.action is :dial(call) and first.answer is :allowed(_) {
       if facts_of(old state, client.policy, key, call) is some(facts) {
-        succeeds and facts.justify_repeat(result, first.answer, now)
+        others = (old state).other_attempt_times(key, request.id, first.at)
+        succeeds and facts.justify_repeat(others, result, first.answer, now)
       } else {
         fails Problem { error: :unknown_purpose, .. }
       }
     } else {
       succeeds and result == first.answer
     }
+  }
+
+  // No reply, first or repeated, permits a call when my other attempts already fill a limit.
+  claim if succeeds and result is :allowed(_) and request.action is :dial(call) {
+    client.policy.purposes.get(call.purpose) is some(terms)
+      and every limit in terms.attempt_limits {
+        (old state).count_of_others(key, request.id, now - limit.minutes * 1m) < limit.attempts
+      }
   }
 
   request_json = json.encode(request)
@@ -142,7 +151,7 @@ pub fn apply_once(edit state: State, client: Client, request: Request, now: Mome
     }
 
     :dial(call) = request.action else return receipt.answer
-    return repeat_dial(state, client, request.customer, call, receipt, now)
+    return repeat_dial(state, client, request, call, receipt, now)
   }
 
   answer = apply(edit state, client, request, now)
@@ -267,14 +276,15 @@ pub fn check(
 fn repeat_dial(
   state: State,
   client: Client,
-  customer: CustomerId,
+  request: Request,
   call: Call,
   receipt: Receipt,
   now: Moment,
 ) -> Answer {
   claim if succeeds and receipt.answer is :allowed(_) {
-    facts_of(state, client.policy, (client.id, customer), call) is some(facts)
-      and facts.justify_repeat(result, receipt.answer, now)
+    others = state.other_attempt_times((client.id, request.customer), request.id, receipt.at)
+    facts_of(state, client.policy, (client.id, request.customer), call) is some(facts)
+      and facts.justify_repeat(others, result, receipt.answer, now)
   }
 
   if (now - receipt.at).abs() > repeat_period {
@@ -283,7 +293,7 @@ fn repeat_dial(
 
   if receipt.answer is not :allowed(_) { return receipt.answer }
 
-  verdict = decision.decide(gather_case(state, client, customer, call), now)
+  verdict = decision.decide(gather_case(state, client, request.customer, call), now)
   if verdict.allows_counted_attempt() { receipt.answer } else { blocked(verdict) }
 }
 

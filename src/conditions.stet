@@ -86,9 +86,16 @@ pub spec fn Facts.justify_dial(self, answer: Answer, now: Moment) -> Bool {
   }
 }
 
-// A permission that was counted is repeated unless there's a reason other than the limits.
-pub spec fn Facts.justify_repeat(self, answer: Answer, permission: Answer, now: Moment) -> Bool {
-  if every reason: Reason { reason is :attempt_limit or not @has_reason(reason, now) } {
+// A permission is repeated if the customer's other attempts, and all else, allow the call. If not,
+// it's blocked as a new dial would be.
+pub spec fn Facts.justify_repeat(
+  self,
+  others: [Moment],
+  answer: Answer,
+  permission: Answer,
+  now: Moment,
+) -> Bool {
+  if Facts { ..self, attempts: others }.allow(now) {
     answer == permission
   } else {
     answer is :blocked(blockage) and @explain(blockage, now)

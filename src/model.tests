@@ -73,12 +73,9 @@ data History { client: Client, entries: List<Entry> }
 fn History.repeat(self, first: Entry, now: Moment) -> Text {
   :dial(call) = first.request.action else return first.reply
   if (now - first.received).abs() > 1m { return "expired" }
-  is_unwelcome = @reasons(call, now).any(reason => reason != "attempt_limit")
-  if first.reply == "allowed" and is_unwelcome and @blockage(call, now) is some(reply) {
-    return reply
-  }
-
-  first.reply
+  others = History { ..self, entries: @entries.filter(it => it.request.id != first.request.id) }
+  if first.reply != "allowed" or others.reasons(call, now).is_empty() { return first.reply }
+  @blockage(call, now) else panic("one more attempt can't lift a block")
 }
 
 // Every wait in a run ends on the hour, or five minutes past it. Its zones share an hour every week

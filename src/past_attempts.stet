@@ -21,6 +21,23 @@ pub spec fn State.attempt_times(self, key: CustomerKey) -> [Moment] {
   @attempt_keys(key).map(it => it.2)
 }
 
+// The same, without the one that the request `id` made at `at`.
+pub spec fn State.other_attempt_times(
+  self,
+  key: CustomerKey,
+  id: RequestId,
+  at: Moment,
+) -> [Moment] {
+  claim is_newest_first(result)
+
+  @attempt_keys(key).filter(it => it.2 != at or it.3 != id).map(it => it.2)
+}
+
+// How many of a customer's attempts are dated after `start`, and weren't made by the request `id`.
+pub spec fn State.count_of_others(self, key: CustomerKey, id: RequestId, start: Moment) -> Int {
+  @attempt_keys(key).count(it => start < it.2 and it.3 != id)
+}
+
 pub fn State.newest_attempts(self, key: CustomerKey, count: Int) -> NewestFirst {
   claim result.is_prefix_of(@attempt_times(key))
   claim result.size == min(max(count, 0), @attempt_times(key).size)

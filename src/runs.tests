@@ -60,6 +60,19 @@ fn draw_request(edit rng: random.Rng, sent: [Request], now: Moment) -> Request {
   }
 }
 
+// In a mixed run, an attempt seldom comes between a permission and its repeat. Here it often does.
+fn draw_near_limit(edit rng: random.Rng, sent: [Request], now: Moment) -> Request {
+  if not sent.is_empty() and rng.below(5) < 2 { return pick(edit rng, sent.last_items(4)) }
+  action: Action = match rng.below(6) {
+    0..=2 => :dial(Call { number: :london, purpose: pick(edit rng, Purpose.all) })
+    3..=4 => :attempt(:london_mobile, now + pick(edit rng, [0h, 0h, 5m, -1h, -2h, -23h]))
+    else => :grant(:support, now)
+  }
+
+  client: model.Client = if sent.size < steps_in_run / 2 { :acme } else { :globex }
+  Request { client, id: sent.size, customer: "customer-{sent.size / 10}", action }
+}
+
 table digits(number: Number) -> Str {
   :london        => console.london
   :london_mobile => "+447700900000"
@@ -105,7 +118,7 @@ fn restart(edit rng: random.Rng) {
   start([])
 }
 
-test "the server agrees with the plain model" (seed: u64) {
+fn compare_run(seed: u64, draw: fn(edit random.Rng, [Request], Moment) -> Request) {
   console.with_server(main.main, console.policies(), () => {
     var rng = random.new(seed), plain = Model(), sent = List<Request>(), hour = first_hour
     for step in 0..steps_in_run {
@@ -114,9 +127,15 @@ test "the server agrees with the plain model" (seed: u64) {
 
       // The server's clock creeps on, but stays within the minute that the model's is at.
       move_clock(hour + step * 500ms - Moment.from_ms(checkpoint().at))
-      request = draw_request(edit rng, sent, hour)
+      request = draw(edit rng, sent, hour)
       expect ask_server(request) == plain.answer(request, hour)
       sent.push(request)
     }
   })
+}
+
+test "the server agrees with the plain model" (seed: u64) { compare_run(seed, draw_request) }
+
+test "the server agrees with the plain model on dials that are resent near a limit" (seed: u64) {
+  compare_run(seed, draw_near_limit)
 }
