@@ -1,9 +1,7 @@
 # Notes
 
 ## Open questions
-- **Do the limits apply to a retransmitted permission?** No, it's repeated for a minute even if other
-  attempts have been recorded since. If something else blocks it, `next` is that of a new dial, though
-  the old id may be allowed sooner. The alternative is to count every attempt but its own.
+None.
 
 ## Rules that must always hold
 1. Once I withdraw my consent, I'm not called until I give it again.
@@ -17,6 +15,7 @@
    private, and is trusted not to replay requests.
 8. A requested time or an attempt from a console that's up to five minutes fast protects me from the
    moment that it's confirmed.
+9. No reply, first or repeated, permits a call when my other attempts already fill a limit.
 
 ## Other rules that a user would notice
 - A permission to dial counts as an attempt at the moment that it's given, whether or not the agent
@@ -42,9 +41,10 @@
 - A customer has one requested time, which applies to every purpose and isn't cleared by a call.
 - Of several reports of zones, or of requested times and cancellations, the one with the latest `at`
   stands. If they tie, the one that arrived last does.
-- A retransmitted dial that was blocked gets the same reply. One that was allowed is checked again
-  against everything but the limits, so it's blocked if, say, consent has been withdrawn since. Its
-  attempt stays counted, so those reasons may then include `attempt_limit`, as a new dial's would.
+- A retransmitted dial that was blocked gets the same reply. One that was allowed is checked again,
+  counting every attempt but its own. If that blocks it, its reasons and `next` are a new dial's. Its
+  attempt stays counted, so those may include `attempt_limit` for that alone, and the old id may be
+  allowed again before that `next`.
 - A grant or a cancellation isn't from the future if its `at` is less than a millisecond ahead of the
   server's clock.
 - A `check`, and a request that's refused with an error, doesn't use up its id.

@@ -113,7 +113,9 @@ These are **proved** of the answer to one request, for any policy, saved records
   call at once, unless a report with a later date stands.
 - **Retransmissions** and refused requests change nothing. A retransmission gets the first answer, with
   the reasons and `next` of that time, except that a dial expires after a minute, and one that was
-  allowed is blocked if any reason but the limits now applies.
+  allowed is checked again, counting every attempt but its own. If any reason then applies, it's blocked
+  as a new dial would be. So no reply, first or repeated, permits a call when the customer's other
+  attempts fill a limit.
 - **Clients are kept apart.** No answer or refusal depends on another client's records, and no request
   changes them. A request is only carried out, or replied to, if its client's key signed it, and then
   as that client and under its policy. This says nothing of who sent it. Nor does it cover timing, or

@@ -138,11 +138,17 @@ pub fn apply_once(edit state: State, client: Client, request: Request, now: Mome
 
   // No reply, first or repeated, permits a call when my other attempts already fill a limit.
   claim if succeeds and result is :allowed(_) and request.action is :dial(call) {
-    client.policy.purposes.get(call.purpose) is some(terms)
-      and every limit in terms.attempt_limits {
-        (old state).count_of_others(key, request.id, now - limit.minutes * 1m) < limit.attempts
-      }
+    conditions.others_leave_room(old state, client.policy, key, call, request.id, now)
   }
+
+  proof conditions.permissions_leave_room(
+    state,
+    client.policy,
+    key,
+    request.id,
+    earlier?.at else now,
+    now,
+  )
 
   request_json = json.encode(request)
   if state.receipts.get((client.id, request.id)) is some(receipt) {
@@ -271,8 +277,8 @@ pub fn check(
 }
 
 // A dial that was blocked stays blocked, so a stray copy of it can't use up an attempt. One that
-// was allowed is checked again, since the customer may have withdrawn consent while the reply was
-// lost.
+// was allowed is checked again, with every attempt but its own, since the customer may have
+// withdrawn consent or been called while the reply was lost.
 fn repeat_dial(
   state: State,
   client: Client,
@@ -281,10 +287,15 @@ fn repeat_dial(
   receipt: Receipt,
   now: Moment,
 ) -> Answer {
-  claim if succeeds and receipt.answer is :allowed(_) {
+  claim if not (receipt.at - 1m <= now <= receipt.at + 1m) {
+    fails Problem { error: :expired, .. }
+  } else if receipt.answer is not :allowed(_) {
+    succeeds and result == receipt.answer
+  } else if facts_of(state, client.policy, (client.id, request.customer), call) is some(facts) {
     others = state.other_attempt_times((client.id, request.customer), request.id, receipt.at)
-    facts_of(state, client.policy, (client.id, request.customer), call) is some(facts)
-      and facts.justify_repeat(others, result, receipt.answer, now)
+    succeeds and facts.justify_repeat(others, result, receipt.answer, now)
+  } else {
+    fails Problem { error: :unknown_purpose, .. }
   }
 
   if (now - receipt.at).abs() > repeat_period {
@@ -293,8 +304,21 @@ fn repeat_dial(
 
   if receipt.answer is not :allowed(_) { return receipt.answer }
 
-  verdict = decision.decide(gather_case(state, client, request.customer, call), now)
-  if verdict.allows_counted_attempt() { receipt.answer } else { blocked(verdict) }
+  case = gather_case(state, client, request.customer, call)
+  key = (client.id, request.customer)
+
+  // The case has as many attempts as the limits need, so an older one takes the place of its own.
+  others = state.newest_other_attempts(key, case.past_attempts.size, request.id, receipt.at)
+  without_own = Case { ..case, past_attempts: others }
+
+  spec facts = facts_of(state, client.policy, key, call) else never
+  spec all_others = state.other_attempt_times(key, request.id, receipt.at)
+  proof conditions.verdicts_agree(facts, case)
+  proof conditions.others_fill_no_more(state, facts, key, request.id, receipt.at, now)
+  proof conditions.others_agree(facts, case, all_others, without_own)
+
+  if decision.allows(without_own, now) { return receipt.answer }
+  blocked(decision.decide(case, now))
 }
 
 fn blocked(verdict: Verdict) -> Answer {

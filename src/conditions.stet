@@ -6,9 +6,10 @@ import ./attempts
 import ./consent
 import ./decision { Case, Reason }
 import ./hours
-import ./policy { Policy, Terms }
+import ./names { RequestId }
+import ./policy { AttemptLimit, Policy, Terms }
 import ./protocol { Answer, Blockage, Call }
-import ./state { Customer, CustomerKey, State }
+import ./state { Customer, CustomerKey, State, counts_are_in_order }
 
 pub spec data Facts {
   terms: Terms,
@@ -102,6 +103,77 @@ pub spec fn Facts.justify_repeat(
   }
 }
 
+// No limit for the call's purpose is filled by the attempts of requests other than `id`.
+pub spec fn others_leave_room(
+  state: State,
+  policy: Policy,
+  key: CustomerKey,
+  call: Call,
+  id: RequestId,
+  now: Moment,
+) -> Bool {
+  policy.purposes.get(call.purpose) is some(terms) and every limit in terms.attempt_limits {
+    state.count_of_others(key, id, limit.minutes * 1m, now) < limit.attempts
+  }
+}
+
+pub proof fn permissions_leave_room(
+  state: State,
+  policy: Policy,
+  key: CustomerKey,
+  id: RequestId,
+  given: Moment,
+  now: Moment,
+) {
+  claim every call: Call {
+    if facts_of(state, policy, key, call) is some(facts)
+        and (facts.allow(now)
+          or Facts { ..facts, attempts: state.other_attempt_times(key, id, given) }.allow(now)) {
+      others_leave_room(state, policy, key, call, id, now)
+    }
+  }
+
+  spec others = state.other_attempt_times(key, id, given)
+  prove every limit: AttemptLimit {
+    state.count_of_others(key, id, limit.minutes * 1m, now)
+      <= others.count(attempt => now < attempt + limit.minutes * 1m)
+      <= state.attempt_times(key).count(attempt => now < attempt + limit.minutes * 1m)
+  } by {
+    counts_are_in_order(state, key, id, given, limit.minutes * 1m, now)
+  }
+
+  prove every facts: Facts {
+    if facts.allow(now) { not facts.has_reason(:attempt_limit, now) }
+  }
+}
+
+pub proof fn others_fill_no_more(
+  state: State,
+  facts: Facts,
+  key: CustomerKey,
+  id: RequestId,
+  given: Moment,
+  now: Moment,
+) {
+  require facts.attempts == state.attempt_times(key)
+
+  spec others = state.other_attempt_times(key, id, given)
+  claim if facts.allow(now) { Facts { ..facts, attempts: others }.allow(now) }
+
+  prove every limit: AttemptLimit {
+    others.count(attempt => now < attempt + limit.minutes * 1m)
+      <= state.attempt_times(key).count(attempt => now < attempt + limit.minutes * 1m)
+  } by {
+    counts_are_in_order(state, key, id, given, limit.minutes * 1m, now)
+  }
+
+  prove every reason: Reason {
+    if Facts { ..facts, attempts: others }.has_reason(reason, now) { facts.has_reason(reason, now) }
+  } by {
+    cases reason
+  }
+}
+
 // ## Why a gathered Case has the same reasons
 
 pub spec fn are_loaded(names: Set<Text>, zones: [Zone]) -> Bool {
@@ -142,4 +214,33 @@ pub proof fn limits_agree(facts: Facts, case: Case) {
   claim every at: Moment {
     decision.applies(:attempt_limit, case, at) == facts.has_reason(:attempt_limit, at)
   }
+}
+
+spec fn have_same_reasons(facts: Facts, case: Case) -> Bool {
+  every reason: Reason {
+    every at: Moment {
+      decision.applies(reason, case, at) == facts.has_reason(reason, at)
+    }
+  }
+}
+
+pub proof fn verdicts_agree(facts: Facts, case: Case) {
+  require have_same_reasons(facts, case)
+  claim every at: Moment { decision.may_call(case, at) == facts.allow(at) }
+}
+
+pub proof fn others_agree(facts: Facts, case: Case, others: [Moment], without_own: Case) {
+  require have_same_reasons(facts, case), case.limits == facts.terms.limits()
+  require identical(without_own, Case { ..case, past_attempts: without_own.past_attempts })
+  require attempts.is_newest_first(others), without_own.past_attempts.is_prefix_of(others)
+  require every limit in case.limits {
+    without_own.past_attempts.size >= min(limit.attempts, others.size)
+  }
+
+  claim every at: Moment {
+    decision.may_call(without_own, at) == Facts { ..facts, attempts: others }.allow(at)
+  }
+
+  limits_agree(Facts { ..facts, attempts: others }, without_own)
+  verdicts_agree(Facts { ..facts, attempts: others }, without_own)
 }

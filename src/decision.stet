@@ -34,22 +34,12 @@ pub type Reason =
 // The call is allowed if there are no reasons. `next` supposes that nothing more is recorded.
 pub data Verdict { reasons: List<Reason>, next: Moment? }
 
-// An attempt that has been counted already had room when it was, so the limits don't block it.
-pub fn Verdict.allows_counted_attempt(self) -> Bool {
-  @reasons.all(reason => reason is :attempt_limit)
-}
-
 // The conditions, in the words of the requirements. Only claims use this.
-spec fn may_call(case: Case, at: Moment) -> Bool {
-  is_welcome(case, at)
-    and every limit in case.limits { attempts.has_room(limit, case.past_attempts, at) }
-}
-
-// All the conditions but the limits on attempts.
-spec fn is_welcome(case: Case, at: Moment) -> Bool {
+pub spec fn may_call(case: Case, at: Moment) -> Bool {
   (case.standing is :granted or (case.standing is :unknown and not case.needs_consent))
     and case.zones.size > 0
     and every zone in case.zones { hours.is_open(case.windows, zone, at) }
+    and every limit in case.limits { attempts.has_room(limit, case.past_attempts, at) }
     and (case.requested is not some(requested)
       or suits(requested, case.may_call_after_requested_time, at))
 }
@@ -82,7 +72,6 @@ pub fn decide(case: Case, now: Moment) -> Verdict {
   }
 
   claim result.reasons.is_empty() == may_call(case, now)
-  claim result.allows_counted_attempt() == is_welcome(case, now)
 
   // The next moment is one at which the call is allowed, and no earlier one is passed over.
   claim if result.next is some(next) { now <= next and may_call(case, next) }
@@ -92,6 +81,13 @@ pub fn decide(case: Case, now: Moment) -> Verdict {
 
   reasons = Reason.all.filter(reason => case.is_blocked_by(reason, now))
   Verdict { reasons, next: case.next_allowed(now) }
+}
+
+// Whether `decide` would allow the call, without its search for the next moment.
+pub fn allows(case: Case, now: Moment) -> Bool {
+  claim result == may_call(case, now)
+
+  not Reason.all.any(reason => case.is_blocked_by(reason, now))
 }
 
 fn Case.is_blocked_by(self, reason: Reason, at: Moment) -> Bool {

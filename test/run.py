@@ -108,10 +108,16 @@ def check_long_history():
     """Every client's writes wait while a dial reads this customer's 150,000 attempts."""
     report_attempts("switchboard", 3_000)
     began = time.monotonic()
-    reply = dial("switchboard", purpose="unlimited")
+    reply = dial("switchboard", "longest", purpose="unlimited")
     seconds = time.monotonic() - began
     print(f"the longest history took {seconds:.2f} s")
     assert reply["result"] == "allowed" and seconds < 3, (reply, seconds)
+
+    began = time.monotonic()
+    again = dial("switchboard", "longest", purpose="unlimited")
+    seconds = time.monotonic() - began
+    print(f"its repeat took {seconds:.2f} s")
+    assert again == reply and seconds < 3, (again, seconds)
 
 
 def check_fast_clock():
