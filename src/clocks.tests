@@ -1,9 +1,10 @@
 // Consoles whose clocks are a little fast or slow, through the real main.
 import json
-import server/scenarios
+import tasks
+import server/scenarios { power_loss, set_disk_fault, start, wait }
 import ./console {
-  Desk, attempt, cancel_callback, dial, error_in, grant, new_york, next_in, recorded, summary,
-  zones,
+  Desk, attempt, cancel_callback, check, dial, error_in, grant, new_york, next_in, recorded,
+  still_granted, summary, withdraw, withdraw_for, zones,
 }
 import ./main
 
@@ -66,5 +67,60 @@ test "a fast console's report outranks one that's made just after it elsewhere" 
     expect desk.send("1", callback(now + 1h, now + 4m)) == recorded
     expect desk.send("2", each(callback(now + 2h, now), cancel_callback("{now}"))) == recorded
     expect next_in(desk.send("3", dial(new_york))) == now + 1h
+  })
+}
+
+fn verdict_on(purpose: Str) -> Text { summary(desk.send("look", check(new_york, purpose))) }
+
+test "a withdrawal from a slow console says that consent still stands, and says so if it's resent" {
+  with_server(() => {
+    now = Clock.now()
+    expect desk.send("1", grant("support", "{now - 1m}")) == recorded
+    expect desk.send("w", withdraw("{now - 3m}")) == still_granted
+    expect verdict_on("support") == "clear"
+    expect verdict_on("billing") == "consent_withdrawn, never"
+
+    expect desk.send("2", withdraw("{now - 1m}")) == recorded
+    expect verdict_on("support") == "consent_withdrawn, never"
+
+    power_loss()
+    start([])
+    expect desk.send("w", withdraw("{now - 3m}")) == still_granted
+  })
+}
+
+test "a withdrawal only warns of a grant that it covers, and that still stands" {
+  with_server(() => {
+    now = Clock.now()
+    expect desk.send("1", grant("support", "{now - 1m}")) == recorded
+    expect desk.send("2", withdraw_for("billing", "{now - 3m}")) == recorded
+    expect desk.send("3", withdraw_for("support", "{now - 3m}")) == still_granted
+    expect desk.send("4", withdraw_for("support", "{now - 4m}")) == still_granted
+    expect desk.send("5", withdraw_for("support", "{now}")) == recorded
+    expect desk.send("6", withdraw("{now - 3m}")) == recorded
+  })
+}
+
+test "a withdrawal that worked gets the same answer after consent is renewed" {
+  with_server(() => {
+    now = Clock.now()
+    expect desk.send("w", withdraw("{now - 3m}")) == recorded
+    expect desk.send("1", grant("support", "{now - 1m}")) == recorded
+    expect desk.send("w", withdraw("{now - 3m}")) == recorded
+  })
+}
+
+test "a withdrawal warns of a grant that's still being saved" {
+  with_server(() => {
+    now = Clock.now()
+    set_disk_fault(:slow(1s))
+    (granted, withdrawn) = tasks.all(
+      () => desk.send("1", grant("support", "{now}")),
+      () => {
+        wait(100ms)
+        Desk { name: "slow desk" }.send("2", withdraw("{now - 3m}"))
+      },
+    )
+    expect granted == recorded and withdrawn == still_granted
   })
 }

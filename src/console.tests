@@ -99,12 +99,17 @@ pub fn Desk.send(self, id: Str, action: Str) -> Text {
 }
 
 pub const recorded = `{"result":"recorded"}`
+pub const still_granted = `{"result":"recorded","still_granted":true}`
 
 pub fn grant(purpose: Str, at: Str = "2027-02-01T00:00:00Z") -> Text {
   json.object().put("type", "grant").put("purpose", purpose).put("at", at).finish()
 }
 
 pub fn withdraw(at: Str) -> Text { json.object().put("type", "withdraw").put("at", at).finish() }
+
+pub fn withdraw_for(purpose: Str, at: Str) -> Text {
+  json.object().put("type", "withdraw").put("purpose", purpose).put("at", at).finish()
+}
 
 pub fn attempt(number: Str, at: Str) -> Text {
   json.object().put("type", "attempt").put("number", number).put("at", at).finish()

@@ -87,9 +87,7 @@ fn encode(action: Action) -> Text {
     :check(call) => console.check(digits(call.number), call.purpose.name)
     :grant(purpose, at) => console.grant(purpose.name, "{at}")
     :withdraw(none, at) => console.withdraw("{at}")
-    :withdraw(some(purpose), at) => {
-      json.object().put("type", "withdraw").put("purpose", purpose.name).put("at", at).finish()
-    }
+    :withdraw(some(purpose), at) => console.withdraw_for(purpose.name, "{at}")
     :attempt(number, at) => console.attempt(digits(number), "{at}")
     :zones(places, confirmed, at) => {
       console.zones(places.map(place => Text(place.zone_name)), "{at}", confirmed)
