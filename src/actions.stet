@@ -67,7 +67,9 @@ pub fn apply_once(edit state: State, client: Client, request: Request, now: Mome
         and result is :recorded
         and state.has_one_more_attempt(old state, key, request.id, attempt.at)
     } else {
-      succeeds and result is :recorded and state.has_attempts_of(old state)
+      succeeds
+        and (result is :recorded or (result is :still_granted and request.action is :withdraw(_)))
+        and state.has_attempts_of(old state)
     }
   }
 
@@ -89,6 +91,12 @@ pub fn apply_once(edit state: State, client: Client, request: Request, now: Mome
           }
       }
     }
+  }
+
+  // A plain `recorded` means that every purpose that it covers is blocked. Otherwise the agent is
+  // told that one of them is still granted, and it is.
+  claim if succeeds and earlier is none and request.action is :withdraw(withdrawal) {
+    reports.tells_of_consent(result, state.saved_customer(key), withdrawal.purpose)
   }
 
   // It keeps its date if the clocks are within two days, so an earlier grant that arrives late

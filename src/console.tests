@@ -144,6 +144,7 @@ pub fn check(number: Str, purpose: Str = "support") -> Text { call("check", numb
 
 // Shortens a reply to its result, its reasons and, if it's blocked, its next day and minute.
 pub fn summary(reply: Str) -> Text {
+  if reply == still_granted { return "still_granted" }
   answer = json.parse(reply)
   result = answer.at("result").text()
   if result != "blocked" { return result }

@@ -50,7 +50,12 @@ pub fn Model.answer(edit self, request: Request, now: Moment) -> Text {
 
   reply: Text = match request.action {
     :dial(call) => history.blockage(call, now) else "allowed"
-    :withdraw(_, _) => "recorded"
+    :withdraw(named, _) => {
+      entry = Entry { request, received: now, reply: "" }
+      after = History { ..history, entries: history.entries + [entry] }
+      covered = Purpose.all.filter(purpose => (named else purpose) == purpose)
+      if covered.any(it => after.consents(it) == true) { "still_granted" } else { "recorded" }
+    }
     :grant(_, at) | :cancel_callback(at) => if at > now { return "future_time" } else { "recorded" }
     else => if request.action.at() > now + 5m { return "future_time" } else { "recorded" }
   }

@@ -36,6 +36,7 @@ pub type Answer =
   | blocked(Blockage)
   | recorded
   | error(Problem)
+  | still_granted  // A withdrawal was recorded, but a newer grant that it covers stands.
 
 pub Answer is Json { tag = :member("result") }
 

@@ -1,8 +1,9 @@
 // When each kind of report is refused, and what it does to a customer's record. Only claims use
 // this.
 import ./consent { Statement }
+import ./names { Purpose }
 import ./policy { Policy }
-import ./protocol { Action, ErrorCode }
+import ./protocol { Action, Answer, ErrorCode }
 import ./state { Customer }
 
 pub spec fn refusal(policy: Policy, action: Action, now: Moment) -> ErrorCode? {
@@ -47,6 +48,18 @@ pub spec fn sets_consent(before: Customer, after: Customer, action: Action, now:
       )
     }
     else => after.consent == before.consent
+  }
+}
+
+pub spec fn tells_of_consent(answer: Answer, after: Customer, scope: Purpose?) -> Bool {
+  match answer {
+    :recorded => every purpose: Purpose {
+      if (scope else purpose) == purpose { consent.standing(after.consent, purpose) is :withdrawn }
+    }
+    :still_granted => any purpose: Purpose {
+      (scope else purpose) == purpose and consent.standing(after.consent, purpose) is :granted
+    }
+    else => false
   }
 }
 
