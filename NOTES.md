@@ -16,6 +16,7 @@ None.
 8. A requested time or an attempt from a console that's up to five minutes fast protects me from the
    moment that it's confirmed.
 9. No reply, first or repeated, permits a call when my other attempts already fill a limit.
+10. When my new withdrawal is answered without `still_granted`, every purpose that it covers is blocked.
 
 ## Other rules that a user would notice
 - A permission to dial counts as an attempt at the moment that it's given, whether or not the agent
@@ -31,7 +32,8 @@ None.
   refused for that. If it's up to two days ahead of the server's clock, it keeps its date, so consent
   can't be renewed before then. A later date is cut to five minutes ahead, or to that of the
   customer's newest grant if that's later.
-- A withdrawal that's dated before the newest grant doesn't block calls for that grant's purpose.
+- A withdrawal that's dated before the newest grant doesn't block calls for that grant's purpose. A
+  withdrawal of all purposes gets `still_granted` even if that purpose has since left the policy.
 - Consent is for a customer and a purpose, on all their numbers. A grant lifts a withdrawal of all
   purposes only for the purpose that it names.
 - Attempts for every purpose count toward the limits of the call that's being asked about.

@@ -71,7 +71,7 @@ the thing happened. Fields in brackets are optional.
 | `allowed` | `next` | Dial now. `next` is the moment of the decision |
 | `clear` | `next` | A `dial` would have been allowed at that moment |
 | `blocked` | `reasons`, `next` | Don't dial. `next` is the first moment when all the conditions will be met, if nothing more is recorded. It's null if waiting 400 days wouldn't help |
-| `recorded` | | It's on disk |
+| `recorded` | [`still_granted`] | It's on disk. If a withdrawal gets `still_granted`, calls haven't all stopped (see below) |
 | `error` | `error`, `detail` | Don't dial. Nothing was saved, unless it's `unavailable` |
 
 The reasons are `consent_withdrawn`, `consent_missing`, `zone_unknown`, `outside_hours`,
@@ -90,6 +90,16 @@ a `withdraw` is never refused for being ahead.
 The report with the latest `at` stands. So a fast console's requested time or zones can outrank a report
 or a cancellation that's made elsewhere up to five minutes later, though that one is `recorded` too.
 
+A withdrawal from a slow console may be dated before a grant that it really followed, and the dates
+decide. If consent still stands granted for any purpose that a withdrawal covers, its reply is
+`{"result":"recorded","still_granted":true}`. **The agent must not then promise that calls will stop.**
+- If the customer is asking now, send a new withdrawal, with a new `id` and the true time as `at`.
+  Promise only once that gets a plain `recorded`, and have the console's clock put right. If in doubt,
+  date it a few minutes late, which only delays new consent by as much.
+- If it's an old withdrawal that was entered late, the customer has agreed since, and that stands.
+
+Sending the same withdrawal again only gets its first answer, whatever has been recorded since.
+
 ## What's proved, and what's tested
 These are **proved** of the answer to one request, for any policy, saved records and time:
 - **Permission.** A new `dial` is `allowed`, and a `check` is `clear`, exactly when consent is in order,
@@ -101,7 +111,9 @@ These are **proved** of the answer to one request, for any policy, saved records
 - **Consent** stands withdrawn exactly when a withdrawal has no strictly newer grant for that purpose,
   and silence never counts as consent. Whatever the server's clock reads, a withdrawal blocks calls
   when it's recorded, unless a grant is dated after it. If it's dated no more than two days ahead of
-  that clock, only such a grant ever lifts it. No other kind of request changes consent.
+  that clock, only such a grant ever lifts it. No other kind of request changes consent. A new withdrawal
+  gets `still_granted` exactly when a purpose that it covers still stands granted. Otherwise all of
+  them are blocked.
 - **Hours** are the policy's days and times, by each zone's own calendar and clock. The candidates are
   the customer's recorded zones and, unless those are confirmed, those of the number's longest prefix.
 - **Attempts.** An allowed dial or a reported attempt saves exactly one, and nothing else saves any.

@@ -192,6 +192,10 @@ fn apply(edit state: State, client: Client, request: Request, now: Moment) -> An
         at = consent.withdrawal_time(it.consent, withdrawal.at, now)
         consent.record(edit it.consent, :withdrawal(withdrawal.purpose, at))
       })
+
+      if consent.is_any_granted(state.customer(key).consent, withdrawal.purpose) {
+        return :still_granted
+      }
     }
     :attempt(attempt) => {
       check_is_not_far_ahead(attempt.at, now)

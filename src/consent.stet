@@ -52,6 +52,19 @@ pub fn standing(history: [Statement], purpose: Purpose) -> Standing {
   if history.any(said => said.grants(purpose)) { :granted } else { :unknown }
 }
 
+// Whether consent stands granted for this purpose or, if there's none, for any.
+pub fn is_any_granted(history: [Statement], scope: Purpose?) -> Bool {
+  claim result == any purpose: Purpose {
+    (scope else purpose) == purpose and standing(history, purpose) is :granted
+  }
+
+  history.any(said => {
+    said is :grant(purpose, _)
+      and (scope else purpose) == purpose
+      and standing(history, purpose) is :granted
+  })
+}
+
 // The time to record for a withdrawal that's dated `stated`. A grant from the same console may
 // still be on its way, so the date is kept if a clock could be that far ahead. Any later one is a
 // mistake, which mustn't outrank years of new consent. It's brought back, but never past a grant.

@@ -40,6 +40,16 @@ pub type Answer =
 
 pub Answer is Json { tag = :member("result") }
 
+// On the wire, `still_granted` is a field of `recorded`. It's a case of its own here because
+// receipts have saved `recorded` with no fields.
+pub fn Answer.reply_json(self) -> Text {
+  if self is :still_granted {
+    `{"result":"recorded","still_granted":true}`
+  } else {
+    json.encode(self)
+  }
+}
+
 pub data Clearance { next: Moment }
 pub data Blockage { reasons: List<Reason>, next: Moment? }
 

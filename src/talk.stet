@@ -1,6 +1,5 @@
 // Receives datagrams and replies to them. A write gets its reply only once it's on disk.
 import error
-import json
 import net
 import tasks
 import server/rules
@@ -65,7 +64,7 @@ fn handle_datagram(socket: net.Socket, clients: Clients, datagram: Datagram) {
   answer = respond(Client { id: signed.client, policy }, signed.body)
 
   // If the reply is lost, the console sends its request again.
-  _ = Udp.reply(socket, datagram.sender, signed.reply(json.encode(answer)))
+  _ = Udp.reply(socket, datagram.sender, signed.reply(answer.reply_json()))
 }
 
 fn respond(client: Client, body: [u8]) -> Answer {
