@@ -117,6 +117,7 @@ pub spec fn others_leave_room(
   }
 }
 
+// Whatever justifies a permission, or the repeat of one from the time `given`, implies that.
 pub proof fn permissions_leave_room(
   state: State,
   policy: Policy,
@@ -159,19 +160,6 @@ pub proof fn others_fill_no_more(
 
   spec others = state.other_attempt_times(key, id, given)
   claim if facts.allow(now) { Facts { ..facts, attempts: others }.allow(now) }
-
-  prove every limit: AttemptLimit {
-    others.count(attempt => now < attempt + limit.minutes * 1m)
-      <= state.attempt_times(key).count(attempt => now < attempt + limit.minutes * 1m)
-  } by {
-    counts_are_in_order(state, key, id, given, limit.minutes * 1m, now)
-  }
-
-  prove every reason: Reason {
-    if Facts { ..facts, attempts: others }.has_reason(reason, now) { facts.has_reason(reason, now) }
-  } by {
-    cases reason
-  }
 }
 
 // ## Why a gathered Case has the same reasons
@@ -242,5 +230,4 @@ pub proof fn others_agree(facts: Facts, case: Case, others: [Moment], without_ow
   }
 
   limits_agree(Facts { ..facts, attempts: others }, without_own)
-  verdicts_agree(Facts { ..facts, attempts: others }, without_own)
 }

@@ -92,15 +92,24 @@ fn State.newest_keys(self, key: CustomerKey, count: Int) -> List<AttemptKey> {
 pub proof fn same_rows_give_same_times(a: State, b: State, key: CustomerKey) {
   require a.agrees_on_customer(b, key)
   claim a.attempt_times(key) == b.attempt_times(key)
-  claim every id: RequestId {
-    every at: Moment {
-      a.other_attempt_times(key, id, at) == b.other_attempt_times(key, id, at)
-    }
-  }
 
   is_prefix_if_none_is_skipped(a.attempt_keys(key), b.attempt_keys(key))
 }
 
+pub proof fn same_rows_give_same_others(
+  a: State,
+  b: State,
+  key: CustomerKey,
+  id: RequestId,
+  at: Moment,
+) {
+  require a.agrees_on_customer(b, key)
+  claim a.other_attempt_times(key, id, at) == b.other_attempt_times(key, id, at)
+
+  is_prefix_if_none_is_skipped(a.attempt_keys(key), b.attempt_keys(key))
+}
+
+// Leaving out a request's own attempt leaves in those of every other request.
 pub proof fn counts_are_in_order(
   state: State,
   key: CustomerKey,
@@ -169,7 +178,6 @@ proof fn leaves_out_at_most_one(
   claim others.is_prefix_of(whole.filter(it => it.2 != at or it.3 != id))
   claim others.size >= part.size - 1
 
-  filter_join(part, whole[part.size..], it => it.2 != at or it.3 != id)
   is_there_at_most_once(part, (key.0, key.1, at, id))
   count_same(part, it => it.2 == at and it.3 == id, it => it == (key.0, key.1, at, id))
 }

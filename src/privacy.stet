@@ -3,7 +3,7 @@
 import ./actions { Client }
 import ./names { CustomerId }
 import ./protocol { Answer, Call, Request }
-import ./state { State, same_rows_give_same_times }
+import ./state { State, same_rows_give_same_others, same_rows_give_same_times }
 
 pub fn a_check_reveals_nothing(
   a: State,
@@ -37,6 +37,7 @@ pub fn a_write_reveals_nothing(
   spec key = (client.id, request.customer)
   spec earlier = a.receipts.row((client.id, request.id))
   proof same_rows_give_same_times(a, b, key)
+  proof same_rows_give_same_others(a, b, key, request.id, earlier?.at else now)
   prove identical(earlier, b.receipts.row((client.id, request.id)))
   prove identical(a.saved_customer(key), b.saved_customer(key))
 
