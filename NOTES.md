@@ -1,7 +1,11 @@
 # Notes
 
 ## Open questions
-None.
+- **Should a fast console's grant outrank a withdrawal that really came after it?** The grant gets
+  `future_time`, and the customer then withdraws at a console whose clock is right, which gets a plain
+  `recorded`. When the grant is sent again it has the later date, so calls resume despite rule 1, and
+  no agent is told. A cancellation can undo a requested time in the same way. For now the dates decide.
+  A console could instead ask the customer again after `future_time`.
 
 ## Rules that must always hold
 1. Once I withdraw my consent, I'm not called until I give it again.
@@ -14,7 +18,7 @@ None.
 7. Nobody but a client's own consoles can read or change its customers' records. The network is
    private, and is trusted not to replay requests.
 8. A requested time or an attempt from a console that's up to five minutes fast protects me from the
-   moment that it's confirmed.
+   moment that it's confirmed. A requested time gives way only to a report that's dated no earlier.
 9. No reply, first or repeated, permits a call when my other attempts already fill a limit.
 10. When my new withdrawal is answered without `still_granted`, every purpose that it covers is blocked.
 

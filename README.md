@@ -23,7 +23,8 @@ when it will be. The second is `blocked`, with `consent_withdrawn`.
 `CLIENT_KEYS` holds `name=key` pairs, separated by commas. Each client needs its own random key of at
 least 32 bytes. Records are kept in the folder that `--data` names, or `data`. SIGTERM stops the server.
 After the first start, set `DATA_THERE=1`. Without it, a wrong path or an unmounted disk starts the server
-with no records, and so with no withdrawals.
+with no records, and so with no withdrawals. Once a withdrawal has been answered with `still_granted`, a
+build from before that reply existed won't start on the data.
 
 ## Policies
 The policy file is read at startup, and maps each client's name to its policy.
