@@ -17,6 +17,7 @@ pub fn a_check_reveals_nothing(
   claim result
 
   proof same_rows_give_same_times(a, b, (client.id, customer))
+  prove identical(a.saved_customer((client.id, customer)), b.saved_customer((client.id, customer)))
   first = actions.check(a, client, customer, call, now) catch problem { Answer.error(problem) }
   second = actions.check(b, client, customer, call, now) catch problem { Answer.error(problem) }
   first == second
