@@ -1,11 +1,7 @@
 # Notes
 
 ## Open questions
-- **Should a fast console's grant outrank a withdrawal that really came after it?** The grant gets
-  `future_time`, and the customer then withdraws at a console whose clock is right, which gets a plain
-  `recorded`. When the grant is sent again it has the later date, so calls resume despite rule 1, and
-  no agent is told. A cancellation can undo a requested time in the same way. For now the dates decide.
-  A console could instead ask the customer again after `future_time`.
+None.
 
 ## Rules that must always hold
 1. Once I withdraw my consent, I'm not called until I give it again.
@@ -21,16 +17,21 @@
    moment that it's confirmed. A requested time gives way only to a report that's dated no earlier.
 9. No reply, first or repeated, permits a call when my other attempts already fill a limit.
 10. When my new withdrawal is answered without `still_granted`, every purpose that it covers is blocked.
+11. Once a number is reported wrong, no reply permits calling it for that customer until it has a
+    confirmation dated after that call.
+12. After I've been reached, no reply permits a call before its purpose's rest is over.
+13. An attempt is given back only by `not_dialed` for that very dial, and that dial is never permitted
+    again.
 
 ## Other rules that a user would notice
-- A permission to dial counts as an attempt at the moment that it's given, whether or not the agent
-  dials. Otherwise two agents could both be given the last attempt.
+- A permission to dial counts as an attempt at the moment that it's given, and until it's reported
+  `not_dialed`. Otherwise two agents could both be given the last attempt.
 - The newer consent is the one that the customer gave later, and not the one whose datagram arrived
   later. If a grant and a withdrawal have the same time, the withdrawal wins.
 - A requested time doesn't override the policy. A customer who asks for 23:00 isn't called then if
   the client's hours end at 20:00. Once that time has passed, the policy says whether calls resume.
-- Consent, zones, attempts and requested times all belong to one client, so two clients may each call
-  the same person up to their own limits.
+- Consent, zones, attempts, requested times, outcomes and confirmations all belong to one client, so
+  two clients may each call the same person up to their own limits.
 - A client's policy is in a file that the operator gives the server at startup.
 - A withdrawal blocks calls as soon as it's recorded, even if it's dated in the future. It isn't
   refused for that. If it's up to two days ahead of the server's clock, it keeps its date, so consent
@@ -44,13 +45,19 @@
 - An attempt stops counting when it's exactly as old as a limit's span. One that's ahead of the
   server's clock counts already.
 - A call with no candidate zone is blocked. So is one whose saved zone is no longer in the database.
-- A customer has one requested time, which applies to every purpose and isn't cleared by a call.
+- A customer has one requested time, which applies to every purpose and isn't cleared by a call. It's
+  fulfilled by a reached call that's no earlier than its `from`, and later than its `at`. It then never
+  gives `after_requested_time`, but still blocks calls before its `from`.
+- A call has one outcome, which goes by the time of the call and not that of the report.
+- A rest runs from the latest reached call, on any number and for any purpose. One that's ahead of the
+  server's clock blocks calls already. The policy in force gives its length, even for an older call.
 - Of several reports of zones, or of requested times and cancellations, the one with the latest `at`
   stands. If they tie, the one that arrived last does.
-- A retransmitted dial that was blocked gets the same reply. One that was allowed is checked again,
-  counting every attempt but its own. If that blocks it, its reasons and `next` are a new dial's. Its
-  attempt stays counted, so those may include `attempt_limit` for that alone, and the old id may be
-  allowed again before that `next`.
-- A grant or a cancellation isn't from the future if its `at` is less than a millisecond ahead of the
-  server's clock.
+- A retransmitted dial that was blocked gets the same reply, and one that has an outcome gets
+  `expired`. Any other is checked again, counting every attempt but its own. If that blocks it, its
+  reasons and `next` are a new dial's. Its attempt stays counted, so those may include `attempt_limit`
+  for that alone, and the old id may be allowed again before that `next`.
+- A dial can take an outcome if its first answer was `allowed`, even if a copy was blocked or expired.
+- A grant, a cancellation or a confirmation isn't from the future if its `at` is less than a
+  millisecond ahead of the server's clock.
 - A `check`, and a request that's refused with an error, doesn't use up its id.
