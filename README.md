@@ -79,14 +79,17 @@ The reasons are `consent_withdrawn`, `consent_missing`, `zone_unknown`, `outside
 `attempt_limit`, `before_requested_time` and `after_requested_time`. All that apply are listed.
 
 The errors are `malformed`, `unknown_purpose`, `future_time` (`at` is too far ahead of the server's
-clock, so send the same request again once it isn't), `id_reused` (by a different request), `expired` (a
-`dial` was repeated over a minute after it was decided, so ask with a new id) and `unavailable` (the
-store failed, so send the same request again).
+clock; see below), `id_reused` (by a different request), `expired` (a `dial` was repeated over a minute
+after it was decided, so ask with a new id) and `unavailable` (the store failed, so send the same
+request again).
 
 ### When a console's clock is wrong
 A `callback`, an `attempt` or a `zones` may be dated up to five minutes ahead of the server's clock. It
 keeps that date, and takes effect at once. A `grant` or a `cancel_callback` may not be ahead at all, and
 a `withdraw` is never refused for being ahead.
+
+After `future_time`, send the same request again only if the console is no more than a few seconds fast.
+**If it's faster than that, have its clock put right, and then send the report with its true time.**
 
 The report with the latest `at` stands. So a fast console's requested time or zones can outrank a report
 or a cancellation that's made elsewhere up to five minutes later, though that one is `recorded` too.
@@ -153,6 +156,9 @@ request from two clients, with retransmissions, restarts and a clock that jumps 
   them. A captured `check` can be sent again by anyone, and gets the current answer.
 - A withdrawal's date is cut if it's over two days ahead of the server's clock, so that a mistyped year
   doesn't block a customer for good. An earlier grant that arrives later can then lift it.
+- The dates decide even for a grant or a cancellation that's sent again after `future_time`. It keeps
+  its fast console's date, so it can undo a withdrawal or a requested time that really came after it,
+  and no agent is told.
 - Clients share a queue, and have no quotas. With the most zones and hours that are allowed, ten dials
   a second delay everyone's writes by seconds.
 - Zone rules are built in (IANA 2026f), so a change to a country's clocks needs a build with newer ones.
