@@ -7,6 +7,7 @@ import ./conditions { facts_of }
 import ./consent
 import ./decision { Case, Reason, RequestedTime, Verdict }
 import ./names { ClientId, CustomerId, Purpose, RequestId }
+import ./outcomes
 import ./policy { Policy, Terms }
 import ./protocol { Answer, Blockage, Call, Clearance, Problem, Request }
 import ./reports
@@ -219,6 +220,7 @@ fn apply(edit state: State, client: Client, request: Request, now: Moment) -> An
       check_is_past(cancellation.at, now)
       state.edit_customer(key, it => it.requested_time.report(none, cancellation.at))
     }
+    :outcome(ending) => outcomes.record(edit state, key, ending)
   }
 
   :recorded
@@ -310,14 +312,14 @@ fn repeat_dial(
     fails Problem { error: :unknown_purpose, .. }
   }
 
-  if (now - receipt.at).abs() > repeat_period {
+  key = (client.id, request.customer)
+  if (now - receipt.at).abs() > repeat_period or state.outcome(key, request.id) is not none {
     fail Problem { error: :expired, detail: "ask again with a new id" }
   }
 
   if receipt.answer is not :allowed(_) { return receipt.answer }
 
   case = gather_case(state, client, request.customer, call)
-  key = (client.id, request.customer)
 
   // The case has as many attempts as the limits need, so an older one takes the place of its own.
   others = state.newest_other_attempts(key, case.past_attempts.size, request.id, receipt.at)

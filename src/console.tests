@@ -46,20 +46,30 @@ pub fn policies() -> Text {
 }
 
 // Calls need no consent, and may be made at any hour.
-fn open_terms(attempts: Int) -> Text {
+fn open_terms(attempts: Int, minutes: Int = 120) -> Text {
   days = `["mon", "tue", "wed", "thu", "fri", "sat", "sun"]`
   """
     \{
       "needs_consent": false,
       "may_call_after_requested_time": true,
-      "attempt_limits": [\{"attempts": {attempts}, "minutes": 120}],
+      "attempt_limits": [\{"attempts": {attempts}, "minutes": {minutes}}],
       "hours": [\{"days": {days}, "from": "00:00", "until": "24:00"}]
     }
     """
 }
 
 pub fn open_policies() -> Text {
-  purposes = `{"support":` + open_terms(1) + `,"billing":` + open_terms(2) + "}"
+  open_policies_for(`{"support":` + open_terms(1) + `,"billing":` + open_terms(2) + "}")
+}
+
+// As above, but calls about support may not come after a requested time. Five calls about fraud are
+// allowed in an hour.
+pub fn outcome_policies() -> Text {
+  punctual = open_terms(1).replace(`_time": true`, `_time": false`)
+  open_policies_for(`{"support":` + punctual + `,"fraud":` + open_terms(5, minutes: 60) + "}")
+}
+
+fn open_policies_for(purposes: Str) -> Text {
   open = `{"zones_by_prefix":{"+1":["America/New_York"]},"purposes":` + purposes + "}"
   `{"acme":` + open + `,"globex":` + open + "}"
 }
@@ -128,6 +138,10 @@ pub fn callback(from: Str, until: Str, at: Str = "2027-02-01T00:00:00Z") -> Text
 
 pub fn cancel_callback(at: Str) -> Text {
   json.object().put("type", "cancel_callback").put("at", at).finish()
+}
+
+pub fn outcome(call_id: Str, word: Str) -> Text {
+  json.object().put("type", "outcome").put("call", call_id).put("outcome", word).finish()
 }
 
 pub fn error_in(reply: Str) -> Text { json.parse(reply).at("error").text() }

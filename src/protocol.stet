@@ -3,7 +3,10 @@ import json { Json }
 import ./decision { Reason }
 import ./names { CustomerId, PhoneNumber, Purpose, RequestId, Time, ZoneNames }
 
-pub data Request is Json { id: RequestId, customer: CustomerId, action: Action }
+pub data Request { id: RequestId, customer: CustomerId, action: Action }
+
+// Receipts save this JSON, and an outcome reads its call back from there.
+pub Request is Json { is_saved = true }
 
 pub type Action =
   | dial(Call)
@@ -14,6 +17,7 @@ pub type Action =
   | zones(Zones)
   | callback(Callback)
   | cancel_callback(Cancellation)
+  | outcome(Ending)
 
 pub Action is Json { tag = :member("type") }
 
@@ -29,6 +33,9 @@ pub data Callback { from: Time, until: Time? = none, at: Time }
   where (until is not some(end) or from < end), "must end after it begins"
 
 pub data Cancellation { at: Time }
+pub data Ending { call: RequestId, outcome: Outcome }
+
+pub type Outcome = no_answer | not_dialed
 
 pub type Answer =
   | allowed(Clearance)  // The agent may dial, and the attempt has been counted.
@@ -58,12 +65,14 @@ pub Blockage is Json { writes_null = true }
 pub data Problem { error: ErrorCode, detail: Text }
 
 pub type ErrorCode =
-  | malformed        // The JSON isn't a request.
+  | malformed  // The JSON isn't a request.
   | unknown_purpose  // The client's policy doesn't have it.
-  | future_time      // Its date is too far ahead of the server's clock.
-  | id_reused        // A different request has had its id.
-  | expired          // It repeats a dial that was answered too long ago.
-  | unavailable      // The store failed. The request may have been saved, and should be sent again.
+  | future_time  // Its date is too far ahead of the server's clock.
+  | id_reused  // A different request has had its id.
+  | expired  // It repeats a dial that was answered too long ago, or has an outcome.
+  | unavailable  // The store failed. The request may have been saved, and should be sent again.
+  | unknown_call  // The customer has no call with that id which can take the outcome.
+  | outcome_conflict  // The call has a different outcome already.
 
 pub fn parse(body: [u8]) -> Request fails Problem {
   json.decode_strict<Request>(body) catch e { fail Problem { error: :malformed, detail: "{e}" } }

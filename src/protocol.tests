@@ -7,6 +7,7 @@ const samples = [
   `{"type":"zones","zones":["Asia/Manila"],"confirmed":true,"at":"2027-01-01T10:00:00Z"}`,
   `{"type":"callback","from":"2999-12-31T23:59:59Z","at":"2027-01-01T10:00:00Z"}`,
   `{"type":"cancel_callback","at":"2027-01-01T10:00:00+08:00"}`,
+  `{"type":"outcome","call":"a","outcome":"no_answer"}`,
 ]
 
 fn request_with(action: Str) -> Text { `{"id":"1","customer":"ann","action":` + action + "}" }

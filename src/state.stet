@@ -1,4 +1,4 @@
-// The saved data. It only grows, so its tables are on disk.
+// The saved data. It keeps growing, so its tables are on disk.
 part past_attempts
 
 import server/saved_state
@@ -7,7 +7,7 @@ import ./attempts { NewestFirst, is_newest_first }
 import ./consent { Statement }
 import ./decision { RequestedTime }
 import ./names { ClientId, CustomerId, PhoneNumber, RequestId }
-import ./protocol { Answer }
+import ./protocol { Answer, Outcome }
 import ./whereabouts { Whereabouts }
 
 // Each client has its own customers, even where two use the same id.
@@ -42,6 +42,7 @@ pub type State {
   attempts: store.Table<(ClientId, CustomerId, Moment, RequestId), Attempt, store.OnDisk> =
     store.Table(),
   pub receipts: store.Table<(ClientId, RequestId), Receipt, store.OnDisk> = store.Table(),
+  outcomes: store.Table<(ClientId, CustomerId, RequestId), Outcome, store.OnDisk> = store.Table(),
 }
 
 pub State is store.Tables
@@ -49,16 +50,30 @@ pub State is store.Tables
 pub State is saved_state.Stored {
   // These are proved for every request, and checked on every write too.
   fn rules(before: State, after: State, edit tx: saved_state.Tx) {
-    attempts_are_kept = after.attempts.all_old_rows(before.attempts, _ => false)
-    kept_attempts = tx.keeps_rule("an attempt is never changed or removed", attempts_are_kept)
+    attempts_are_kept = after.attempts.all_changes(before.attempts, (key, old_row, new_row) => {
+      (client, customer, _, id) = key
+      old_row is none
+        or (new_row is none and after.outcomes.get((client, customer, id)) is some(:not_dialed))
+    })
+
+    kept_attempts = tx.keeps_rule(
+      "an attempt is never changed, and is removed only if it wasn't dialed",
+      attempts_are_kept,
+    )
     proved require kept_attempts
+
+    outcomes_are_kept = after.outcomes.all_old_rows(before.outcomes, _ => false)
+    kept_outcomes = tx.keeps_rule("an outcome is never changed or removed", outcomes_are_kept)
+    proved require kept_outcomes
 
     receipts_are_kept = after.receipts.all_old_rows(before.receipts, _ => false)
     kept_receipts = tx.keeps_rule("a receipt is never changed or removed", receipts_are_kept)
     proved require kept_receipts
 
-    is_counted_once = after.attempts.all_changes(before.attempts, ((client, _, _, id), _, _) => {
-      after.receipts.has((client, id)) and not before.receipts.has((client, id))
+    is_counted_once = after.attempts.all_changes(before.attempts, (key, _, new_row) => {
+      (client, _, _, id) = key
+      new_row is none
+        or (after.receipts.has((client, id)) and not before.receipts.has((client, id)))
     })
 
     kept_count =
@@ -113,6 +128,18 @@ pub fn State.add_attempt(
   at: Moment,
 ) {
   @attempts.insert((key.0, key.1, at, id), Attempt { number })
+}
+
+pub fn State.remove_attempt(edit self, key: CustomerKey, id: RequestId, at: Moment) {
+  @attempts.remove((key.0, key.1, at, id))
+}
+
+pub fn State.outcome(self, key: CustomerKey, call: RequestId) -> Outcome? {
+  @outcomes.get((key.0, key.1, call))
+}
+
+pub fn State.add_outcome(edit self, key: CustomerKey, call: RequestId, outcome: Outcome) {
+  @outcomes.insert((key.0, key.1, call), outcome)
 }
 
 // ## How a claim says what a request has changed

@@ -14,6 +14,7 @@ fn rule_broken_by(change: fn(edit State)) -> Text? {
   var before = State {}
   before.receipts.put(("acme", "1"), receipt(5))
   before.add_attempt(ann, "1", number, at(5))
+  before.add_outcome(ann, "0", :no_answer)
   before.edit_customer(ann, it => {
     it.consent = [:grant("sales", at(4)), :withdrawal(none, at(5))]
     it.whereabouts.at = at(5)
@@ -54,12 +55,28 @@ test "a report can't be replaced by an older one" {
   expect rule_broken_by_edit(it => it.requested_time.at = at(6)) is none
 }
 
-test "an attempt can't be changed or removed" {
-  rule = "an attempt is never changed or removed"
+test "an attempt can't be changed, or removed unless that very call wasn't dialed" {
+  rule = "an attempt is never changed, and is removed only if it wasn't dialed"
   key: AttemptKey = ("acme", "ann", at(5), "1")
   expect rule_broken_by(state => state.attempts.remove(key)) == rule
   expect rule_broken_by(state => state.attempts.put(key, Attempt { number: "+12125550100" }))
     == rule
+
+  owner: CustomerKey = each(ann, ("acme", "bo"), ("globex", "ann"))
+  call: RequestId = each("1", "2")
+  outcome = each(Outcome.all)
+  broken = rule_broken_by(state => {
+    state.add_outcome(owner, call, outcome)
+    state.attempts.remove(key)
+  })
+
+  expect broken == if owner == ann and call == "1" and outcome is :not_dialed { none } else { rule }
+}
+
+test "an outcome can't be changed or removed" {
+  rule = "an outcome is never changed or removed"
+  expect rule_broken_by(state => state.outcomes.remove(("acme", "ann", "0"))) == rule
+  expect rule_broken_by(state => state.outcomes.put(("acme", "ann", "0"), :not_dialed)) == rule
 }
 
 test "a receipt can't be changed or removed" {

@@ -1,0 +1,42 @@
+// Records how a call ended.
+import json
+import ./names { CustomerId, PhoneNumber }
+import ./protocol { Ending, Problem, Request }
+import ./state { CustomerKey, Receipt, State }
+
+data PastCall { number: PhoneNumber, at: Moment, is_dial: Bool }
+
+pub fn record(edit state: State, key: CustomerKey, ending: Ending) fails Problem {
+  receipt = state.receipts.get((key.0, ending.call)) else fail unknown_call()
+  call = call_in(receipt, key.1) else fail unknown_call()
+  if ending.outcome is :not_dialed and not call.is_dial { fail unknown_call() }
+
+  if state.outcome(key, ending.call) is some(earlier) {
+    if earlier == ending.outcome { return }
+    fail Problem { error: :outcome_conflict, detail: "the call's outcome is {earlier.name}" }
+  }
+
+  state.add_outcome(key, ending.call, ending.outcome)
+  match ending.outcome {
+    :no_answer => {}
+    :not_dialed => state.remove_attempt(key, ending.call, call.at)
+  }
+}
+
+// Attempts are kept in order of time, so a call is found from its id by way of its receipt.
+fn call_in(receipt: Receipt, customer: CustomerId) -> PastCall? {
+  // A report of a zone that has since left the database no longer reads, but it isn't a call.
+  request = try json.try_decode<Request>(receipt.request_json)
+  if request.customer != customer { return none }
+  match request.action {
+    :dial(call) if receipt.answer is :allowed(_) => {
+      PastCall { number: call.number, at: receipt.at, is_dial: true }
+    }
+    :attempt(attempt) => PastCall { number: attempt.number, at: attempt.at, is_dial: false }
+    else => none
+  }
+}
+
+fn unknown_call() -> Problem {
+  Problem { error: :unknown_call, detail: "the customer has no such call to take this outcome" }
+}

@@ -1,0 +1,122 @@
+// How calls end, through the real main.
+import server/scenarios { move_clock, power_loss, start }
+import ./console {
+  Desk, attempt, check, dial, error_in, grant, new_york, next_in, outcome, recorded, summary,
+}
+import ./main
+
+with scenarios
+
+const desk = Desk {}
+
+fn with_server(scenario: fn()) {
+  console.with_server(main.main, console.outcome_policies(), scenario)
+}
+
+// Returns the moment of the permission.
+fn allowed_dial(id: Str, purpose: Str = "support") -> Moment {
+  reply = desk.send(id, dial(new_york, purpose))
+  expect summary(reply) == "allowed"
+  next_in(reply)
+}
+
+fn report(call: Str, word: Str) {
+  expect desk.send("{call}-{word}", outcome(call, word)) == recorded
+}
+
+fn look(purpose: Str = "support", number: Str = new_york) -> Text {
+  desk.send("look", check(number, purpose))
+}
+
+// The simulated clock moves by whole milliseconds, so this leaves it just past that moment.
+fn set_clock(to: Moment) { move_clock((to.ms() + 1 - Clock.now().ms()) * 1ms) }
+
+fn blocked(reasons: [Text], next: Moment?) -> Text {
+  json.object().put("result", "blocked").put("reasons", reasons).put("next", next).finish()
+}
+
+test "a permission that wasn't used is given back, and a call that wasn't answered isn't" {
+  with_server(() => {
+    began = allowed_dial("a")
+    report("a", "not_dialed")
+    set_clock(began + 5s)
+    expect error_in(desk.send("a", dial(new_york))) == "expired"
+
+    set_clock(began + 10s)
+    second = allowed_dial("b")
+    report("b", "no_answer")
+    expect look() == blocked(["attempt_limit"], second + 120m)
+  })
+}
+
+test "not_dialed gives back only its own attempt, however often it's sent" {
+  with_server(() => {
+    began = allowed_dial("a")
+    expect desk.send("x", attempt(new_york, "{began}")) == recorded
+    for id in ["1", "1", "2"] { expect desk.send(id, outcome("a", "not_dialed")) == recorded }
+    expect look() == blocked(["attempt_limit"], began + 120m)
+
+    for id in ["b", "c", "d", "e"] { _ = allowed_dial(id, "fraud") }
+    expect look("fraud") == blocked(["attempt_limit"], began + 60m)
+  })
+}
+
+test "an outcome needs one of the customer's own calls, and a known word" {
+  with_server(() => {
+    began = allowed_dial("a")
+    expect desk.send("b", dial(new_york)) == blocked(["attempt_limit"], began + 120m)
+    expect desk.send("x", attempt(new_york, "{began}")) == recorded
+    expect desk.send("g", grant("support")) == recorded
+    for call in ["b", "unused", "g", "1"] {
+      expect error_in(desk.send("1", outcome(call, "no_answer"))) == "unknown_call"
+    }
+
+    for other in [Desk { customer: "bo" }, Desk { client: "globex" }] {
+      expect error_in(other.send("1", outcome("a", "no_answer"))) == "unknown_call"
+    }
+
+    expect error_in(desk.send("1", outcome("x", "not_dialed"))) == "unknown_call"
+    expect error_in(desk.send("1", outcome("a", "busy"))) == "malformed"
+    expect desk.send("1", outcome("x", "no_answer")) == recorded
+
+    // That refusal comes before a conflict.
+    expect error_in(desk.send("2", outcome("x", "not_dialed"))) == "unknown_call"
+  })
+}
+
+test "a call has one outcome" {
+  with_server(() => {
+    began = allowed_dial("a")
+    for id in ["1", "2"] { expect desk.send(id, outcome("a", "no_answer")) == recorded }
+    expect error_in(desk.send("3", outcome("a", "not_dialed"))) == "outcome_conflict"
+    expect error_in(desk.send("2", outcome("a", "not_dialed"))) == "id_reused"
+    expect look() == blocked(["attempt_limit"], began + 120m)
+  })
+}
+
+test "a dial that has any outcome isn't permitted again, even after a power failure" {
+  with_server(() => {
+    began = allowed_dial("a")
+    report("a", each(protocol.Outcome.all).name)
+    power_loss()
+    start([])
+    set_clock(began + 5s)
+    expect error_in(desk.send("a", dial(new_york))) == "expired"
+  })
+}
+
+test "a call takes an outcome however old it is" {
+  with_server(() => {
+    _ = allowed_dial("a")
+    expect desk.send("x", attempt(new_york, "1970-01-01T00:00:00Z")) == recorded
+    move_clock(800 * 24h)
+    report("a", "not_dialed")
+    report("x", "no_answer")
+  })
+}
+
+test "a receipt for a zone that has left the database isn't a call" {
+  action = console.zones(["Asia/Atlantis"], "2027-01-01T00:00:00Z")
+  request_json = `{"id":"1","customer":"ann","action":` + action + "}"
+  expect call_in(Receipt { request_json, at: Moment.epoch(), answer: :recorded }, "ann") is none
+}
