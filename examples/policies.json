@@ -13,6 +13,7 @@
           {"days": ["sat"], "from": "10:00", "until": "16:00"}
         ],
         "attempt_limits": [{"attempts": 1, "minutes": 120}, {"attempts": 3, "minutes": 1440}],
+        "rest_minutes": 1440,
         "may_call_after_requested_time": true
       },
       "fraud": {

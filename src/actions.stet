@@ -401,6 +401,7 @@ fn build_case(
     past_attempts,
     requested: customer.requested_time.value,
     may_call_after_requested_time: terms.may_call_after_requested_time,
+    end_of_rest: terms.end_of_rest(customer.last_reached),
   }
 }
 

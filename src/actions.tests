@@ -1,3 +1,5 @@
+import ./console
+
 expect load_zones(Set.of(["UTC", "Asia/Manila"])).size == 2
 expect load_zones(Set.of(["UTC", "Asia/Atlantis"])).is_empty()
 
@@ -11,4 +13,29 @@ test "a time exactly five minutes ahead isn't far ahead" {
   now = Moment.from_seconds(1_800_000_000)
   expect check_is_not_far_ahead(now + 5m, now) succeeds
   expect check_is_not_far_ahead(now + 5m + 1us, now) fails Problem { error: :future_time, .. }
+}
+
+test "a rest ends exactly that long after the permission" {
+  policies = json.decode_strict<policy.Policies>(console.outcome_policies())
+  client = Client { id: "acme", policy: policies.get("acme") else panic("acme has no policy") }
+  call = Call { number: "+12125550100", purpose: "support" }
+  reached = protocol.Action.outcome(protocol.Ending { call: "a", outcome: :reached })
+  began = Moment.from_seconds(1_800_000_000) + 7us
+
+  var saved = State()
+  _ = apply_once(
+    edit saved,
+    client,
+    Request { id: "a", customer: "ann", action: :dial(call) },
+    began,
+  )
+  _ = apply_once(
+    edit saved,
+    client,
+    Request { id: "1", customer: "ann", action: reached },
+    began + 10m,
+  )
+  expect check(saved, client, "ann", call, began + 24h - 1us)
+    == :blocked(Blockage { reasons: [:recently_reached], next: began + 24h })
+  expect check(saved, client, "ann", call, began + 24h) is :clear(_)
 }

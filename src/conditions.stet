@@ -49,6 +49,11 @@ pub spec fn Facts.has_reason(self, reason: Reason, at: Moment) -> Bool {
     :after_requested_time => {
       not @terms.may_call_after_requested_time and requested?.until is some(end) and end <= at
     }
+    :recently_reached => {
+      @customer.last_reached is some(reached)
+        and @terms.rest_minutes is some(minutes)
+        and at < reached + minutes * 1m
+    }
   }
 }
 

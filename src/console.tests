@@ -62,10 +62,10 @@ pub fn open_policies() -> Text {
   open_policies_for(`{"support":` + open_terms(1) + `,"billing":` + open_terms(2) + "}")
 }
 
-// As above, but calls about support may not come after a requested time. Five calls about fraud are
-// allowed in an hour.
+// As above, but calls about support may not come after a requested time, or for a day after the
+// customer is reached. Five calls about fraud are allowed in an hour.
 pub fn outcome_policies() -> Text {
-  punctual = open_terms(1).replace(`_time": true`, `_time": false`)
+  punctual = open_terms(1).replace(`_time": true`, `_time": false, "rest_minutes": 1440`)
   open_policies_for(`{"support":` + punctual + `,"fraud":` + open_terms(5, minutes: 60) + "}")
 }
 

@@ -20,6 +20,7 @@ pub data Case {
   past_attempts: NewestFirst,
   requested: RequestedTime?,
   may_call_after_requested_time: Bool,
+  end_of_rest: Moment?,
 }
 
 pub type Reason =
@@ -30,6 +31,7 @@ pub type Reason =
   | attempt_limit
   | before_requested_time
   | after_requested_time
+  | recently_reached
 
 // The call is allowed if there are no reasons. `next` supposes that nothing more is recorded.
 pub data Verdict { reasons: List<Reason>, next: Moment? }
@@ -42,6 +44,7 @@ pub spec fn may_call(case: Case, at: Moment) -> Bool {
     and every limit in case.limits { attempts.has_room(limit, case.past_attempts, at) }
     and (case.requested is not some(requested)
       or suits(requested, case.may_call_after_requested_time, at))
+    and (case.end_of_rest is not some(end) or end <= at)
 }
 
 spec fn suits(requested: RequestedTime, may_be_late: Bool, at: Moment) -> Bool {
@@ -62,6 +65,7 @@ pub spec fn applies(reason: Reason, case: Case, at: Moment) -> Bool {
     :after_requested_time => {
       not case.may_call_after_requested_time and case.requested?.until is some(end) and end <= at
     }
+    :recently_reached => case.end_of_rest is some(end) and at < end
   }
 }
 
@@ -99,6 +103,7 @@ fn Case.is_blocked_by(self, reason: Reason, at: Moment) -> Bool {
     :attempt_limit => at < attempts.first_room(@limits, @past_attempts, at)
     :before_requested_time => @requested is some(requested) and at < requested.from
     :after_requested_time => @deadline() is some(deadline) and deadline <= at
+    :recently_reached => @end_of_rest is some(end) and at < end
   }
 }
 
@@ -115,7 +120,8 @@ fn Case.next_allowed(self, now: Moment) -> Moment? {
     return none
   }
 
-  start = max(attempts.first_room(@limits, @past_attempts, now), @requested?.from else now)
+  first_room = attempts.first_room(@limits, @past_attempts, now)
+  start = max(first_room, max(@requested?.from else now, @end_of_rest else now))
   horizon = start + search_span
   hours.first_open(@windows, @zones, start, min(horizon, @deadline() else horizon))
 }

@@ -20,8 +20,11 @@ pub fn record(edit state: State, key: CustomerKey, ending: Ending) fails Problem
   match ending.outcome {
     :no_answer => {}
     :not_dialed => state.remove_attempt(key, ending.call, call.at)
+    :reached => state.edit_customer(key, it => it.last_reached = later(it.last_reached, call.at))
   }
 }
+
+fn later(saved: Moment?, at: Moment) -> Moment { max(saved else at, at) }
 
 // Attempts are kept in order of time, so a call is found from its id by way of its receipt.
 fn call_in(receipt: Receipt, customer: CustomerId) -> PastCall? {

@@ -8,6 +8,7 @@ import ./main
 with scenarios
 
 const desk = Desk {}
+const other_number = "+12125550101"
 
 fn with_server(scenario: fn()) {
   console.with_server(main.main, console.outcome_policies(), scenario)
@@ -119,4 +120,44 @@ test "a receipt for a zone that has left the database isn't a call" {
   action = console.zones(["Asia/Atlantis"], "2027-01-01T00:00:00Z")
   request_json = `{"id":"1","customer":"ann","action":` + action + "}"
   expect call_in(Receipt { request_json, at: Moment.epoch(), answer: :recorded }, "ann") is none
+}
+
+test "a customer who was reached gets a rest on every number, from purposes that have one" {
+  with_server(() => {
+    began = allowed_dial("a")
+    set_clock(began + 10m)
+    report("a", "reached")
+    expect look("support", other_number)
+      == blocked(["attempt_limit", "recently_reached"], began + 24h)
+    expect summary(look("fraud")) == "clear"
+    for other in [Desk { customer: "bo" }, Desk { client: "globex" }] {
+      expect summary(other.send("look", check(new_york))) == "clear"
+    }
+
+    power_loss()
+    start([])
+    set_clock(began + 23h)
+    expect look() == blocked(["recently_reached"], began + 24h)
+    set_clock(began + 24h)
+    expect summary(look()) == "clear"
+  })
+}
+
+test "the rest runs from the latest reached call for any purpose, whichever is reported first" {
+  with_server(() => {
+    began = allowed_dial("a", "fraud")
+    expect desk.send("x", attempt(other_number, "{began - 3h}")) == recorded
+    for call in each(["a", "x"], ["x", "a"]) { report(call, "reached") }
+    expect look() == blocked(["attempt_limit", "recently_reached"], began + 24h)
+  })
+}
+
+test "a permission isn't repeated during a rest" {
+  with_server(() => {
+    began = allowed_dial("a")
+    expect desk.send("x", attempt(other_number, "{began - 3h}")) == recorded
+    report("x", "reached")
+    expect desk.send("a", dial(new_york))
+      == blocked(["attempt_limit", "recently_reached"], began + 21h)
+  })
 }

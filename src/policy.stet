@@ -10,12 +10,14 @@ pub type Policies = Map<ClientId, Policy>
 
 pub data Policy is Json { zones_by_prefix: Map<Prefix, ZoneNames>, purposes: Map<Purpose, Terms> }
 
-// The terms for calls with one purpose. None has a default, so leaving one out can't permit a call.
+// The terms for calls with one purpose. Only the rest is optional, so leaving out any other can't
+// permit a call.
 pub data Terms is Json {
   needs_consent: Bool,
   hours: Schedule,
   attempt_limits: List<AttemptLimit>,
   may_call_after_requested_time: Bool,
+  rest_minutes: Minutes? = none,
 }
 
 type Count = Int where it >= 1
@@ -112,6 +114,11 @@ pub fn Terms.windows(self) -> List<Window> {
 
 pub fn Terms.limits(self) -> List<Limit> {
   @attempt_limits.map(limit => Limit { attempts: limit.attempts, span: limit.minutes * 1m })
+}
+
+// Returns none if these terms have no rest, or the customer has never been reached.
+pub fn Terms.end_of_rest(self, last_reached: Moment?) -> Moment? {
+  (try last_reached) + (try @rest_minutes) * 1m
 }
 
 spec fn Policy.is_longest_match(self, prefix: Prefix, number: PhoneNumber) -> Bool {

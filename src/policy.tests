@@ -18,6 +18,14 @@ test "hours that are empty, backward or misspelled are refused" {
 expect read_hours("09:00", "09:01", copies: 24).size == 48
 expect read_hours("09:00", "09:01", copies: each(25, 720)) fails _
 
+fn read_rest(minutes: Str) -> Terms {
+  others = `"needs_consent":true,"attempt_limits":[],"may_call_after_requested_time":true`
+  json.decode_strict<Terms>(`{` + others + `,"hours":[],"rest_minutes":` + minutes + "}")
+}
+
+expect read_rest(each("1", "52560000")) succeeds
+expect read_rest(each("0", "-1", "1.5", "52560001")) fails _
+
 fn read_zones(table: Str) -> Policy {
   json.decode_strict<Policy>(`{"purposes":{},"zones_by_prefix":` + table + "}")
 }

@@ -35,7 +35,7 @@ pub data Callback { from: Time, until: Time? = none, at: Time }
 pub data Cancellation { at: Time }
 pub data Ending { call: RequestId, outcome: Outcome }
 
-pub type Outcome = no_answer | not_dialed
+pub type Outcome = no_answer | not_dialed | reached
 
 pub type Answer =
   | allowed(Clearance)  // The agent may dial, and the attempt has been counted.

@@ -17,6 +17,7 @@ pub data Customer {
   consent: List<Statement> = [],
   whereabouts: Newest<Whereabouts> = Newest { value: Whereabouts {} },
   requested_time: Newest<RequestedTime?> = Newest { value: none },
+  last_reached: Moment? = none,  // the time of the latest call in which an agent spoke to them
 }
 
 // The newest of several reports, which may have arrived in any order.
@@ -44,6 +45,8 @@ pub type State {
   pub receipts: store.Table<(ClientId, RequestId), Receipt, store.OnDisk> = store.Table(),
   outcomes: store.Table<(ClientId, CustomerId, RequestId), Outcome, store.OnDisk> = store.Table(),
 }
+
+pub fn State.new() -> State { State {} }
 
 pub State is store.Tables
 
@@ -101,7 +104,19 @@ pub State is saved_state.Stored {
     kept_reports =
       tx.keeps_rule("zones and requested times never give way to older ones", reports_move_on)
     proved require kept_reports
+
+    reached_moves_on = after.customers.all_changes(before.customers, (_, old_row, new_row) => {
+      is_kept_or_later(old_row?.last_reached, new_row?.last_reached)
+    })
+
+    kept_reached = tx.keeps_rule("a reached call only gives way to a later one", reached_moves_on)
+    proved require kept_reached
   }
+}
+
+fn is_kept_or_later(before: Moment?, after: Moment?) -> Bool {
+  was = before else return true
+  after is some(at) and was <= at
 }
 
 pub const database = saved_state.Database<State>.new()

@@ -19,6 +19,7 @@ fn rule_broken_by(change: fn(edit State)) -> Text? {
     it.consent = [:grant("sales", at(4)), :withdrawal(none, at(5))]
     it.whereabouts.at = at(5)
     it.requested_time.at = at(5)
+    it.last_reached = at(5)
   })
 
   var after = copy before, tx = saved_state.fake_tx("", at(9))
@@ -53,6 +54,13 @@ test "a report can't be replaced by an older one" {
   expect rule_broken_by_edit(it => it.whereabouts.at = at(4)) == rule
   expect rule_broken_by_edit(it => it.requested_time.at = at(4)) == rule
   expect rule_broken_by_edit(it => it.requested_time.at = at(6)) is none
+}
+
+test "a reached call can't be forgotten or backdated" {
+  rule = "a reached call only gives way to a later one"
+  expect rule_broken_by_edit(it => it.last_reached = none) == rule
+  expect rule_broken_by_edit(it => it.last_reached = at(4)) == rule
+  expect rule_broken_by_edit(it => it.last_reached = at(6)) is none
 }
 
 test "an attempt can't be changed, or removed unless that very call wasn't dialed" {
