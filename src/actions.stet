@@ -400,7 +400,8 @@ fn build_case(
     limits: terms.limits(),
     past_attempts,
     requested: customer.requested_time.value,
-    may_call_after_requested_time: terms.may_call_after_requested_time,
+    may_call_after_requested_time: terms.may_call_after_requested_time
+      or customer.is_requested_time_fulfilled(),
     end_of_rest: terms.end_of_rest(customer.last_reached),
   }
 }

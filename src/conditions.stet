@@ -47,7 +47,10 @@ pub spec fn Facts.has_reason(self, reason: Reason, at: Moment) -> Bool {
     }
     :before_requested_time => requested?.from is some(start) and at < start
     :after_requested_time => {
-      not @terms.may_call_after_requested_time and requested?.until is some(end) and end <= at
+      not @terms.may_call_after_requested_time
+        and requested?.until is some(end)
+        and end <= at
+        and not @was_called_back()
     }
     :recently_reached => {
       @customer.last_reached is some(reached)
@@ -55,6 +58,14 @@ pub spec fn Facts.has_reason(self, reason: Reason, at: Moment) -> Bool {
         and at < reached + minutes * 1m
     }
   }
+}
+
+spec fn Facts.was_called_back(self) -> Bool {
+  asked = @customer.requested_time
+  @customer.last_reached is some(call)
+    and asked.value?.from is some(start)
+    and start <= call
+    and asked.at < call
 }
 
 spec fn Facts.might_be_in(self, zone_name: Text) -> Bool {

@@ -19,7 +19,7 @@ pub data Case {
   limits: List<Limit>,
   past_attempts: NewestFirst,
   requested: RequestedTime?,
-  may_call_after_requested_time: Bool,
+  may_call_after_requested_time: Bool,  // if the terms say so, or it has been fulfilled
   end_of_rest: Moment?,
 }
 

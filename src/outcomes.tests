@@ -161,3 +161,49 @@ test "a permission isn't repeated during a rest" {
       == blocked(["attempt_limit", "recently_reached"], began + 21h)
   })
 }
+
+fn ask_for_time(id: Str, from: Moment, until: Moment, at: Moment) {
+  fields = json.object().put("type", "callback").put("from", from).put("until", until)
+  expect desk.send(id, fields.put("at", at).finish()) == recorded
+}
+
+test "a callback that was kept no longer blocks calls, but one asked for during the call does" {
+  with_server(() => {
+    now = Clock.now()
+    ask_for_time("1", now - 30h, now - 29h, at: now - 40h)
+    expect desk.send("x", attempt(new_york, "{now - 30h}")) == recorded
+    expect look() == blocked(["after_requested_time"], none)
+    report("x", "reached")
+    expect summary(look()) == "clear"
+
+    ask_for_time("2", now - 3h, now - 2h, at: now - 29h - 55m)
+    expect look() == blocked(["after_requested_time"], none)
+  })
+}
+
+test "only a reached call that's no earlier than from, and later than at, fulfills a time" {
+  with_server(() => {
+    called = Clock.now() - 30h
+    word = each("reached", "no_answer")
+    from = called + each(0s, 1us)
+    at = called - each(0s, 1us)
+    expect desk.send("x", attempt(other_number, "{called}")) == recorded
+    report("x", word)
+    ask_for_time("1", from, called + 1h, at)
+
+    is_fulfilled = word == "reached" and from == called and at != called
+    expect summary(look()) == if is_fulfilled { "clear" } else { "after_requested_time, never" }
+  })
+}
+
+test "a fulfilled time still holds off earlier calls, and the next moment may come after its end" {
+  with_server(() => {
+    now = Clock.now()
+    ask_for_time("1", now + 3m, now + 1h, at: now - 1h)
+    expect desk.send("x", attempt(new_york, "{now + 4m}")) == recorded
+    report("x", "reached")
+    expect look("fraud") == blocked(["before_requested_time"], now + 3m)
+    reasons: List<Text> = ["attempt_limit", "before_requested_time", "recently_reached"]
+    expect look() == blocked(reasons, now + 4m + 24h)
+  })
+}

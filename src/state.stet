@@ -20,6 +20,15 @@ pub data Customer {
   last_reached: Moment? = none,  // the time of the latest call in which an agent spoke to them
 }
 
+// A call that began before the customer asked doesn't fulfill the time that they asked for. If any
+// reached call is late enough, then the latest one is.
+pub fn Customer.is_requested_time_fulfilled(self) -> Bool {
+  @requested_time.value is some(requested)
+    and @last_reached is some(reached)
+    and reached >= requested.from
+    and reached > @requested_time.at
+}
+
 // The newest of several reports, which may have arrived in any order.
 pub data Newest<T> { value: T, at: Moment = Moment.epoch() }
 
