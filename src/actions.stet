@@ -7,6 +7,7 @@ import ./conditions { facts_of }
 import ./consent
 import ./decision { Case, Reason, RequestedTime, Verdict }
 import ./names { ClientId, CustomerId, Purpose, RequestId }
+import ./numbers { NumberReports }
 import ./outcomes
 import ./policy { Policy, Terms }
 import ./protocol { Answer, Blockage, Call, Clearance, Problem, Request }
@@ -221,13 +222,17 @@ fn apply(edit state: State, client: Client, request: Request, now: Moment) -> An
       state.edit_customer(key, it => it.requested_time.report(none, cancellation.at))
     }
     :outcome(ending) => outcomes.record(edit state, key, ending)
+    :confirm_number(confirmation) => {
+      check_is_past(confirmation.at, now)
+      outcomes.confirm(edit state, key, confirmation)
+    }
   }
 
   :recorded
 }
 
-// A grant or a cancellation from the future would outrank what the customer says next, and they
-// only permit calls, so they can wait. A console may round `at` up to the millisecond.
+// A grant, a cancellation or a confirmation from the future would outrank what's reported next, and
+// they only permit calls, so they can wait. A console may round `at` up to the millisecond.
 fn check_is_past(at: Moment, now: Moment) fails Problem {
   if at >= now + 1ms { fail future_time(now) }
 }
@@ -360,6 +365,7 @@ fn gather_case(state: State, client: Client, customer_id: CustomerId, call: Call
           client.policy,
           terms,
           state.saved_customer((client.id, customer_id)),
+          state.saved_number((client.id, customer_id), call.number),
           call,
           result.past_attempts,
         ),
@@ -372,7 +378,7 @@ fn gather_case(state: State, client: Client, customer_id: CustomerId, call: Call
   key = (client.id, customer_id)
   customer = state.customer(key)
   past = state.newest_attempts(key, attempts.needed_for(terms.limits()))
-  case = build_case(client.policy, terms, customer, call, past)
+  case = build_case(client.policy, terms, customer, state.number(key, call.number), call, past)
 
   spec facts = facts_of(state, client.policy, key, call) else never
   proof conditions.zones_agree(
@@ -388,6 +394,7 @@ fn build_case(
   policy: Policy,
   terms: Terms,
   customer: Customer,
+  number: NumberReports,
   call: Call,
   take past_attempts: NewestFirst,
 ) -> Case {
@@ -402,6 +409,7 @@ fn build_case(
     requested: customer.requested_time.value,
     may_call_after_requested_time: terms.may_call_after_requested_time
       or customer.is_requested_time_fulfilled(),
+    is_wrong_number: number.is_wrong(),
     end_of_rest: terms.end_of_rest(customer.last_reached),
   }
 }

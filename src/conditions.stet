@@ -7,6 +7,7 @@ import ./consent
 import ./decision { Case, Reason }
 import ./hours
 import ./names { RequestId }
+import ./numbers { NumberReports }
 import ./policy { AttemptLimit, Policy, Terms }
 import ./protocol { Answer, Blockage, Call }
 import ./state { Customer, CustomerKey, State, counts_are_in_order }
@@ -15,6 +16,7 @@ pub spec data Facts {
   terms: Terms,
   customer: Customer,
   standing: consent.Standing,
+  number: NumberReports,
   zones_of_number: List<Text>,
   attempts: List<Moment>,  // every one that's saved
 }
@@ -26,6 +28,7 @@ pub spec fn facts_of(state: State, policy: Policy, key: CustomerKey, call: Call)
     terms: try policy.purposes.get(call.purpose),
     customer,
     standing: consent.standing(customer.consent, call.purpose),
+    number: state.saved_number(key, call.number),
     zones_of_number: policy.zones_of_number(call.number),
     attempts: state.attempt_times(key),
   }
@@ -51,6 +54,10 @@ pub spec fn Facts.has_reason(self, reason: Reason, at: Moment) -> Bool {
         and requested?.until is some(end)
         and end <= at
         and not @was_called_back()
+    }
+    :wrong_number => {
+      @number.wrong_call_at is some(call)
+        and not (@number.confirmed_at is some(confirmed) and call < confirmed)
     }
     :recently_reached => {
       @customer.last_reached is some(reached)

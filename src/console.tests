@@ -144,6 +144,10 @@ pub fn outcome(call_id: Str, word: Str) -> Text {
   json.object().put("type", "outcome").put("call", call_id).put("outcome", word).finish()
 }
 
+pub fn confirm_number(number: Str, at: Str) -> Text {
+  json.object().put("type", "confirm_number").put("number", number).put("at", at).finish()
+}
+
 pub fn error_in(reply: Str) -> Text { json.parse(reply).at("error").text() }
 
 pub fn next_in(reply: Str) -> Moment { json.parse(reply).at("next").decode<Moment>() }

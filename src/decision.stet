@@ -20,6 +20,7 @@ pub data Case {
   past_attempts: NewestFirst,
   requested: RequestedTime?,
   may_call_after_requested_time: Bool,  // if the terms say so, or it has been fulfilled
+  is_wrong_number: Bool,
   end_of_rest: Moment?,
 }
 
@@ -31,6 +32,7 @@ pub type Reason =
   | attempt_limit
   | before_requested_time
   | after_requested_time
+  | wrong_number
   | recently_reached
 
 // The call is allowed if there are no reasons. `next` supposes that nothing more is recorded.
@@ -44,6 +46,7 @@ pub spec fn may_call(case: Case, at: Moment) -> Bool {
     and every limit in case.limits { attempts.has_room(limit, case.past_attempts, at) }
     and (case.requested is not some(requested)
       or suits(requested, case.may_call_after_requested_time, at))
+    and not case.is_wrong_number
     and (case.end_of_rest is not some(end) or end <= at)
 }
 
@@ -65,6 +68,7 @@ pub spec fn applies(reason: Reason, case: Case, at: Moment) -> Bool {
     :after_requested_time => {
       not case.may_call_after_requested_time and case.requested?.until is some(end) and end <= at
     }
+    :wrong_number => case.is_wrong_number
     :recently_reached => case.end_of_rest is some(end) and at < end
   }
 }
@@ -103,6 +107,7 @@ fn Case.is_blocked_by(self, reason: Reason, at: Moment) -> Bool {
     :attempt_limit => at < attempts.first_room(@limits, @past_attempts, at)
     :before_requested_time => @requested is some(requested) and at < requested.from
     :after_requested_time => @deadline() is some(deadline) and deadline <= at
+    :wrong_number => @is_wrong_number
     :recently_reached => @end_of_rest is some(end) and at < end
   }
 }
@@ -116,7 +121,8 @@ fn Case.next_allowed(self, now: Moment) -> Moment? {
   // Waiting doesn't cure these.
   if @is_blocked_by(:consent_withdrawn, now)
       or @is_blocked_by(:consent_missing, now)
-      or @is_blocked_by(:zone_unknown, now) {
+      or @is_blocked_by(:zone_unknown, now)
+      or @is_blocked_by(:wrong_number, now) {
     return none
   }
 

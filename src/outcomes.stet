@@ -1,7 +1,7 @@
-// Records how a call ended.
+// Records how a call ended, and that a number is the customer's after all.
 import json
 import ./names { CustomerId, PhoneNumber }
-import ./protocol { Ending, Problem, Request }
+import ./protocol { Confirmation, Ending, Problem, Request }
 import ./state { CustomerKey, Receipt, State }
 
 data PastCall { number: PhoneNumber, at: Moment, is_dial: Bool }
@@ -21,7 +21,17 @@ pub fn record(edit state: State, key: CustomerKey, ending: Ending) fails Problem
     :no_answer => {}
     :not_dialed => state.remove_attempt(key, ending.call, call.at)
     :reached => state.edit_customer(key, it => it.last_reached = later(it.last_reached, call.at))
+    :wrong_number => {
+      state.edit_number(key, call.number, it => it.wrong_call_at = later(it.wrong_call_at, call.at))
+    }
   }
+}
+
+// It's kept even if it lifts nothing, since an earlier call may yet be reported wrong.
+pub fn confirm(edit state: State, key: CustomerKey, confirmation: Confirmation) {
+  state.edit_number(key, confirmation.number, it => {
+    it.confirmed_at = later(it.confirmed_at, confirmation.at)
+  })
 }
 
 fn later(saved: Moment?, at: Moment) -> Moment { max(saved else at, at) }

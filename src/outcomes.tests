@@ -1,7 +1,8 @@
 // How calls end, through the real main.
 import server/scenarios { move_clock, power_loss, start }
 import ./console {
-  Desk, attempt, check, dial, error_in, grant, new_york, next_in, outcome, recorded, summary,
+  Desk, attempt, check, confirm_number, dial, error_in, grant, new_york, next_in, outcome, recorded,
+  summary,
 }
 import ./main
 
@@ -205,5 +206,83 @@ test "a fulfilled time still holds off earlier calls, and the next moment may co
     expect look("fraud") == blocked(["before_requested_time"], now + 3m)
     reasons: List<Text> = ["attempt_limit", "before_requested_time", "recently_reached"]
     expect look() == blocked(reasons, now + 4m + 24h)
+  })
+}
+
+const wrong_number = `{"result":"blocked","reasons":["wrong_number"],"next":null}`
+
+test "a wrong number is blocked for that customer until it's confirmed after the call" {
+  with_server(() => {
+    began = allowed_dial("a", "fraud")
+    report("a", "wrong_number")
+    set_clock(began + 1m)
+    expect look("fraud") == wrong_number
+    expect summary(look("fraud", other_number)) == "clear"
+    expect look("support", other_number) == blocked(["attempt_limit"], began + 120m)
+    for other in [Desk { customer: "bo" }, Desk { client: "globex" }] {
+      expect summary(other.send("look", check(new_york, "fraud"))) == "clear"
+    }
+
+    expect error_in(desk.send("1", confirm_number(new_york, "{began + 2m}"))) == "future_time"
+    expect desk.send("2", confirm_number(new_york, "{began}")) == recorded
+    expect look("fraud") == wrong_number
+    expect desk.send("3", confirm_number(new_york, "{began + 30s}")) == recorded
+    expect summary(look("fraud")) == "clear"
+
+    expect desk.send("x", attempt(new_york, "{began - 3h}")) == recorded
+    report("x", "wrong_number")
+    expect summary(look("fraud")) == "clear"
+  })
+}
+
+test "the latest wrong call and the latest confirmation decide, in whatever order they arrive" {
+  with_server(() => {
+    called = Clock.now() - 3h
+    lead = each(0s, 1us)
+    expect desk.send("x", attempt(new_york, "{called}")) == recorded
+    expect desk.send("y", attempt(new_york, "{called - 2h}")) == recorded
+    reports = [
+      outcome("y", "wrong_number"),
+      confirm_number(new_york, "{called - 1h}"),
+      outcome("x", "wrong_number"),
+      confirm_number(new_york, "{called + lead}"),
+    ]
+
+    for i in each([0, 1, 2, 3], [3, 2, 1, 0], [2, 0, 3, 1]) {
+      expect desk.send("{i}", reports[i]) == recorded
+    }
+
+    expect summary(look("fraud")) == if lead > 0s { "clear" } else { "wrong_number, never" }
+  })
+}
+
+test "nothing else lifts a wrong number, and its reason comes just before that of a rest" {
+  with_server(() => {
+    now = "{Clock.now()}"
+    expect desk.send("x", attempt(new_york, "1970-01-01T00:00:00Z")) == recorded
+    report("x", "wrong_number")
+
+    expect desk.send("y", attempt(new_york, now)) == recorded
+    report("y", "reached")
+    expect desk.send("1", grant("support", now)) == recorded
+    expect desk.send("2", confirm_number(other_number, now)) == recorded
+    for other in [Desk { customer: "bo" }, Desk { client: "globex" }] {
+      expect other.send("3", confirm_number(new_york, now)) == recorded
+    }
+
+    expect desk.send("a", dial(new_york))
+      == blocked(["attempt_limit", "wrong_number", "recently_reached"], none)
+  })
+}
+
+test "a permission isn't repeated once another call finds that the number is wrong" {
+  with_server(() => {
+    began = allowed_dial("a", "fraud")
+    _ = allowed_dial("b", "fraud")
+    report("b", "wrong_number")
+    set_clock(began + 5s)
+    expect error_in(desk.send("b", dial(new_york, "fraud"))) == "expired"
+    expect desk.send("a", dial(new_york, "fraud")) == wrong_number
+    report("a", "not_dialed")
   })
 }

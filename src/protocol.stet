@@ -18,6 +18,7 @@ pub type Action =
   | callback(Callback)
   | cancel_callback(Cancellation)
   | outcome(Ending)
+  | confirm_number(Confirmation)
 
 pub Action is Json { tag = :member("type") }
 
@@ -34,8 +35,9 @@ pub data Callback { from: Time, until: Time? = none, at: Time }
 
 pub data Cancellation { at: Time }
 pub data Ending { call: RequestId, outcome: Outcome }
+pub data Confirmation { number: PhoneNumber, at: Time }
 
-pub type Outcome = no_answer | not_dialed | reached
+pub type Outcome = no_answer | not_dialed | reached | wrong_number
 
 pub type Answer =
   | allowed(Clearance)  // The agent may dial, and the attempt has been counted.

@@ -8,6 +8,7 @@ const samples = [
   `{"type":"callback","from":"2999-12-31T23:59:59Z","at":"2027-01-01T10:00:00Z"}`,
   `{"type":"cancel_callback","at":"2027-01-01T10:00:00+08:00"}`,
   `{"type":"outcome","call":"a","outcome":"no_answer"}`,
+  `{"type":"confirm_number","number":"+12125550100","at":"2027-01-01T10:00:00Z"}`,
 ]
 
 fn request_with(action: Str) -> Text { `{"id":"1","customer":"ann","action":` + action + "}" }

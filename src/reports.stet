@@ -24,6 +24,7 @@ pub spec fn refusal(policy: Policy, action: Action, now: Moment) -> ErrorCode? {
     :zones(report) => refusal_if_far_ahead(report.at, now)
     :callback(callback) => refusal_if_far_ahead(callback.at, now)
     :cancel_callback(cancellation) => refusal_if_ahead(cancellation.at, now)
+    :confirm_number(confirmation) => refusal_if_ahead(confirmation.at, now)
     :dial(_) | :check(_) | :outcome(_) => none
   }
 }

@@ -7,6 +7,7 @@ import ./attempts { NewestFirst, is_newest_first }
 import ./consent { Statement }
 import ./decision { RequestedTime }
 import ./names { ClientId, CustomerId, PhoneNumber, RequestId }
+import ./numbers { NumberReports }
 import ./protocol { Answer, Outcome }
 import ./whereabouts { Whereabouts }
 
@@ -53,6 +54,8 @@ pub type State {
     store.Table(),
   pub receipts: store.Table<(ClientId, RequestId), Receipt, store.OnDisk> = store.Table(),
   outcomes: store.Table<(ClientId, CustomerId, RequestId), Outcome, store.OnDisk> = store.Table(),
+  numbers: store.Table<(ClientId, CustomerId, PhoneNumber), NumberReports, store.OnDisk> =
+    store.Table(),
 }
 
 pub fn State.new() -> State { State {} }
@@ -120,6 +123,15 @@ pub State is saved_state.Stored {
 
     kept_reached = tx.keeps_rule("a reached call only gives way to a later one", reached_moves_on)
     proved require kept_reached
+
+    numbers_move_on = after.numbers.all_changes(before.numbers, (_, old_row, new_row) => {
+      is_kept_or_later(old_row?.wrong_call_at, new_row?.wrong_call_at)
+        and is_kept_or_later(old_row?.confirmed_at, new_row?.confirmed_at)
+    })
+
+    kept_numbers =
+      tx.keeps_rule("a report on a number only gives way to a later one like it", numbers_move_on)
+    proved require kept_numbers
   }
 }
 
@@ -164,6 +176,25 @@ pub fn State.outcome(self, key: CustomerKey, call: RequestId) -> Outcome? {
 
 pub fn State.add_outcome(edit self, key: CustomerKey, call: RequestId, outcome: Outcome) {
   @outcomes.insert((key.0, key.1, call), outcome)
+}
+
+pub fn State.number(self, key: CustomerKey, number: PhoneNumber) -> NumberReports {
+  @numbers.get((key.0, key.1, number)) else NumberReports {}
+}
+
+pub spec fn State.saved_number(self, key: CustomerKey, number: PhoneNumber) -> NumberReports {
+  @numbers.row((key.0, key.1, number)) else NumberReports {}
+}
+
+pub fn State.edit_number(
+  edit self,
+  key: CustomerKey,
+  number: PhoneNumber,
+  change: fn(edit NumberReports),
+) {
+  var reports = @number(key, number)
+  change(edit reports)
+  @numbers.put((key.0, key.1, number), reports)
 }
 
 // ## How a claim says what a request has changed

@@ -15,6 +15,11 @@ fn rule_broken_by(change: fn(edit State)) -> Text? {
   before.receipts.put(("acme", "1"), receipt(5))
   before.add_attempt(ann, "1", number, at(5))
   before.add_outcome(ann, "0", :no_answer)
+  before.edit_number(ann, number, it => it = NumberReports {
+    wrong_call_at: at(5),
+    confirmed_at: at(4),
+  })
+
   before.edit_customer(ann, it => {
     it.consent = [:grant("sales", at(4)), :withdrawal(none, at(5))]
     it.whereabouts.at = at(5)
@@ -30,6 +35,10 @@ fn rule_broken_by(change: fn(edit State)) -> Text? {
 
 fn rule_broken_by_edit(change: fn(edit Customer)) -> Text? {
   rule_broken_by(state => state.edit_customer(ann, it => change(edit it)))
+}
+
+fn rule_broken_by_number_edit(change: fn(edit NumberReports)) -> Text? {
+  rule_broken_by(state => state.edit_number(ann, number, it => change(edit it)))
 }
 
 test "a withdrawal can't be lost, backdated, narrowed or turned into a grant" {
@@ -61,6 +70,15 @@ test "a reached call can't be forgotten or backdated" {
   expect rule_broken_by_edit(it => it.last_reached = none) == rule
   expect rule_broken_by_edit(it => it.last_reached = at(4)) == rule
   expect rule_broken_by_edit(it => it.last_reached = at(6)) is none
+}
+
+test "a wrong number or a confirmation can't be forgotten or backdated" {
+  rule = "a report on a number only gives way to a later one like it"
+  expect rule_broken_by(state => state.numbers.remove(("acme", "ann", number))) == rule
+  expect rule_broken_by_number_edit(it => it.wrong_call_at = none) == rule
+  expect rule_broken_by_number_edit(it => it.wrong_call_at = at(4)) == rule
+  expect rule_broken_by_number_edit(it => it.confirmed_at = at(3)) == rule
+  expect rule_broken_by_number_edit(it => it.confirmed_at = at(6)) is none
 }
 
 test "an attempt can't be changed, or removed unless that very call wasn't dialed" {
