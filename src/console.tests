@@ -11,6 +11,7 @@ const support = """
   \{
     "needs_consent": true,
     "may_call_after_requested_time": false,
+    "rest_minutes": 180,
     "attempt_limits": [\{"attempts": 1, "minutes": 120}, \{"attempts": 3, "minutes": 1440}],
     "hours": [\{"days": ["mon", "tue", "wed", "thu", "fri"], "from": "09:00", "until": "20:00"}]
   }

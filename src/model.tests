@@ -15,6 +15,8 @@ pub table Place | zone_name: Str {
 
 pub type Number = london | london_mobile | new_york | either_coast | nowhere
 
+pub type Outcome = no_answer | not_dialed | reached | wrong_number
+
 pub data Call { number: Number, purpose: Purpose }
 
 pub type Action =
@@ -26,6 +28,8 @@ pub type Action =
   | zones(places: List<Place>, confirmed: Bool, at: Moment)
   | callback(from: Moment, until: Moment?, at: Moment)
   | cancel_callback(at: Moment)
+  | outcome(call: Int, outcome: Outcome)
+  | confirm_number(number: Number, at: Moment)
 
 pub data Request { client: Client, id: Int, customer: Text, action: Action }
 
@@ -56,7 +60,15 @@ pub fn Model.answer(edit self, request: Request, now: Moment) -> Text {
       covered = Purpose.all.filter(purpose => (named else purpose) == purpose)
       if covered.any(it => after.consents(it) == true) { "still_granted" } else { "recorded" }
     }
-    :grant(_, at) | :cancel_callback(at) => if at > now { return "future_time" } else { "recorded" }
+    :grant(_, at) | :cancel_callback(at) | :confirm_number(_, at) => {
+      if at > now { return "future_time" } else { "recorded" }
+    }
+    :outcome(id, outcome) => {
+      call = history.calls().first_where(it => it.id == id) else return "unknown_call"
+      if outcome is :not_dialed and not call.was_permitted { return "unknown_call" }
+      if (call.outcome else outcome) != outcome { return "outcome_conflict" }
+      "recorded"
+    }
     else => if request.action.at() > now + 5m { return "future_time" } else { "recorded" }
   }
 
@@ -67,8 +79,8 @@ pub fn Model.answer(edit self, request: Request, now: Moment) -> Text {
 fn Action.at(self) -> Moment {
   match self {
     :grant(_, at) | :withdraw(_, at) | :attempt(_, at) | :cancel_callback(at) => at
-    :zones(_, _, at) | :callback(_, _, at) => at
-    :dial(_) | :check(_) => panic("only a report has a time")
+    :zones(_, _, at) | :callback(_, _, at) | :confirm_number(_, at) => at
+    :dial(_) | :check(_) | :outcome(_, _) => panic("this action has no time")
   }
 }
 
@@ -77,7 +89,10 @@ data History { client: Client, entries: List<Entry> }
 
 fn History.repeat(self, first: Entry, now: Moment) -> Text {
   :dial(call) = first.request.action else return first.reply
-  if (now - first.received).abs() > 1m { return "expired" }
+  if (now - first.received).abs() > 1m or @outcome_of(first.request.id) is not none {
+    return "expired"
+  }
+
   others = History { ..self, entries: @entries.filter(it => it.request.id != first.request.id) }
   if first.reply != "allowed" or others.reasons(call, now).is_empty() { return first.reply }
   @blockage(call, now) else panic("one more attempt can't lift a block")
@@ -89,7 +104,7 @@ fn History.repeat(self, first: Entry, now: Moment) -> Text {
 fn History.blockage(self, call: Call, now: Moment) -> Text? {
   reasons = @reasons(call, now).join(" ")
   if reasons == "" { return none }
-  if not reasons.contains("consent") and not reasons.contains("zone_unknown") {
+  if not ["consent", "zone_unknown", "wrong_number"].any(word => reasons.contains(word)) {
     for hours in 0..14 * 24 {
       for at in [now + hours * 1h, now + hours * 1h + 5m] {
         if @reasons(call, at).is_empty() { return "{reasons}, {"{at}"[5..16]}" }
@@ -111,19 +126,28 @@ fn History.reasons(self, call: Call, at: Moment) -> List<Text> {
   if places.is_empty() { reasons.push("zone_unknown") }
   if not places.all(place => is_open(call.purpose, place, at)) { reasons.push("outside_hours") }
 
+  calls = @calls()
   is_full = if is_support {
-    @attempts_since(at - 2h) >= 1 or @attempts_since(at - 24h) >= 3
+    attempts_since(calls, at - 2h) >= 1 or attempts_since(calls, at - 24h) >= 3
   } else {
-    @attempts_since(at - 1h) >= if @client is :acme { 2 } else { 1 }
+    attempts_since(calls, at - 1h) >= if @client is :acme { 2 } else { 1 }
   }
 
   if is_full { reasons.push("attempt_limit") }
 
+  reached = calls.filter(it => it.outcome is some(:reached))
   requested = @latest(action => action is :callback(_, _, _) | :cancel_callback(_))
-  if requested is some(:callback(from, until, _)) {
+  if requested is some(:callback(from, until, asked)) {
+    is_fulfilled = reached.any(it => it.at >= from and it.is_later_than(asked))
     if at < from { reasons.push("before_requested_time") }
-    if is_support and until is some(end) and at >= end { reasons.push("after_requested_time") }
+    if is_support and until is some(end) and at >= end and not is_fulfilled {
+      reasons.push("after_requested_time")
+    }
   }
+
+  wrong = calls.filter(it => it.outcome is some(:wrong_number) and it.number == call.number)
+  if wrong.any(it => not @is_confirmed_after(it)) { reasons.push("wrong_number") }
+  if is_support and reached.any(it => at < it.at + 3h) { reasons.push("recently_reached") }
 
   reasons
 }
@@ -171,11 +195,47 @@ fn History.latest(self, is_wanted: fn(Action) -> Bool) -> Action? {
   reports.sorted_by(action => action.at()).last()
 }
 
-fn History.attempts_since(self, start: Moment) -> Int {
-  @entries.count(entry => match entry.request.action {
-    :attempt(_, at) => at > start
-    else => entry.reply == "allowed" and entry.received > start
+data PastCall { id: Int, number: Number, at: Moment, was_permitted: Bool, outcome: Outcome? }
+
+// In a run, the server's clock is a little past the model's, so a permission never ties with a
+// date.
+fn PastCall.is_later_than(self, date: Moment) -> Bool {
+  @at > date or (@at == date and @was_permitted)
+}
+
+fn History.calls(self) -> List<PastCall> {
+  var calls = List<PastCall>()
+  for entry in @entries {
+    was_permitted = entry.reply == "allowed"
+    (number, at) = match entry.request.action {
+      :attempt(called, dated) => (called, dated)
+      :dial(call) if was_permitted => (call.number, entry.received)
+      else => continue
+    }
+
+    id = entry.request.id
+    calls.push(PastCall { id, number, at, was_permitted, outcome: @outcome_of(id) })
+  }
+
+  calls
+}
+
+fn History.outcome_of(self, call: Int) -> Outcome? {
+  for entry in @entries {
+    if entry.request.action is :outcome(id, outcome) and id == call { return outcome }
+  }
+
+  none
+}
+
+fn History.is_confirmed_after(self, call: PastCall) -> Bool {
+  @entries.any(entry => {
+    entry.request.action is :confirm_number(number, at) and number == call.number and at > call.at
   })
+}
+
+fn attempts_since(calls: [PastCall], start: Moment) -> Int {
+  calls.count(call => call.at > start and call.outcome is not some(:not_dialed))
 }
 
 fn is_open(purpose: Purpose, place: Place, at: Moment) -> Bool {

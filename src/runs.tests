@@ -73,6 +73,30 @@ fn draw_near_limit(edit rng: random.Rng, sent: [Request], now: Moment) -> Reques
   Request { client, id: sent.size, customer: "customer-{sent.size / 10}", action }
 }
 
+// Most outcomes here name one of the last few calls, and a new customer comes before the old one's
+// numbers are all blocked.
+fn draw_with_outcomes(edit rng: random.Rng, sent: [Request], now: Moment) -> Request {
+  if not sent.is_empty() and rng.below(6) == 0 { return pick(edit rng, sent.last_items(4)) }
+  calls = sent.filter(request => request.action is :dial(_) | :attempt(_, _))
+  number = pick(edit rng, [Number.london, :london, :london_mobile])
+  at = now + pick(edit rng, [0h, 0h, 5m, -1h, -2h, -3h, -23h])
+  action: Action = match rng.below(16) {
+    0..=4 if not calls.is_empty() => {
+      named = pick(edit rng, if rng.below(8) == 0 { sent } else { calls.last_items(2) })
+      :outcome(named.id, pick(edit rng, model.Outcome.all))
+    }
+    0..=8 => :dial(Call { number, purpose: pick(edit rng, Purpose.all) })
+    9..=10 => :attempt(number, at)
+    11 => :confirm_number(number, at)
+    12 => :callback(at - 1h, at, at - pick(edit rng, [0h, 1h, 2h]))
+    13 => :grant(:support, at)
+    else => draw_action(edit rng, now)
+  }
+
+  client: model.Client = if rng.below(8) == 0 { :globex } else { :acme }
+  Request { client, id: sent.size, customer: "customer-{sent.size / 25}", action }
+}
+
 table digits(number: Number) -> Str {
   :london        => console.london
   :london_mobile => "+447700900000"
@@ -97,6 +121,8 @@ fn encode(action: Action) -> Text {
       if until is some(end) { fields.put("until", end).finish() } else { fields.finish() }
     }
     :cancel_callback(at) => console.cancel_callback("{at}")
+    :outcome(call, outcome) => console.outcome("{call}", outcome.name)
+    :confirm_number(number, at) => console.confirm_number(digits(number), "{at}")
   }
 }
 
@@ -136,4 +162,8 @@ test "the server agrees with the plain model" (seed: u64) { compare_run(seed, dr
 
 test "the server agrees with the plain model on dials that are resent near a limit" (seed: u64) {
   compare_run(seed, draw_near_limit)
+}
+
+test "the server agrees with the plain model on calls that have outcomes" (seed: u64) {
+  compare_run(seed, draw_with_outcomes)
 }
