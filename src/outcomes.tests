@@ -1,5 +1,6 @@
 // How calls end, through the real main.
-import server/scenarios { move_clock, power_loss, start }
+import tasks
+import server/scenarios { move_clock, power_loss, set_disk_fault, start, wait }
 import ./console {
   Desk, attempt, check, confirm_number, dial, error_in, grant, new_york, next_in, outcome, recorded,
   summary,
@@ -284,5 +285,82 @@ test "a permission isn't repeated once another call finds that the number is wro
     expect error_in(desk.send("b", dial(new_york, "fraud"))) == "expired"
     expect desk.send("a", dial(new_york, "fraud")) == wrong_number
     report("a", "not_dialed")
+  })
+}
+
+test "when agents report different outcomes for a call at once, only one takes effect" {
+  with_server(() => {
+    _ = allowed_dial("a")
+    words = ["no_answer", "not_dialed", "reached", "wrong_number"]
+    verdicts = [
+      "attempt_limit, 03-01T11:00",
+      "clear",
+      "attempt_limit recently_reached, 03-02T09:00",
+      "attempt_limit wrong_number, never",
+    ]
+
+    replies = simulate(only: [], () => tasks.map(words, word => {
+      Desk { name: word }.send(word, outcome("a", word))
+    }))
+
+    winner = replies.find(recorded) else panic("no outcome was recorded")
+    expect replies.count(reply => reply.contains("outcome_conflict")) == 3
+    expect summary(look()) == verdicts[winner]
+  })
+}
+
+test "an attempt that's still being given back goes to one new dial, and not to its own" {
+  with_server(() => {
+    _ = allowed_dial("a")
+    set_disk_fault(:slow(1s))
+    (_, replies) = tasks.all(
+      () => report("a", "not_dialed"),
+      () => {
+        wait(100ms)
+        tasks.map(["a", "b", "c"], id => Desk { name: id }.send(id, dial(new_york)))
+      },
+    )
+
+    expect error_in(replies[0]) == "expired"
+    expect replies[1..].map(reply => summary(reply)).sorted()
+      == ["allowed", "attempt_limit, 03-01T11:00"]
+  })
+}
+
+fn record_despite_faults(action: Str) {
+  if simulate(() => desk.send("1", action)) != recorded {
+    expect Desk { name: "retry" }.send("1", action) == recorded
+  }
+
+  power_loss()
+  start([])
+}
+
+const later_desk = Desk { name: "later" }
+
+test "whatever fails, an attempt that was given back stays so, and its dial stays expired" {
+  with_server(() => {
+    began = allowed_dial("a")
+    record_despite_faults(outcome("a", "not_dialed"))
+    set_clock(began + 5s)
+    expect error_in(later_desk.send("a", dial(new_york))) == "expired"
+    expect summary(later_desk.send("b", dial(new_york))) == "allowed"
+  })
+}
+
+test "whatever fails, a wrong number that was recorded blocks calls" {
+  with_server(() => {
+    _ = allowed_dial("a")
+    record_despite_faults(outcome("a", "wrong_number"))
+    expect later_desk.send("b", dial(new_york, "fraud")) == wrong_number
+  })
+}
+
+test "whatever fails, a confirmation that was recorded lifts a wrong number" {
+  with_server(() => {
+    expect desk.send("x", attempt(new_york, "2020-01-01T00:00:00Z")) == recorded
+    report("x", "wrong_number")
+    record_despite_faults(confirm_number(new_york, "2020-01-02T00:00:00Z"))
+    expect summary(later_desk.send("a", dial(new_york))) == "allowed"
   })
 }

@@ -120,6 +120,21 @@ def check_long_history():
     assert again == reply and seconds < 3, (again, seconds)
 
 
+def check_outcomes_in_long_history():
+    began = time.monotonic()
+    assert ask("switchboard", type="outcome", call="switchboard-0-0", outcome="wrong_number") == RECORDED
+    assert ask("switchboard", type="outcome", call="longest", outcome="not_dialed") == RECORDED
+    seconds = time.monotonic() - began
+    print(f"outcomes for its first and last calls took {seconds:.2f} s")
+    assert seconds < 3, seconds
+    assert dial("switchboard", "longest", purpose="unlimited")["error"] == "expired"
+    assert dial("switchboard", purpose="unlimited")["reasons"] == ["wrong_number"]
+
+    later = "2020-01-02T00:00:00Z"
+    assert ask("switchboard", type="confirm_number", number="+12125550100", at=later) == RECORDED
+    assert dial("switchboard", purpose="unlimited")["result"] == "allowed"
+
+
 def check_fast_clock():
     """A requested time counts at once, and the console sends a grant again until it's recorded."""
     at = datetime.now(timezone.utc) + timedelta(minutes=4)
@@ -154,6 +169,7 @@ try:
     check_many_agents()
     check_largest_search()
     check_long_history()
+    check_outcomes_in_long_history()
     server = check_kill(server)
     server.terminate()
     assert server.wait(20) == 0, "the server didn't stop cleanly"
