@@ -6,6 +6,7 @@ import ./attempts { NewestFirst }
 import ./conditions { facts_of }
 import ./consent
 import ./decision { Case, Reason, RequestedTime, Verdict }
+import ./endings
 import ./names { ClientId, CustomerId, Purpose, RequestId }
 import ./numbers { NumberReports }
 import ./outcomes
@@ -61,7 +62,7 @@ pub fn apply_once(edit state: State, client: Client, request: Request, now: Mome
   }
 
   // A new report is recorded unless there's cause to refuse it. Only an attempt counts as one.
-  claim if earlier is none and request.action is not :dial(_) | :check(_) {
+  claim if earlier is none and request.action is not :dial(_) | :check(_) | :outcome(_) {
     if reports.refusal(client.policy, request.action, now) is some(code) {
       fails problem and problem.error == code
     } else if request.action is :attempt(attempt) {
@@ -75,12 +76,30 @@ pub fn apply_once(edit state: State, client: Client, request: Request, now: Mome
     }
   }
 
+  // So is a new outcome. Only a call's first `not_dialed` changes the attempts.
+  claim if earlier is none and request.action is :outcome(ending) {
+    if endings.refusal(old state, key, ending) is some(code) {
+      fails problem and problem.error == code
+    } else {
+      succeeds
+        and result is :recorded
+        and endings.gives_back_if_not_dialed(old state, state, key, ending)
+    }
+  }
+
   // Each part of the customer's record is set by its own kind of report, and by no other request.
   spec was = (old state).saved_customer(key)
   claim if succeeds and earlier is none {
     reports.sets_consent(was, state.saved_customer(key), request.action, now)
       and reports.sets_zones(was, state.saved_customer(key), request.action)
       and reports.sets_requested_time(was, state.saved_customer(key), request.action)
+  }
+
+  claim if succeeds and earlier is none {
+    endings.sets_outcomes(old state, state, key, request.action)
+      and endings.sets_last_reached(old state, state, key, request.action)
+      and endings.sets_wrong_numbers(old state, state, key, request.action)
+      and endings.sets_confirmations(old state, state, key, request.action)
   }
 
   // Whatever the server's clock reads, my withdrawal stops calls unless I gave consent after it.
@@ -128,11 +147,15 @@ pub fn apply_once(edit state: State, client: Client, request: Request, now: Mome
     succeeds and state.attempt_times(key).has(attempt.at)
   }
 
-  // A retransmission gets the first answer, unless it's a dial that's too old or no longer welcome.
+  // A retransmission gets the first answer, unless it's a dial that's too old, has an outcome or is
+  // no longer welcome.
   claim if earlier is some(first) {
     if first.request_json != json.encode(request) {
       fails Problem { error: :id_reused, .. }
     } else if request.action is :dial(_) and not (first.at - 1m <= now <= first.at + 1m) {
+      fails Problem { error: :expired, .. }
+    } else if request.action is :dial(_)
+        and (old state).saved_outcome(key, request.id) is not none {
       fails Problem { error: :expired, .. }
     } else if request.action is :dial(call) and first.answer is :allowed(_) {
       if facts_of(old state, client.policy, key, call) is some(facts) {
@@ -307,6 +330,8 @@ fn repeat_dial(
   now: Moment,
 ) -> Answer {
   claim if not (receipt.at - 1m <= now <= receipt.at + 1m) {
+    fails Problem { error: :expired, .. }
+  } else if state.saved_outcome((client.id, request.customer), request.id) is not none {
     fails Problem { error: :expired, .. }
   } else if receipt.answer is not :allowed(_) {
     succeeds and result == receipt.answer

@@ -35,26 +35,133 @@ pub fn a_write_reveals_nothing(
   proved require a.agrees_with(b, client.id)
   claim result
 
+  // One proof of every kind of request would be too long a search.
+  if a.receipts.has((client.id, request.id)) {
+    used_id_reveals_nothing(edit a, edit b, client, request, now)
+  } else if request.action is :dial(_) | :check(_) {
+    new_dial_reveals_nothing(edit a, edit b, client, request, now)
+  } else if request.action is :outcome(_) {
+    new_outcome_reveals_nothing(edit a, edit b, client, request, now)
+  } else {
+    new_report_reveals_nothing(edit a, edit b, client, request, now)
+  }
+}
+
+fn answer(edit state: State, client: Client, request: Request, now: Moment) -> Answer {
+  actions.apply_once(edit state, client, request, now) catch problem { Answer.error(problem) }
+}
+
+fn used_id_reveals_nothing(
+  edit a: State,
+  edit b: State,
+  client: Client,
+  request: Request,
+  now: Moment,
+) -> ProofOnly<Bool> fails nothing {
+  proved require a.agrees_with(b, client.id)
+  proved require a.receipts.row((client.id, request.id)) is not none
+  claim result
+
   spec key = (client.id, request.customer)
-  spec earlier = a.receipts.row((client.id, request.id))
-  proof same_rows_give_same_times(a, b, key)
-  proof same_rows_give_same_others(a, b, key, request.id, earlier?.at else now)
-  prove identical(earlier, b.receipts.row((client.id, request.id)))
+  prove a.agrees_on_customer(b, key)
+  prove identical(a.receipts.row((client.id, request.id)), b.receipts.row((client.id, request.id)))
   prove identical(a.saved_customer(key), b.saved_customer(key))
-
-  first = actions.apply_once(edit a, client, request, now) catch problem { Answer.error(problem) }
-  second = actions.apply_once(edit b, client, request, now) catch problem { Answer.error(problem) }
-
-  // The answers are compared for one kind of request at a time, and then the rows that were saved.
-  prove if earlier is not none and request.action is not :dial(_) { first == second }
-  prove if earlier is not none and request.action is :dial(_) { first == second } by {
-    cases earlier?.answer is some(:allowed(_))
+  proof same_rows_give_same_times(a, b, key)
+  prove if request.action is :dial(call) | :check(call) {
+    identical(a.saved_number(key, call.number), b.saved_number(key, call.number))
   }
 
-  prove if earlier is none and request.action is :dial(_) { first == second }
-  prove if earlier is none and request.action is :check(_) { first == second }
-  prove if earlier is none and request.action is not :dial(_) | :check(_) { first == second }
+  spec earlier = a.receipts.row((client.id, request.id)) else never
+  prove a.saved_outcome(key, request.id) == b.saved_outcome(key, request.id)
+  proof same_rows_give_same_others(a, b, key, request.id, earlier.at)
+
+  first = answer(edit a, client, request, now)
+  second = answer(edit b, client, request, now)
+  prove if request.action is not :dial(_) { first == second }
+  prove if request.action is :dial(_) { first == second } by { cases earlier.answer is :allowed(_) }
+  proof_only(first == second and a.agrees_with(b, client.id))
+}
+
+fn new_dial_reveals_nothing(
+  edit a: State,
+  edit b: State,
+  client: Client,
+  request: Request,
+  now: Moment,
+) -> ProofOnly<Bool> fails nothing {
+  proved require a.agrees_with(b, client.id)
+  proved require a.receipts.row((client.id, request.id)) is none
+  proved require request.action is :dial(_) | :check(_)
+  claim result
+
+  spec key = (client.id, request.customer)
+  prove a.agrees_on_customer(b, key)
+  prove identical(a.receipts.row((client.id, request.id)), b.receipts.row((client.id, request.id)))
+  prove identical(a.saved_customer(key), b.saved_customer(key))
+  proof same_rows_give_same_times(a, b, key)
+  prove if request.action is :dial(call) | :check(call) {
+    identical(a.saved_number(key, call.number), b.saved_number(key, call.number))
+  }
+
+  first = answer(edit a, client, request, now)
+  second = answer(edit b, client, request, now)
+  prove first == second by { cases request.action }
+  prove identical(a.receipts.row((client.id, request.id)), b.receipts.row((client.id, request.id)))
+  prove a.agrees_on_customer(b, key) by { cases request.action }
+  proof_only(first == second and a.agrees_with(b, client.id))
+}
+
+fn new_outcome_reveals_nothing(
+  edit a: State,
+  edit b: State,
+  client: Client,
+  request: Request,
+  now: Moment,
+) -> ProofOnly<Bool> fails nothing {
+  proved require a.agrees_with(b, client.id)
+  proved require a.receipts.row((client.id, request.id)) is none
+  proved require request.action is :outcome(_)
+  claim result
+
+  spec key = (client.id, request.customer)
+  prove a.agrees_on_customer(b, key)
+  prove identical(a.receipts.row((client.id, request.id)), b.receipts.row((client.id, request.id)))
+  prove identical(a.saved_customer(key), b.saved_customer(key))
+  spec ending = if request.action is :outcome(it) { it } else { never }
+  prove identical(
+    a.receipts.row((client.id, ending.call)),
+    b.receipts.row((client.id, ending.call)),
+  )
+  prove a.saved_outcome(key, ending.call) == b.saved_outcome(key, ending.call)
+
+  first = answer(edit a, client, request, now)
+  second = answer(edit b, client, request, now)
   prove first == second
+  prove identical(a.receipts.row((client.id, request.id)), b.receipts.row((client.id, request.id)))
+  prove a.agrees_on_customer(b, key) by { cases ending.outcome }
+  proof_only(first == second and a.agrees_with(b, client.id))
+}
+
+fn new_report_reveals_nothing(
+  edit a: State,
+  edit b: State,
+  client: Client,
+  request: Request,
+  now: Moment,
+) -> ProofOnly<Bool> fails nothing {
+  proved require a.agrees_with(b, client.id)
+  proved require a.receipts.row((client.id, request.id)) is none
+  proved require request.action is not :dial(_) | :check(_) | :outcome(_)
+  claim result
+
+  spec key = (client.id, request.customer)
+  prove a.agrees_on_customer(b, key)
+  prove identical(a.receipts.row((client.id, request.id)), b.receipts.row((client.id, request.id)))
+  prove identical(a.saved_customer(key), b.saved_customer(key))
+
+  first = answer(edit a, client, request, now)
+  second = answer(edit b, client, request, now)
+  prove first == second by { cases request.action }
   prove identical(a.receipts.row((client.id, request.id)), b.receipts.row((client.id, request.id)))
   prove a.agrees_on_customer(b, key) by { cases request.action }
   proof_only(first == second and a.agrees_with(b, client.id))

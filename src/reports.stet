@@ -25,7 +25,8 @@ pub spec fn refusal(policy: Policy, action: Action, now: Moment) -> ErrorCode? {
     :callback(callback) => refusal_if_far_ahead(callback.at, now)
     :cancel_callback(cancellation) => refusal_if_ahead(cancellation.at, now)
     :confirm_number(confirmation) => refusal_if_ahead(confirmation.at, now)
-    :dial(_) | :check(_) | :outcome(_) => none
+    :dial(_) | :check(_) => none
+    :outcome(_) => none  // That depends on the records, so it's in `endings.refusal`.
   }
 }
 

@@ -174,6 +174,10 @@ pub fn State.outcome(self, key: CustomerKey, call: RequestId) -> Outcome? {
   @outcomes.get((key.0, key.1, call))
 }
 
+pub spec fn State.saved_outcome(self, key: CustomerKey, call: RequestId) -> Outcome? {
+  @outcomes.row((key.0, key.1, call))
+}
+
 pub fn State.add_outcome(edit self, key: CustomerKey, call: RequestId, outcome: Outcome) {
   @outcomes.insert((key.0, key.1, call), outcome)
 }
@@ -214,6 +218,17 @@ pub spec fn State.has_one_more_attempt(
     and @attempts.row(added) is not none
 }
 
+pub spec fn State.has_given_back(
+  self,
+  was: State,
+  key: CustomerKey,
+  id: RequestId,
+  at: Moment,
+) -> Bool {
+  removed = (key.0, key.1, at, id)
+  @attempts.differs_only_at(was.attempts, removed) and @attempts.row(removed) is none
+}
+
 // Whether one client's rows are the same in both. A new table has to be added here.
 pub spec fn State.agrees_with(self, other: State, client: ClientId) -> Bool {
   every customer: CustomerId { @agrees_on_customer(other, (client, customer)) }
@@ -223,9 +238,14 @@ pub spec fn State.agrees_with(self, other: State, client: ClientId) -> Bool {
 }
 
 pub spec fn State.agrees_on_customer(self, other: State, key: CustomerKey) -> Bool {
-  identical(@customers.row(key), other.customers.row(key)) and every attempt: AttemptKey {
-    if attempt.0 == key.0 and attempt.1 == key.1 {
-      identical(@attempts.row(attempt), other.attempts.row(attempt))
+  identical(@customers.row(key), other.customers.row(key))
+    and every attempt: AttemptKey {
+      if attempt.0 == key.0 and attempt.1 == key.1 {
+        identical(@attempts.row(attempt), other.attempts.row(attempt))
+      }
     }
-  }
+    and every call: RequestId { @saved_outcome(key, call) == other.saved_outcome(key, call) }
+    and every number: PhoneNumber {
+      identical(@numbers.row((key.0, key.1, number)), other.numbers.row((key.0, key.1, number)))
+    }
 }

@@ -1,0 +1,132 @@
+// When an outcome is refused, and what outcomes and confirmations do to the records. Only claims
+// use this, so keep it apart from the code in `outcomes`.
+import json
+import ./names { PhoneNumber, RequestId }
+import ./protocol { Action, Ending, ErrorCode, Outcome, Request }
+import ./state { CustomerKey, State }
+
+pub spec data NamedCall { number: PhoneNumber, at: Moment, was_permitted: Bool }
+
+// The customer's allowed dial or recorded attempt that has this id.
+pub spec fn named_call(state: State, key: CustomerKey, id: RequestId) -> NamedCall? {
+  receipt = try state.receipts.row((key.0, id))
+  request = try json.try_decode<Request>(receipt.request_json)
+  if request.customer != key.1 {
+    none
+  } else if request.action is :attempt(attempt) {
+    NamedCall { number: attempt.number, at: attempt.at, was_permitted: false }
+  } else if request.action is :dial(call) and receipt.answer is :allowed(_) {
+    NamedCall { number: call.number, at: receipt.at, was_permitted: true }
+  } else {
+    none
+  }
+}
+
+pub spec fn refusal(state: State, key: CustomerKey, ending: Ending) -> ErrorCode? {
+  call = named_call(state, key, ending.call) else return :unknown_call
+  if ending.outcome is :not_dialed and not call.was_permitted {
+    :unknown_call
+  } else if (state.saved_outcome(key, ending.call) else ending.outcome) != ending.outcome {
+    :outcome_conflict
+  } else {
+    none
+  }
+}
+
+// The call to which the action gives this outcome, if it had none before.
+spec fn newly_ended(
+  before: State,
+  key: CustomerKey,
+  action: Action,
+  outcome: Outcome,
+) -> NamedCall? {
+  if action is :outcome(ending)
+      and ending.outcome == outcome
+      and before.saved_outcome(key, ending.call) is none {
+    named_call(before, key, ending.call)
+  } else {
+    none
+  }
+}
+
+pub spec fn gives_back_if_not_dialed(
+  before: State,
+  after: State,
+  key: CustomerKey,
+  ending: Ending,
+) -> Bool {
+  opaque
+  if newly_ended(before, key, :outcome(ending), :not_dialed) is some(call) {
+    after.has_given_back(before, key, ending.call, call.at)
+  } else {
+    after.has_attempts_of(before)
+  }
+}
+
+pub spec fn sets_outcomes(before: State, after: State, key: CustomerKey, action: Action) -> Bool {
+  opaque
+  every id: RequestId {
+    if action is :outcome(ending) and ending.call == id {
+      after.saved_outcome(key, id) == ending.outcome
+    } else {
+      after.saved_outcome(key, id) == before.saved_outcome(key, id)
+    }
+  }
+}
+
+pub spec fn sets_last_reached(
+  before: State,
+  after: State,
+  key: CustomerKey,
+  action: Action,
+) -> Bool {
+  opaque
+  was = before.saved_customer(key).last_reached
+  saved = after.saved_customer(key).last_reached
+  if newly_ended(before, key, action, :reached) is some(call) {
+    is_latest(saved, was, call.at)
+  } else {
+    saved == was
+  }
+}
+
+pub spec fn sets_wrong_numbers(
+  before: State,
+  after: State,
+  key: CustomerKey,
+  action: Action,
+) -> Bool {
+  opaque
+  ended = newly_ended(before, key, action, :wrong_number)
+  every number: PhoneNumber {
+    was = before.saved_number(key, number).wrong_call_at
+    saved = after.saved_number(key, number).wrong_call_at
+    if ended is some(call) and call.number == number {
+      is_latest(saved, was, call.at)
+    } else {
+      saved == was
+    }
+  }
+}
+
+pub spec fn sets_confirmations(
+  before: State,
+  after: State,
+  key: CustomerKey,
+  action: Action,
+) -> Bool {
+  opaque
+  every number: PhoneNumber {
+    was = before.saved_number(key, number).confirmed_at
+    saved = after.saved_number(key, number).confirmed_at
+    if action is :confirm_number(confirmation) and confirmation.number == number {
+      is_latest(saved, was, confirmation.at)
+    } else {
+      saved == was
+    }
+  }
+}
+
+spec fn is_latest(saved: Moment?, was: Moment?, reported: Moment) -> Bool {
+  if was is some(at) and at > reported { saved == at } else { saved == reported }
+}
