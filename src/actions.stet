@@ -174,6 +174,25 @@ pub fn apply_once(edit state: State, client: Client, request: Request, now: Mome
     conditions.others_leave_room(old state, client.policy, key, call, request.id, now)
   }
 
+  // Nor does one permit a call to a wrong number, or during my rest.
+  claim if succeeds and result is :allowed(_) and request.action is :dial(call) {
+    not endings.rings_a_stranger(old state, key, call)
+      and not endings.breaks_a_rest(old state, client.policy, key, call, now)
+  }
+
+  // An attempt is given back only by `not_dialed` for that very dial. It then has an outcome for
+  // good, so every copy of it is expired.
+  claim every id: RequestId {
+    if state.has_lost_attempt(old state, key, id) {
+      request.action is :outcome(ending)
+        and ending.call == id
+        and ending.outcome is :not_dialed
+        and endings.named_call(old state, key, id)?.was_permitted == true
+        and state.saved_outcome(key, id) is not none
+    }
+  }
+
+  proof conditions.permissions_heed_outcomes(state, client.policy, key, now)
   proof conditions.permissions_leave_room(
     state,
     client.policy,
@@ -314,6 +333,12 @@ pub fn check(
     fails Problem { error: :unknown_purpose, .. }
   }
 
+  claim if succeeds and result is :clear(_) {
+    not endings.rings_a_stranger(state, (client.id, customer), call)
+      and not endings.breaks_a_rest(state, client.policy, (client.id, customer), call, now)
+  }
+
+  proof conditions.permissions_heed_outcomes(state, client.policy, (client.id, customer), now)
   verdict = decision.decide(gather_case(state, client, customer, call), now)
   if verdict.reasons.is_empty() { :clear(Clearance { next: now }) } else { blocked(verdict) }
 }

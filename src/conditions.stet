@@ -5,6 +5,7 @@ import zone { Zone }
 import ./attempts
 import ./consent
 import ./decision { Case, Reason }
+import ./endings
 import ./hours
 import ./names { RequestId }
 import ./numbers { NumberReports }
@@ -168,6 +169,21 @@ pub proof fn permissions_leave_room(
 
   prove every facts: Facts {
     if facts.allow(now) { not facts.has_reason(:attempt_limit, now) }
+  }
+}
+
+pub proof fn permissions_heed_outcomes(
+  state: State,
+  policy: Policy,
+  key: CustomerKey,
+  now: Moment,
+) {
+  claim every call: Call {
+    if facts_of(state, policy, key, call) is some(facts) {
+      facts.has_reason(:wrong_number, now) == endings.rings_a_stranger(state, key, call)
+        and facts.has_reason(:recently_reached, now)
+          == endings.breaks_a_rest(state, policy, key, call, now)
+    }
   }
 }
 

@@ -2,8 +2,9 @@
 // use this, so keep it apart from the code in `outcomes`.
 import json
 import ./names { PhoneNumber, RequestId }
-import ./protocol { Action, Ending, ErrorCode, Outcome, Request }
-import ./state { CustomerKey, State }
+import ./policy { Policy }
+import ./protocol { Action, Call, Ending, ErrorCode, Outcome, Request }
+import ./state { CustomerKey, Receipt, State }
 
 pub spec data NamedCall { number: PhoneNumber, at: Moment, was_permitted: Bool }
 
@@ -19,6 +20,29 @@ pub spec fn named_call(state: State, key: CustomerKey, id: RequestId) -> NamedCa
     NamedCall { number: call.number, at: receipt.at, was_permitted: true }
   } else {
     none
+  }
+}
+
+// That's the very call that the receipt was saved for, though the receipt only has its JSON.
+pub proof fn a_receipt_names_its_call(
+  state: State,
+  key: CustomerKey,
+  request: Request,
+  receipt: Receipt,
+) {
+  require identical(state.receipts.row((key.0, request.id)), some(receipt))
+
+  claim if receipt.request_json == json.encode(request) {
+    named = named_call(state, key, request.id)
+    json.try_decode<Request>(receipt.request_json) == request and match request.action {
+      :dial(call) if request.customer == key.1 and receipt.answer is :allowed(_) => {
+        named == NamedCall { number: call.number, at: receipt.at, was_permitted: true }
+      }
+      :attempt(attempt) if request.customer == key.1 => {
+        named == NamedCall { number: attempt.number, at: attempt.at, was_permitted: false }
+      }
+      else => named is none
+    }
   }
 }
 
@@ -129,4 +153,25 @@ pub spec fn sets_confirmations(
 
 spec fn is_latest(saved: Moment?, was: Moment?, reported: Moment) -> Bool {
   if was is some(at) and at > reported { saved == at } else { saved == reported }
+}
+
+// ## What must never happen
+
+pub spec fn rings_a_stranger(state: State, key: CustomerKey, call: Call) -> Bool {
+  opaque
+  reports = state.saved_number(key, call.number)
+  reports.wrong_call_at is some(called) and (reports.confirmed_at else called) <= called
+}
+
+pub spec fn breaks_a_rest(
+  state: State,
+  policy: Policy,
+  key: CustomerKey,
+  call: Call,
+  now: Moment,
+) -> Bool {
+  opaque
+  state.saved_customer(key).last_reached is some(reached)
+    and policy.purposes.get(call.purpose)?.rest_minutes is some(minutes)
+    and now < reached + minutes * 1m
 }

@@ -229,6 +229,13 @@ pub spec fn State.has_given_back(
   @attempts.differs_only_at(was.attempts, removed) and @attempts.row(removed) is none
 }
 
+pub spec fn State.has_lost_attempt(self, was: State, key: CustomerKey, id: RequestId) -> Bool {
+  any at: Moment {
+    was.attempts.row((key.0, key.1, at, id)) is not none
+      and @attempts.row((key.0, key.1, at, id)) is none
+  }
+}
+
 // Whether one client's rows are the same in both. A new table has to be added here.
 pub spec fn State.agrees_with(self, other: State, client: ClientId) -> Bool {
   every customer: CustomerId { @agrees_on_customer(other, (client, customer)) }
