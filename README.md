@@ -1,8 +1,9 @@
 # Courteous Callback Check
 
 A UDP server that decides whether an agent may call a customer now. It checks the client's policy
-against the customer's consent, possible time zones, recent attempts and requested callback time. It
-replies with permission or the blocking reasons, and the next moment when the call would be allowed.
+against the customer's consent, possible time zones, recent attempts, requested callback time and how
+earlier calls ended. It replies with permission or the blocking reasons, and the next moment when the
+call would be allowed.
 
 ## Try it
 
@@ -23,12 +24,12 @@ when it will be. The second is `blocked`, with `consent_withdrawn`.
 `CLIENT_KEYS` holds `name=key` pairs, separated by commas. Each client needs its own random key of at
 least 32 bytes. Records are kept in the folder that `--data` names, or `data`. SIGTERM stops the server.
 After the first start, set `DATA_THERE=1`. Without it, a wrong path or an unmounted disk starts the server
-with no records, and so with no withdrawals. Once a withdrawal has been answered with `still_granted`, a
-build from before that reply existed won't start on the data.
+with no records, and so with no withdrawals. Back up before an upgrade: once this build has saved a
+request, one from before outcomes existed won't start on the data.
 
 ## Policies
 The policy file is read at startup, and maps each client's name to its policy.
-[examples/policies.json](examples/policies.json) is a whole one. Every field is required.
+[examples/policies.json](examples/policies.json) is a whole one. Only `rest_minutes` is optional.
 
 - `zones_by_prefix` lists the IANA zones, up to 100, that a number with each prefix might be in. The
   longest prefix that matches is used.
@@ -39,7 +40,9 @@ The policy file is read at startup, and maps each client's name to its policy.
   - `attempt_limits`: each allows at most `attempts` in any `minutes`. One attempt in 120 minutes
     keeps calls two hours apart.
   - `may_call_after_requested_time`: whether calls resume once a requested time has ended. If not,
-    they're blocked until it's replaced or canceled.
+    they're blocked until it's replaced, canceled or fulfilled.
+  - `rest_minutes`: how long calls are blocked after the latest one that reached the customer. Like a
+    limit's `minutes`, it's 1 to 52,560,000. Without it, there's no rest.
 
 ## The protocol
 A request is one datagram of up to 8,192 bytes, and so is its reply:
@@ -66,6 +69,8 @@ the thing happened. Fields in brackets are optional.
 | `callback` | `from`, [`until`], `at` | Sets the time that the customer asked to be called |
 | `cancel_callback` | `at` | Clears that time |
 | `attempt` | `number`, `at` | Counts a call that was made without a `dial`, as by another system |
+| `outcome` | `call`, `outcome` | Says how a call ended (see below) |
+| `confirm_number` | `number`, `at` | Says that the number is the customer's. It's `recorded` even if it lifts nothing |
 
 | `result` | Fields | What it means |
 |-|-|-|
@@ -76,17 +81,41 @@ the thing happened. Fields in brackets are optional.
 | `error` | `error`, `detail` | Don't dial. Nothing was saved, unless it's `unavailable` |
 
 The reasons are `consent_withdrawn`, `consent_missing`, `zone_unknown`, `outside_hours`,
-`attempt_limit`, `before_requested_time` and `after_requested_time`. All that apply are listed.
+`attempt_limit`, `before_requested_time`, `after_requested_time`, `wrong_number` and `recently_reached`.
+All that apply are listed.
 
 The errors are `malformed`, `unknown_purpose`, `future_time` (`at` is too far ahead of the server's
 clock; see below), `id_reused` (by a different request), `expired` (a `dial` was repeated over a minute
-after it was decided, so ask with a new id) and `unavailable` (the store failed, so send the same
-request again).
+after it was decided, or after its outcome, so ask with a new id), `unknown_call`, `outcome_conflict` and
+`unavailable` (the store failed, so send the same request again).
+
+### How a call ended
+`call` is the id of this customer's allowed `dial` or recorded `attempt`, however old. Anything else gets
+`unknown_call`. The rules go by the call's time, which is the moment of the permission or the attempt's
+`at`, whatever order the reports arrive in.
+
+| `outcome` | What it does |
+|-|-|
+| `no_answer` | Changes no decision |
+| `not_dialed` | Gives back the attempt, as no other outcome does. For an `attempt`, it's `unknown_call` |
+| `reached` | Starts each purpose's rest, on all the customer's numbers. It fulfills a requested time if the call is no earlier than its `from`, and later than its `at`. That time then never gives `after_requested_time` |
+| `wrong_number` | Blocks the call's number for this customer and every purpose, until a `confirm_number` is dated later than every such call |
+
+A call has one outcome. Under a new id, the same word is `recorded` and changes nothing, and a different
+one gets `outcome_conflict`. So **a mistaken outcome can't be replaced,** but an agent can do this:
+- After a mistaken `wrong_number`, send `confirm_number`, dated after the call.
+- After a mistaken `not_dialed`, report an `attempt` with the call's number and time at once, so that it
+  counts again. Give that attempt the true outcome.
+- If a call with any other outcome was really `reached` or `wrong_number`, do the same. The call then
+  counts twice toward the limits.
+- A mistaken `reached` can't be undone, and its rest has to run out. If it fulfilled a requested time,
+  send that `callback` again with a new id, dated after the call.
+- If a call with another outcome was never dialed, its attempt counts until it's too old.
 
 ### When a console's clock is wrong
 A `callback`, an `attempt` or a `zones` may be dated up to five minutes ahead of the server's clock. It
-keeps that date, and takes effect at once. A `grant` or a `cancel_callback` may not be ahead at all, and
-a `withdraw` is never refused for being ahead.
+keeps that date, and takes effect at once. A `grant`, a `cancel_callback` or a `confirm_number` may not
+be ahead at all, and a `withdraw` is never refused for being ahead.
 
 After `future_time`, send the same request again only if the console is no more than a few seconds fast.
 **If it's faster than that, have its clock put right, and then send the report with its true time.**
@@ -107,8 +136,9 @@ Sending the same withdrawal again only gets its first answer, whatever has been 
 ## What's proved, and what's tested
 These are **proved** of the answer to one request, for any policy, saved records and time:
 - **Permission.** A new `dial` is `allowed`, and a `check` is `clear`, exactly when consent is in order,
-  there's a candidate zone, every candidate is within hours, every limit has room, and the requested
-  time permits the call. Otherwise every reason that applies is named once, and no other is.
+  there's a candidate zone, every candidate is within hours, every limit has room, the requested time
+  permits the call, the number doesn't stand wrong and any rest is over. Otherwise every reason that
+  applies is named once, and no other is.
 - **The next moment** meets all those conditions, and no earlier one does, even across clock changes.
   If none is given, no moment in the next 400 days meets them.
 - **The time** that a request is judged at is exactly what the server's clock gave for it.
@@ -123,33 +153,43 @@ These are **proved** of the answer to one request, for any policy, saved records
 - **Attempts.** An allowed dial or a reported attempt saves exactly one, and nothing else saves any.
   The limits hold over all of a customer's saved attempts, on any number, though only the newest are
   read. A call that has room under a limit takes no stretch of that length over the limit.
-- **Reports** are recorded unless their purpose is unknown, their id has been used, or they're dated
+- **Outcomes.** A new one is recorded exactly when it names a call of this customer's that can take it,
+  and that has no different outcome. It goes by that call's own number and time.
+  - Once a number is reported wrong, no reply permits calling it for that customer until it has a
+    confirmation dated after that call. Nothing else blocks a number that way, or lifts the block.
+  - After a customer has been reached, no reply permits a call before its purpose's rest is over. The
+    latest reached call decides that, and whether a requested time is fulfilled.
+  - An attempt is given back only by `not_dialed` for that very dial, and that dial is never permitted
+    again.
+- **Other reports** are recorded unless their purpose is unknown, their id has been used, or they're dated
   further ahead than their kind may be. The latest report of zones, or of a requested time, stands.
   Even from five minutes ahead, an attempt counts at once, and a requested time blocks every earlier
   call at once, unless a report with a later date stands.
 - **Retransmissions** and refused requests change nothing. A retransmission gets the first answer, with
-  the reasons and `next` of that time, except that a dial expires after a minute, and one that was
-  allowed is checked again, counting every attempt but its own. If any reason then applies, it's blocked
-  as a new dial would be. So no reply, first or repeated, permits a call when the customer's other
-  attempts fill a limit.
+  the reasons and `next` of that time, except that a dial expires after a minute or once it has an
+  outcome, and one that was allowed is checked again, counting every attempt but its own. If any reason
+  then applies, it's blocked as a new dial would be. So no reply, first or repeated, permits a call when
+  the customer's other attempts fill a limit.
 - **Clients are kept apart.** No answer or refusal depends on another client's records, and no request
   changes them. A request is only carried out, or replied to, if its client's key signed it, and then
   as that client and under its policy. This says nothing of who sent it. Nor does it cover timing, or
   `unavailable`: clients share a disk and a queue.
 
-These are **proved of every write, and also checked as it's made**: an attempt or a request's receipt
-is never changed or removed, an attempt is counted only with the first copy of its request, a grant or
-a withdrawal is only replaced by a later one like it, and no report gives way to an older one.
+These are **proved of every write, and also checked as it's made**: an outcome or a request's receipt
+is never changed or removed, and nor is an attempt, unless it's removed as `not_dialed`. An attempt is
+counted only with the first copy of its request, a grant or a withdrawal is only replaced by a later one
+like it, and no report gives way to an older one.
 
 The proofs cover requests that finish without a panic. They take the word of Stet's libraries for the
 store, the calendar, the zones' offsets and HMAC. Two requests count as the same if they encode to the
 same JSON.
 
 The rest is **only tested**. That includes reading keys, policies and requests, accepting a rightly
-signed datagram, writing and signing the reply, agents who dial at once, and
-that what's confirmed survives a crash. Tests crash the server, cut its power and break its disk during
-a dial and a withdrawal. They also compare it with a plain model, over drawn runs of every kind of
-request from two clients, with retransmissions, restarts and a clock that jumps both ways.
+signed datagram, writing and signing the reply, the order of its reasons, agents who dial or report at
+once, and that what's confirmed survives a crash. Tests crash the server, cut its power and break its
+disk during a dial, a withdrawal, an outcome and a confirmation. They also compare it with a plain model,
+over drawn runs of every kind of request from two clients, with retransmissions, restarts and a clock
+that jumps both ways.
 
 ## What it leaves out
 - Datagrams are signed but not encrypted, so run it on a private network that's trusted not to replay
@@ -158,17 +198,19 @@ request from two clients, with retransmissions, restarts and a clock that jumps 
   doesn't block a customer for good. An earlier grant that arrives later can then lift it.
 - The dates decide even for a grant or a cancellation that's sent again after `future_time`. It keeps
   its fast console's date, so it can undo a withdrawal or a requested time that really came after it,
-  and no agent is told.
+  and no agent is told. A resent `confirm_number` can lift a later wrong number in the same way.
+- An outcome is taken at the agent's word. A false `not_dialed` lets a customer be called over the limit.
 - Clients share a queue, and have no quotas. With the most zones and hours that are allowed, ten dials
   a second delay everyone's writes by seconds.
 - Zone rules are built in (IANA 2026f), so a change to a country's clocks needs a build with newer ones.
-- Nothing is ever erased, so watch the disk. It doesn't know about holidays.
+- No request is ever erased, so watch the disk. It doesn't know about holidays.
 
 ## The code
 In src/, `decision` combines the rules in `consent`, `hours` and `attempts`. `actions` gathers the
-facts from `policy`, `whereabouts` and `state`, and carries out each request. `talk`, `envelope` and
-`protocol` handle datagrams, and `names` checks the values in them.
+facts from `policy`, `whereabouts`, `numbers` and `state`, and carries out each request, with `outcomes`
+to record how calls end. `talk`, `envelope` and `protocol` handle datagrams, and `names` checks the
+values in them.
 
-The main claims are on `actions.apply_once` and `actions.check`, in terms that `conditions` and
-`reports` define. `privacy` proves that answers reveal nothing of other clients. model.tests is the
+The main claims are on `actions.apply_once` and `actions.check`, in terms that `conditions`, `reports`
+and `endings` define. `privacy` proves that answers reveal nothing of other clients. model.tests is the
 plain model, and runs.tests compares the server with it.
