@@ -16,8 +16,10 @@ pub fn a_check_reveals_nothing(
   proved require a.agrees_with(b, client.id)
   claim result
 
-  proof same_rows_give_same_times(a, b, (client.id, customer))
-  prove identical(a.saved_customer((client.id, customer)), b.saved_customer((client.id, customer)))
+  spec key = (client.id, customer)
+  proof same_rows_give_same_times(a, b, key)
+  prove identical(a.saved_customer(key), b.saved_customer(key))
+  prove identical(a.saved_number(key, call.number), b.saved_number(key, call.number))
   first = actions.check(a, client, customer, call, now) catch problem { Answer.error(problem) }
   second = actions.check(b, client, customer, call, now) catch problem { Answer.error(problem) }
   first == second
