@@ -25,7 +25,7 @@ when it will be. The second is `blocked`, with `consent_withdrawn`.
 least 32 bytes. Records are kept in the folder that `--data` names, or `data`. SIGTERM stops the server.
 After the first start, set `DATA_THERE=1`. Without it, a wrong path or an unmounted disk starts the server
 with no records, and so with no withdrawals. Back up before an upgrade: once this build has saved a
-request, one from before outcomes existed won't start on the data.
+request, one from before outcomes existed may refuse to start on the data.
 
 ## Policies
 The policy file is read at startup, and maps each client's name to its policy.
