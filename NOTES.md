@@ -19,7 +19,9 @@ None.
 10. When my new withdrawal is answered without `still_granted`, every purpose that it covers is blocked.
 11. Once a number is reported wrong, no reply permits calling it for that customer until it has a
     confirmation dated after that call.
-12. After I've been reached, no reply permits a call before its purpose's rest is over.
+12. After I've been reached, no reply permits a call before its purpose's rest is over, unless that
+    purpose has `may_call_back_during_rest`, and it's a time that I asked for in or after the latest call
+    that reached me.
 13. An attempt is given back only by `not_dialed` for that very dial, and that dial is never permitted
     again.
 
@@ -51,6 +53,7 @@ None.
 - A call has one outcome, which goes by the time of the call and not that of the report.
 - A rest runs from the latest reached call, on any number and for any purpose. One that's ahead of the
   server's clock blocks calls already. The policy in force gives its length, even for an older call.
+  It also says whether a requested time lifts the rest, even for a time that was recorded earlier.
 - Of several reports of zones, or of requested times and cancellations, the one with the latest `at`
   stands. If they tie, the one that arrived last does.
 - A retransmitted dial that was blocked gets the same reply, and one that has an outcome gets
