@@ -461,6 +461,8 @@ fn build_case(
       or customer.is_requested_time_fulfilled(),
     is_wrong_number: number.is_wrong(),
     end_of_rest: terms.end_of_rest(customer.last_reached),
+    requested_time_lifts_rest: terms.may_call_back_during_rest
+      and customer.has_asked_since_reached(),
   }
 }
 

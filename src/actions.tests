@@ -39,3 +39,26 @@ test "a rest ends exactly that long after the permission" {
     == :blocked(Blockage { reasons: [:recently_reached], next: began + 24h })
   expect check(saved, client, "ann", call, began + 24h) is :clear(_)
 }
+
+test "a requested time lifts a rest from exactly its start until exactly its end" {
+  policies = json.decode_strict<policy.Policies>(console.rest_policies())
+  client = Client { id: "acme", policy: policies.get("acme") else panic("acme has no policy") }
+  call = Call { number: "+12125550100", purpose: "support" }
+  began = Moment.from_seconds(1_800_000_000) + 7us
+  history: List<(protocol.Action, Moment)> = [
+    (:dial(call), began),
+    (:outcome(protocol.Ending { call: "0", outcome: :reached }), began + 5m),
+    (:callback(protocol.Callback { from: began + 3h, until: began + 6h, at: began }), began + 5m),
+  ]
+
+  var saved = State()
+  for id, (action, now) in history {
+    _ = apply_once(edit saved, client, Request { id: "{id}", customer: "ann", action }, now)
+  }
+
+  expect check(saved, client, "ann", call, began + 3h - 1us)
+    == :blocked(Blockage { reasons: [:before_requested_time, :recently_reached], next: began + 3h })
+  expect check(saved, client, "ann", call, began + each(3h, 6h - 1us)) is :clear(_)
+  expect check(saved, client, "ann", call, began + 6h)
+    == :blocked(Blockage { reasons: [:recently_reached], next: began + 24h })
+}

@@ -70,6 +70,23 @@ pub fn outcome_policies() -> Text {
   open_policies_for(`{"support":` + punctual + `,"fraud":` + open_terms(5, minutes: 60) + "}")
 }
 
+// Calls about support and surveys have a day's rest, and only those about support may call back
+// during it. `survey_fields` are added to the terms for surveys.
+pub fn rest_policies(survey_fields: Str = "") -> Text {
+  rest = `"rest_minutes": 1440,`
+  setting = `"may_call_back_during_rest": true,`
+  open_policies_for(
+    `{"support":`
+      + with_fields(open_terms(1), rest + setting)
+      + `,"survey":`
+      + with_fields(open_terms(1), rest + survey_fields)
+      + "}"
+  )
+}
+
+// Each of the fields ends with a comma.
+fn with_fields(terms: Str, fields: Str) -> Text { `{` + fields + terms.trim_prefix(`{`) }
+
 fn open_policies_for(purposes: Str) -> Text {
   open = `{"zones_by_prefix":{"+1":["America/New_York"]},"purposes":` + purposes + "}"
   `{"acme":` + open + `,"globex":` + open + "}"

@@ -10,6 +10,10 @@ const search_span = 400 * hours.day
 // When the customer asked to be called. With no `until`, it's any time from `from` on.
 pub data RequestedTime { from: Moment, until: Moment? }
 
+fn RequestedTime.covers(self, at: Moment) -> Bool {
+  @from <= at and (@until is not some(end) or at < end)
+}
+
 // All that bears on one call.
 pub data Case {
   needs_consent: Bool,
@@ -22,6 +26,7 @@ pub data Case {
   may_call_after_requested_time: Bool,  // if the terms say so, or it has been fulfilled
   is_wrong_number: Bool,
   end_of_rest: Moment?,
+  requested_time_lifts_rest: Bool,  // but only for as long as that time lasts
 }
 
 pub type Reason =
@@ -108,8 +113,12 @@ fn Case.is_blocked_by(self, reason: Reason, at: Moment) -> Bool {
     :before_requested_time => @requested is some(requested) and at < requested.from
     :after_requested_time => @deadline() is some(deadline) and deadline <= at
     :wrong_number => @is_wrong_number
-    :recently_reached => @end_of_rest is some(end) and at < end
+    :recently_reached => @end_of_rest is some(end) and at < end and not @is_rest_lifted(at)
   }
+}
+
+fn Case.is_rest_lifted(self, at: Moment) -> Bool {
+  @requested_time_lifts_rest and @requested is some(requested) and requested.covers(at)
 }
 
 // The moment from which it's too late to call, if there is one.
@@ -127,7 +136,19 @@ fn Case.next_allowed(self, now: Moment) -> Moment? {
   }
 
   first_room = attempts.first_room(@limits, @past_attempts, now)
-  start = max(first_room, max(@requested?.from else now, @end_of_rest else now))
+  start = max(first_room, @requested?.from else now)
+
+  // The rest resumes when the requested time ends, which may be before the hours next open.
+  if @requested_time_lifts_rest {
+    opening = try @first_open(start)
+    if not @is_blocked_by(:recently_reached, opening) { return opening }
+  }
+
+  @first_open(max(start, @end_of_rest else now))
+}
+
+// The first moment from `start` on that's within hours, unless it's too late to call by then.
+fn Case.first_open(self, start: Moment) -> Moment? {
   horizon = start + search_span
   hours.first_open(@windows, @zones, start, min(horizon, @deadline() else horizon))
 }

@@ -17,24 +17,24 @@ fn with_server(scenario: fn()) {
 }
 
 // Returns the moment of the permission.
-fn allowed_dial(id: Str, purpose: Str = "support") -> Moment {
+pub fn allowed_dial(id: Str, purpose: Str = "support") -> Moment {
   reply = desk.send(id, dial(new_york, purpose))
   expect summary(reply) == "allowed"
   next_in(reply)
 }
 
-fn report(call: Str, word: Str) {
+pub fn report(call: Str, word: Str) {
   expect desk.send("{call}-{word}", outcome(call, word)) == recorded
 }
 
-fn look(purpose: Str = "support", number: Str = new_york) -> Text {
+pub fn look(purpose: Str = "support", number: Str = new_york) -> Text {
   desk.send("look", check(number, purpose))
 }
 
 // The simulated clock moves by whole milliseconds, so this leaves it just past that moment.
-fn set_clock(to: Moment) { move_clock((to.ms() + 1 - Clock.now().ms()) * 1ms) }
+pub fn set_clock(to: Moment) { move_clock((to.ms() + 1 - Clock.now().ms()) * 1ms) }
 
-fn blocked(reasons: [Text], next: Moment?) -> Text {
+pub fn blocked(reasons: [Text], next: Moment?) -> Text {
   json.object().put("result", "blocked").put("reasons", reasons).put("next", next).finish()
 }
 
@@ -164,7 +164,7 @@ test "a permission isn't repeated during a rest" {
   })
 }
 
-fn ask_for_time(id: Str, from: Moment, until: Moment, at: Moment) {
+pub fn ask_for_time(id: Str, from: Moment, until: Moment?, at: Moment) {
   fields = json.object().put("type", "callback").put("from", from).put("until", until)
   expect desk.send(id, fields.put("at", at).finish()) == recorded
 }

@@ -10,14 +10,15 @@ pub type Policies = Map<ClientId, Policy>
 
 pub data Policy is Json { zones_by_prefix: Map<Prefix, ZoneNames>, purposes: Map<Purpose, Terms> }
 
-// The terms for calls with one purpose. Only the rest is optional, so leaving out any other can't
-// permit a call.
+// The terms for calls with one purpose. Only those on the rest are optional, so leaving out any
+// other can't permit a call.
 pub data Terms is Json {
   needs_consent: Bool,
   hours: Schedule,
   attempt_limits: List<AttemptLimit>,
   may_call_after_requested_time: Bool,
   rest_minutes: Minutes? = none,
+  may_call_back_during_rest: Bool = false,
 }
 
 type Count = Int where it >= 1

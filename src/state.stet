@@ -30,6 +30,13 @@ pub fn Customer.is_requested_time_fulfilled(self) -> Bool {
     and reached > @requested_time.at
 }
 
+// Whether the requested time that stands was asked for in or after the latest reached call.
+pub fn Customer.has_asked_since_reached(self) -> Bool {
+  @requested_time.value is not none
+    and @last_reached is some(reached)
+    and @requested_time.at >= reached
+}
+
 // The newest of several reports, which may have arrived in any order.
 pub data Newest<T> { value: T, at: Moment = Moment.epoch() }
 

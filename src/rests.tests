@@ -1,0 +1,188 @@
+// Calling back during a rest, through the real main.
+import tasks
+import server/scenarios { power_loss, run_command, start }
+import ./console {
+  Desk, attempt, cancel_callback, dial, new_york, next_in, recorded, rest_policies, summary,
+  withdraw,
+}
+import ./main
+import ./outcomes { allowed_dial, ask_for_time, blocked, look, report, set_clock }
+
+with scenarios
+
+const desk = Desk {}
+
+fn with_server(scenario: fn()) { console.with_server(main.main, rest_policies(), scenario) }
+
+// The customer is reached, and asks to be called three to six hours later. Returns the call's time.
+fn promise_a_call() -> Moment {
+  began = allowed_dial("a")
+  report("a", "reached")
+  set_clock(began + 5m)
+  ask_for_time("promise", began + 3h, began + 6h, at: began + 5m)
+  began
+}
+
+fn reach(id: Str, at: Moment) {
+  expect desk.send(id, attempt(new_york, "{at}")) == recorded
+  report(id, "reached")
+}
+
+test "a promised call may be made during a rest, even after a restart" {
+  with_server(() => {
+    began = promise_a_call()
+    set_clock(began + 150m)
+    expect look() == blocked(["before_requested_time", "recently_reached"], began + 3h)
+
+    power_loss()
+    start([])
+    set_clock(began + 3h)
+    expect summary(look()) == "clear"
+  })
+}
+
+test "a purpose keeps its rest if the setting is left out, or is false" {
+  policies = rest_policies(survey_fields: each("", `"may_call_back_during_rest": false,`))
+  console.with_server(main.main, policies, () => {
+    began = promise_a_call()
+    set_clock(began + 3h)
+    expect look("survey") == blocked(["recently_reached"], began + 24h)
+  })
+}
+
+test "a promised call that isn't answered may be tried again, until the requested time ends" {
+  with_server(() => {
+    began = promise_a_call()
+    set_clock(began + 3h)
+    second = allowed_dial("b")
+    set_clock(second + 5s)
+    expect allowed_dial("b") == second
+
+    report("b", "no_answer")
+    expect look() == blocked(["attempt_limit"], second + 2h)
+    set_clock(second + 2h)
+    expect summary(look()) == "clear"
+    set_clock(began + 6h)
+    expect look() == blocked(["recently_reached"], began + 24h)
+  })
+}
+
+test "a promised call that reaches the customer starts a rest that the promise doesn't lift" {
+  with_server(() => {
+    began = promise_a_call()
+    set_clock(began + 3h)
+    second = allowed_dial("b")
+    report("b", "reached")
+    set_clock(second + 2h)
+    expect look() == blocked(["recently_reached"], second + 24h)
+  })
+}
+
+test "a time lifts the rest if it was asked for no earlier than the call, until it's canceled" {
+  with_server(() => {
+    now = Clock.now()
+    resting = blocked(["recently_reached"], now + 21h)
+    reach("x", now - 3h)
+    ask_for_time("1", now - 1h, none, at: now - 3h - each(1s, 1us))
+    expect look() == resting
+    ask_for_time("2", now - 1h, none, at: now - 3h)
+    expect summary(look()) == "clear"
+    expect desk.send("3", cancel_callback("{now - 1m}")) == recorded
+    expect look() == resting
+  })
+}
+
+test "the time that stands and the latest reached call decide, in whatever order they arrive" {
+  with_server(() => {
+    now = Clock.now()
+    latest_call = now - 3h + each(0s, 1us)
+    for step in each([0, 1, 2, 3], [3, 2, 1, 0], [2, 0, 3, 1]) {
+      match step {
+        0 => reach("x", now - 5h)
+        1 => ask_for_time("replaced", now - 1h, none, at: now - 4h)
+        2 => reach("y", latest_call)
+        else => ask_for_time("stands", now + 1h, now + 2h, at: now - 3h)
+      }
+    }
+
+    next = if latest_call == now - 3h { now + 1h } else { latest_call + 24h }
+    expect look() == blocked(["before_requested_time", "recently_reached"], next)
+  })
+}
+
+test "a permission isn't repeated once the requested time has ended, or been canceled" {
+  with_server(() => {
+    began = promise_a_call()
+    set_clock(began + 6h - 30s)
+    _ = allowed_dial("b")
+    if each(true, false) {
+      set_clock(began + 6h)
+    } else {
+      expect desk.send("1", cancel_callback("{began + 5h}")) == recorded
+    }
+
+    expect desk.send("b", dial(new_york))
+      == blocked(["attempt_limit", "recently_reached"], began + 24h)
+  })
+}
+
+test "the next moment waits out the rest only if the hours stay closed for the requested time" {
+  // New York is open from 14:00 until 22:00 UTC, and the rest ends at 06:00 on the 2nd.
+  office_hours = rest_policies().replace("00:00", "09:00").replace("24:00", "17:00")
+  console.with_server(main.main, office_hours, () => {
+    reach("x", Clock.now() - 3h)
+    (until, next) = each(("03-01T14:01", "03-01T14:00"), ("03-01T14:00", "03-02T14:00"))
+    expect desk.send("1", console.callback("03-01T08:00", until, at: "{Clock.now()}")) == recorded
+    expect summary(look()) == "outside_hours, {next}"
+  })
+}
+
+test "a promise lifts neither a withdrawal nor a wrong number" {
+  with_server(() => {
+    began = promise_a_call()
+    set_clock(began + 3h)
+    expect desk.send("x", attempt(new_york, "{began}")) == recorded
+    report("x", "wrong_number")
+    expect desk.send("1", withdraw("{began}")) == recorded
+    expect look() == blocked(["consent_withdrawn", "wrong_number"], none)
+  })
+}
+
+test "when agents make the promised call at once, only one is allowed" {
+  with_server(() => {
+    set_clock(promise_a_call() + 3h)
+    replies = simulate(only: [], () => tasks.map(["b", "c", "d"], id => {
+      summary(Desk { name: id }.send(id, dial(new_york)))
+    }))
+
+    expect replies.sorted()
+      == ["allowed", "attempt_limit, 03-01T14:00", "attempt_limit, 03-01T14:00"]
+  })
+}
+
+test "without a rest, the setting is accepted and does nothing" {
+  console.with_server(main.main, rest_policies().replace(`"rest_minutes": 1440,`, ""), () => {
+    began = promise_a_call()
+    purpose = each("support", "survey")
+    expect look(purpose) == blocked(["attempt_limit", "before_requested_time"], began + 3h)
+    set_clock(began + each(3h, 6h))
+    expect summary(look(purpose)) == "clear"
+  })
+}
+
+test "a setting that isn't true or false stops the server, with an error that names it" {
+  policies =
+    rest_policies().replace(`_rest": true`, `_rest": ` + each(`"yes"`, `"true"`, "1", "null"))
+  keys = "CLIENT_KEYS=acme={console.key_of("acme")}"
+  scenarios.run(
+    main.main,
+    autostart: false,
+    settings: [keys],
+    files: [("policies.json", policies)],
+    () => {
+      ended = run_command("--listen 127.0.0.1:8090 --policies policies.json")
+      expect ended.exit_code == 2
+      expect ended.stderr.contains("may_call_back_during_rest")
+    },
+  )
+}
