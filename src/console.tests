@@ -35,15 +35,23 @@ pub const new_york = "+12125550100"
 pub const either_coast = "+15555550100"
 pub const nowhere = "+999555010"
 
-fn policy(fraud_terms: Str) -> Text {
-  purposes = `{"support":` + support + `,"fraud":` + fraud_terms + "}"
+fn policy(support_terms: Str, fraud_terms: Str) -> Text {
+  purposes = `{"support":` + support_terms + `,"fraud":` + fraud_terms + "}"
   `{"zones_by_prefix":` + zones_by_prefix + `,"purposes":` + purposes + "}"
 }
 
+const calls_back = `"may_call_back_during_rest": true,`
+
 // Globex allows only one call about fraud in an hour, so that a test can tell whose policy is used.
+// It has a rest for both purposes, and may call back during either.
 pub fn policies() -> Text {
   stricter = fraud.replace(`"attempts": 2`, `"attempts": 1`)
-  `{"acme":` + policy(fraud) + `,"globex":` + policy(stricter) + "}"
+  globex = policy(
+    with_fields(support, calls_back),
+    with_fields(stricter, `"rest_minutes": 360,` + calls_back),
+  )
+
+  `{"acme":` + policy(support, fraud) + `,"globex":` + globex + "}"
 }
 
 // Calls need no consent, and may be made at any hour.
@@ -74,10 +82,9 @@ pub fn outcome_policies() -> Text {
 // during it. `survey_fields` are added to the terms for surveys.
 pub fn rest_policies(survey_fields: Str = "") -> Text {
   rest = `"rest_minutes": 1440,`
-  setting = `"may_call_back_during_rest": true,`
   open_policies_for(
     `{"support":`
-      + with_fields(open_terms(1), rest + setting)
+      + with_fields(open_terms(1), rest + calls_back)
       + `,"survey":`
       + with_fields(open_terms(1), rest + survey_fields)
       + "}"

@@ -137,17 +137,21 @@ fn History.reasons(self, call: Call, at: Moment) -> List<Text> {
 
   reached = calls.filter(it => it.outcome is some(:reached))
   requested = @latest(action => action is :callback(_, _, _) | :cancel_callback(_))
+  var is_promised = false
   if requested is some(:callback(from, until, asked)) {
+    has_ended = until is some(end) and at >= end
+    is_promised = at >= from and not has_ended and not reached.any(it => it.is_later_than(asked))
     is_fulfilled = reached.any(it => it.at >= from and it.is_later_than(asked))
     if at < from { reasons.push("before_requested_time") }
-    if is_support and until is some(end) and at >= end and not is_fulfilled {
-      reasons.push("after_requested_time")
-    }
+    if is_support and has_ended and not is_fulfilled { reasons.push("after_requested_time") }
   }
 
   wrong = calls.filter(it => it.outcome is some(:wrong_number) and it.number == call.number)
   if wrong.any(it => not @is_confirmed_after(it)) { reasons.push("wrong_number") }
-  if is_support and reached.any(it => at < it.at + 3h) { reasons.push("recently_reached") }
+
+  rest: Duration? = if is_support { 3h } else if @client is :globex { 6h } else { none }
+  is_resting = rest is some(length) and reached.any(it => at < it.at + length)
+  if is_resting and not (@client is :globex and is_promised) { reasons.push("recently_reached") }
 
   reasons
 }

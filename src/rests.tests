@@ -2,8 +2,7 @@
 import tasks
 import server/scenarios { power_loss, run_command, start }
 import ./console {
-  Desk, attempt, cancel_callback, dial, new_york, next_in, recorded, rest_policies, summary,
-  withdraw,
+  Desk, attempt, cancel_callback, dial, new_york, recorded, rest_policies, summary, withdraw,
 }
 import ./main
 import ./outcomes { allowed_dial, ask_for_time, blocked, look, report, set_clock }

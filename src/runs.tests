@@ -97,6 +97,37 @@ fn draw_with_outcomes(edit rng: random.Rng, sent: [Request], now: Moment) -> Req
   Request { client, id: sent.size, customer: "customer-{sent.size / 25}", action }
 }
 
+// Here customers are often reached, and ask for times that begin or end during the rest.
+fn draw_during_rests(edit rng: random.Rng, sent: [Request], now: Moment) -> Request {
+  if not sent.is_empty() and rng.below(8) == 0 { return pick(edit rng, sent.last_items(4)) }
+  calls = sent.filter(request => request.action is :dial(_) | :attempt(_, _))
+  call = Call {
+    number: pick(edit rng, [Number.london, :new_york]),
+    purpose: pick(edit rng, Purpose.all),
+  }
+
+  at = now + pick(edit rng, [0h, 0h, 5m, -1h, -2h])
+  action: Action = match rng.below(16) {
+    0..=3 if not calls.is_empty() => :outcome(pick(edit rng, calls.last_items(2)).id, :reached)
+    0..=5 => :attempt(:london, at - pick(edit rng, [0h, 1h, 2h]))
+    6..=8 => {
+      from = now + pick(edit rng, [-1h, 0h, 1h, 3h])
+      :callback(
+        from,
+        if rng.below(4) == 0 { none } else { from + pick(edit rng, [1h, 2h, 6h]) },
+        at,
+      )
+    }
+    9 => :cancel_callback(at)
+    10 => :grant(:support, at)
+    11..=12 => :dial(call)
+    else => :check(call)
+  }
+
+  client: model.Client = if sent.size < 75 { :globex } else { :acme }
+  Request { client, id: sent.size, customer: "customer-{sent.size / 25}", action }
+}
+
 table digits(number: Number) -> Str {
   :london        => console.london
   :london_mobile => "+447700900000"
@@ -166,4 +197,8 @@ test "the server agrees with the plain model on dials that are resent near a lim
 
 test "the server agrees with the plain model on calls that have outcomes" (seed: u64) {
   compare_run(seed, draw_with_outcomes)
+}
+
+test "the server agrees with the plain model on calling back during a rest" (seed: u64) {
+  compare_run(seed, draw_during_rests)
 }
