@@ -174,7 +174,7 @@ pub fn apply_once(edit state: State, client: Client, request: Request, now: Mome
     conditions.others_leave_room(old state, client.policy, key, call, request.id, now)
   }
 
-  // Nor does one permit a call to a wrong number, or during my rest.
+  // Nor does one permit a call to a wrong number, or one that breaks my rest.
   claim if succeeds and result is :allowed(_) and request.action is :dial(call) {
     not endings.rings_a_stranger(old state, key, call)
       and not endings.breaks_a_rest(old state, client.policy, key, call, now)

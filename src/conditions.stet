@@ -64,8 +64,17 @@ pub spec fn Facts.has_reason(self, reason: Reason, at: Moment) -> Bool {
       @customer.last_reached is some(reached)
         and @terms.rest_minutes is some(minutes)
         and at < reached + minutes * 1m
+        and not (@terms.may_call_back_during_rest and @was_asked_for(at, since: reached))
     }
   }
+}
+
+spec fn Facts.was_asked_for(self, at: Moment, since: Moment) -> Bool {
+  asked = @customer.requested_time
+  asked.value is some(time)
+    and since <= asked.at
+    and time.from <= at
+    and not (time.until is some(end) and end <= at)
 }
 
 spec fn Facts.was_called_back(self) -> Bool {

@@ -52,7 +52,13 @@ pub spec fn may_call(case: Case, at: Moment) -> Bool {
     and (case.requested is not some(requested)
       or suits(requested, case.may_call_after_requested_time, at))
     and not case.is_wrong_number
-    and (case.end_of_rest is not some(end) or end <= at)
+    and (case.end_of_rest is not some(end) or end <= at or is_promised(case, at))
+}
+
+spec fn is_promised(case: Case, at: Moment) -> Bool {
+  case.requested_time_lifts_rest
+    and case.requested is some(requested)
+    and suits(requested, may_be_late: false, at)
 }
 
 spec fn suits(requested: RequestedTime, may_be_late: Bool, at: Moment) -> Bool {
@@ -74,7 +80,7 @@ pub spec fn applies(reason: Reason, case: Case, at: Moment) -> Bool {
       not case.may_call_after_requested_time and case.requested?.until is some(end) and end <= at
     }
     :wrong_number => case.is_wrong_number
-    :recently_reached => case.end_of_rest is some(end) and at < end
+    :recently_reached => case.end_of_rest is some(end) and at < end and not is_promised(case, at)
   }
 }
 

@@ -163,6 +163,8 @@ pub spec fn rings_a_stranger(state: State, key: CustomerKey, call: Call) -> Bool
   reports.wrong_call_at is some(called) and (reports.confirmed_at else called) <= called
 }
 
+// A call during my rest breaks it if its purpose may not call back, if I've asked for no time in or
+// since the latest call that reached me, or if it's outside that time.
 pub spec fn breaks_a_rest(
   state: State,
   policy: Policy,
@@ -171,7 +173,14 @@ pub spec fn breaks_a_rest(
   now: Moment,
 ) -> Bool {
   opaque
+  asked = state.saved_customer(key).requested_time
   state.saved_customer(key).last_reached is some(reached)
-    and policy.purposes.get(call.purpose)?.rest_minutes is some(minutes)
+    and policy.purposes.get(call.purpose) is some(terms)
+    and terms.rest_minutes is some(minutes)
     and now < reached + minutes * 1m
+    and (not terms.may_call_back_during_rest
+      or asked.value is none
+      or asked.at < reached
+      or (asked.value?.from is some(start) and now < start)
+      or (asked.value?.until is some(end) and end <= now))
 }
