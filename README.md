@@ -29,7 +29,8 @@ request, one from before outcomes existed may refuse to start on the data.
 
 ## Policies
 The policy file is read at startup, and maps each client's name to its policy.
-[examples/policies.json](examples/policies.json) is a whole one. Only `rest_minutes` is optional.
+[examples/policies.json](examples/policies.json) is a whole one. Only `rest_minutes` and
+`may_call_back_during_rest` are optional.
 
 - `zones_by_prefix` lists the IANA zones, up to 100, that a number with each prefix might be in. The
   longest prefix that matches is used.
@@ -43,6 +44,8 @@ The policy file is read at startup, and maps each client's name to its policy.
     they're blocked until it's replaced, canceled or fulfilled.
   - `rest_minutes`: how long calls are blocked after the latest one that reached the customer. Like a
     limit's `minutes`, it's 1 to 52,560,000. Without it, there's no rest.
+  - `may_call_back_during_rest`: whether a rest gives way to a time that the customer asked for (see
+    below). It's false if it's left out, and does nothing without `rest_minutes`.
 
 ## The protocol
 A request is one datagram of up to 8,192 bytes, and so is its reply:
@@ -109,8 +112,22 @@ one gets `outcome_conflict`. So **a mistaken outcome can't be replaced,** but an
 - If a call with any other outcome was really `reached` or `wrong_number`, do the same. The call then
   counts twice toward the limits.
 - A mistaken `reached` can't be undone, and its rest has to run out. If it fulfilled a requested time,
-  send that `callback` again with a new id, dated after the call.
+  send that `callback` again with a new id, dated after the call. A purpose that may call back during a
+  rest can then be called at that time.
 - If a call with another outcome was never dialed, its attempt counts until it's too old.
+
+### Calling back during a rest
+A customer who's reached may say "call me back in three hours". Report `reached`, and record the
+`callback`. For a purpose with `may_call_back_during_rest`, `recently_reached` then doesn't block calls
+from its `from` up to, but not including, its `until`. With no `until`, it has no end.
+- The time has to be asked for in or after the latest reached call, so its `at` is no earlier than that
+  call's time. Once a later call reaches the customer, the new rest holds unless they ask again.
+- Only the requested time that stands counts, and not one that was replaced or canceled. The dates
+  decide, whatever order the reports arrive in.
+- Every other reason still applies, including the attempt limits. If they leave no moment in the
+  requested time, the call has to wait out the rest.
+
+It's the same for a `check`, a new `dial` and a resent permission.
 
 ### When a console's clock is wrong
 A `callback`, an `attempt` or a `zones` may be dated up to five minutes ahead of the server's clock. It
@@ -122,6 +139,8 @@ After `future_time`, send the same request again only if the console is no more 
 
 The report with the latest `at` stands. So a fast console's requested time or zones can outrank a report
 or a cancellation that's made elsewhere up to five minutes later, though that one is `recorded` too.
+Likewise, its requested time can lift the rest after a call that really came up to five minutes later.
+A slow console's may be dated before the call that it was asked for in, and then lifts no rest.
 
 A withdrawal from a slow console may be dated before a grant that it really followed, and the dates
 decide. If consent still stands granted for any purpose that a withdrawal covers, its reply is
@@ -137,8 +156,8 @@ Sending the same withdrawal again only gets its first answer, whatever has been 
 These are **proved** of the answer to one request, for any policy, saved records and time:
 - **Permission.** A new `dial` is `allowed`, and a `check` is `clear`, exactly when consent is in order,
   there's a candidate zone, every candidate is within hours, every limit has room, the requested time
-  permits the call, the number doesn't stand wrong and any rest is over. Otherwise every reason that
-  applies is named once, and no other is.
+  permits the call, the number doesn't stand wrong and any rest is over or lifted. Otherwise every
+  reason that applies is named once, and no other is.
 - **The next moment** meets all those conditions, and no earlier one does, even across clock changes.
   If none is given, no moment in the next 400 days meets them.
 - **The time** that a request is judged at is exactly what the server's clock gave for it.
@@ -157,8 +176,10 @@ These are **proved** of the answer to one request, for any policy, saved records
   and that has no different outcome. It goes by that call's own number and time.
   - Once a number is reported wrong, no reply permits calling it for that customer until it has a
     confirmation dated after that call. Nothing else blocks a number that way, or lifts the block.
-  - After a customer has been reached, no reply permits a call before its purpose's rest is over. The
-    latest reached call decides that, and whether a requested time is fulfilled.
+  - After a customer has been reached, no reply permits a call before its purpose's rest is over, unless
+    the rest is lifted. It's lifted exactly when the purpose has `may_call_back_during_rest`, the moment
+    is within the requested time that stands, and that time's `at` is no earlier than the reached call.
+    The latest reached call decides all that, and whether a requested time is fulfilled.
   - An attempt is given back only by `not_dialed` for that very dial, and that dial is never permitted
     again.
 - **Other reports** are recorded unless their purpose is unknown, their id has been used, or they're dated

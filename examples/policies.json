@@ -14,6 +14,7 @@
         ],
         "attempt_limits": [{"attempts": 1, "minutes": 120}, {"attempts": 3, "minutes": 1440}],
         "rest_minutes": 1440,
+        "may_call_back_during_rest": true,
         "may_call_after_requested_time": true
       },
       "fraud": {

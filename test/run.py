@@ -50,9 +50,10 @@ def write_policies():
     purposes = policies["acme"]["purposes"]
     days = purposes["fraud"]["hours"][0]["days"]
     hours = [{"days": days, "from": f"{h:02}:00", "until": f"{h:02}:01"} for h in range(24)]
-    purposes["fragments"] = {**purposes["fraud"], "hours": hours}
+    rest = {"rest_minutes": 52_560_000, "may_call_back_during_rest": True}
+    purposes["fragments"] = {**purposes["fraud"], **rest, "hours": hours}
     limits = [{"attempts": 999_999, "minutes": 60}]
-    purposes["unlimited"] = {**purposes["fraud"], "attempt_limits": limits}
+    purposes["unlimited"] = {**purposes["fraud"], **rest, "attempt_limits": limits}
     Path("policies.json").write_text(json.dumps(policies))
 
 
@@ -135,6 +136,24 @@ def check_outcomes_in_long_history():
     assert dial("switchboard", purpose="unlimited")["result"] == "allowed"
 
 
+def check_calling_back_in_longest_rest():
+    """The customers with the most zones and the longest history ask to be called at any time."""
+    for customer in ["roamer", "switchboard"]:
+        call = f"{customer}-reached"
+        assert ask(customer, call, type="attempt", number="+12125550100", at=AT) == RECORDED
+        assert ask(customer, type="outcome", call=call, outcome="reached") == RECORDED
+        assert dial(customer, purpose="unlimited")["reasons"] == ["recently_reached"]
+        assert ask(customer, type="callback", **{"at": AT, "from": AT}) == RECORDED
+
+    began = time.monotonic()
+    permission = dial("switchboard", "promised", purpose="unlimited")
+    assert permission["result"] == "allowed", permission
+    assert dial("switchboard", "promised", purpose="unlimited") == permission
+    reply = dial("roamer", purpose="fragments")
+    assert reply == {"result": "blocked", "reasons": ["outside_hours"], "next": None}, reply
+    print(f"three dials during the longest rest took {time.monotonic() - began:.2f} s")
+
+
 def check_fast_clock():
     """A requested time counts at once, and the console sends a grant again until it's recorded."""
     at = datetime.now(timezone.utc) + timedelta(minutes=4)
@@ -170,6 +189,7 @@ try:
     check_largest_search()
     check_long_history()
     check_outcomes_in_long_history()
+    check_calling_back_in_longest_rest()
     server = check_kill(server)
     server.terminate()
     assert server.wait(20) == 0, "the server didn't stop cleanly"
