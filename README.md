@@ -156,61 +156,68 @@ Sending the same withdrawal again only gets its first answer, whatever has been 
 These are **proved** of the answer to one request, for any policy, saved records and time:
 - **Permission.** A new `dial` is `allowed`, and a `check` is `clear`, exactly when consent is in order,
   there's a candidate zone, every candidate is within hours, every limit has room, the requested time
-  permits the call, the number doesn't stand wrong and any rest is over or lifted. Otherwise every
+  permits the call, the number isn't blocked as wrong and any rest is over or lifted. Otherwise every
   reason that applies is named once, and no other is.
 - **The next moment** meets all those conditions, and no earlier one does, even across clock changes.
   If none is given, no moment in the next 400 days meets them.
 - **The time** that a request is judged at is exactly what the server's clock gave for it.
-- **Consent** stands withdrawn exactly when a withdrawal has no strictly newer grant for that purpose,
-  and silence never counts as consent. Whatever the server's clock reads, a withdrawal blocks calls
-  when it's recorded, unless a grant is dated after it. If it's dated no more than two days ahead of
-  that clock, only such a grant ever lifts it. No other kind of request changes consent. A new withdrawal
-  gets `still_granted` exactly when a purpose that it covers still stands granted. Otherwise all of
-  them are blocked.
+- **Consent** changes only by a grant or a withdrawal, and silence never counts as consent.
+  - It stands withdrawn exactly when a withdrawal has no strictly newer grant for that purpose.
+  - Whatever the server's clock reads, a withdrawal blocks calls when it's recorded, unless a grant is
+    dated after it. If it's dated no more than two days ahead of that clock, only such a grant ever lifts it.
+  - A new withdrawal gets `still_granted` exactly when a purpose that it covers still stands granted.
+    Otherwise all of them are blocked.
 - **Hours** are the policy's days and times, by each zone's own calendar and clock. The candidates are
   the customer's recorded zones and, unless those are confirmed, those of the number's longest prefix.
 - **Attempts.** An allowed dial or a reported attempt saves exactly one, and nothing else saves any.
-  The limits hold over all of a customer's saved attempts, on any number, though only the newest are
-  read. A call that has room under a limit takes no stretch of that length over the limit.
+  A new permission never takes a customer over its purpose's limits, counting their attempts on every
+  number and for every purpose. A reported attempt can, and so can a dial for a purpose with looser limits.
 - **Outcomes.** A new one is recorded exactly when it names a call of this customer's that can take it,
   and that has no different outcome. It goes by that call's own number and time.
-  - Once a number is reported wrong, no reply permits calling it for that customer until it has a
-    confirmation dated after that call. Nothing else blocks a number that way, or lifts the block.
-  - After a customer has been reached, no reply permits a call before its purpose's rest is over, unless
-    the rest is lifted. It's lifted exactly when the purpose has `may_call_back_during_rest`, the moment
-    is within the requested time that stands, and that time's `at` is no earlier than the reached call.
-    The latest reached call decides all that, and whether a requested time is fulfilled.
+  - Once `wrong_number` is recorded, no reply permits calling that number for that customer until it has
+    a confirmation dated after that call. Nothing else blocks a number that way, or lifts the block.
+  - Once `reached` is recorded, no reply permits a call before its purpose's rest is over, unless the rest
+    is lifted. The latest reached call starts the rest, and decides whether a requested time is fulfilled.
+  - A rest is lifted exactly when the purpose has `may_call_back_during_rest`, the moment is within the
+    requested time that stands, and that time's `at` is no earlier than the latest reached call.
   - An attempt is given back only by `not_dialed` for that very dial, and that dial is never permitted
     again.
 - **Other reports** are recorded unless their purpose is unknown, their id has been used, or they're dated
-  further ahead than their kind may be. The latest report of zones, or of a requested time, stands.
-  Even from five minutes ahead, an attempt counts at once, and a requested time blocks every earlier
-  call at once, unless a report with a later date stands.
-- **Retransmissions** and refused requests change nothing. A retransmission gets the first answer, with
-  the reasons and `next` of that time, except that a dial expires after a minute or once it has an
-  outcome, and one that was allowed is checked again, counting every attempt but its own. If any reason
-  then applies, it's blocked as a new dial would be. So no reply, first or repeated, permits a call when
-  the customer's other attempts fill a limit.
+  further ahead than their kind may be. Of the reports of zones, or of a requested time, the one with the
+  latest `at` stands. Even from five minutes ahead, an attempt counts at once, and a requested time that
+  stands blocks every earlier call at once.
+- **Refusals.** A request that gets any error but `unavailable` changes nothing. It doesn't use up its id,
+  so **it's judged afresh if it's sent again,** and may then take effect. A `check` is always judged afresh.
+- **Retransmissions** of any other request change nothing, and get the first answer, with the reasons and
+  `next` of that time. There are two exceptions, both for a dial:
+  - It expires after a minute, or once it has an outcome.
+  - If it was allowed, it's checked again, counting every attempt but its own. If any reason then applies,
+    it's blocked as a new dial would be. So no reply, first or repeated, permits a call when the
+    customer's other attempts fill one of its purpose's limits.
 - **Clients are kept apart.** No answer or refusal depends on another client's records, and no request
   changes them. A request is only carried out, or replied to, if its client's key signed it, and then
   as that client and under its policy. This says nothing of who sent it. Nor does it cover timing, or
   `unavailable`: clients share a disk and a queue.
 
-These are **proved of every write, and also checked as it's made**: an outcome or a request's receipt
-is never changed or removed, and nor is an attempt, unless it's removed as `not_dialed`. An attempt is
-counted only with the first copy of its request, a grant or a withdrawal is only replaced by a later one
-like it, and no report gives way to an older one.
+These are **proved of every write, and also checked as it's made**:
+- An outcome, or the saved copy of a request and its answer, is never changed or removed.
+- Nor is an attempt, unless it's removed as `not_dialed`. It's counted only when its request is first saved.
+- A grant or a withdrawal is only replaced by a later one like it, and no report gives way to an older one.
 
-The proofs cover requests that finish without a panic. They take the word of Stet's libraries for the
-store, the calendar, the zones' offsets and HMAC. Two requests count as the same if they encode to the
-same JSON.
+The proofs cover requests that finish without a panic. They go by the dates that consoles give, which
+may not be the order in which things happened (see "When a console's clock is wrong"). They take the word
+of Stet's libraries for the store, the calendar, the zones' offsets and HMAC. Two requests count as the
+same if they encode to the same JSON.
 
-The rest is **only tested**. That includes reading keys, policies and requests, accepting a rightly
-signed datagram, writing and signing the reply, the order of its reasons, agents who dial or report at
-once, and that what's confirmed survives a crash. Tests crash the server, cut its power and break its
-disk during a dial, a withdrawal, an outcome and a confirmation. They also compare it with a plain model,
-over drawn runs of every kind of request from two clients, with retransmissions, restarts and a clock
-that jumps both ways.
+Everything else is **only tested**. That includes:
+- reading keys, policies and requests, and what a field means when it's left out
+- accepting a rightly signed datagram, and giving a `check` the latest saved records
+- that the reply carries the proved answer, is rightly signed and has its reasons in order
+- agents who dial or report at once, and that what's confirmed survives a crash
+
+Tests crash the server, cut its power and break its disk during a dial, a withdrawal, an outcome and a
+confirmation. They also compare it with a plain model, over drawn runs of every kind of request from two
+clients, with retransmissions, restarts and a clock that jumps both ways.
 
 ## What it leaves out
 - Datagrams are signed but not encrypted, so run it on a private network that's trusted not to replay
