@@ -49,3 +49,60 @@ Each was seen, and could hurt a customer. Earlier tickets accepted gaps 1 and 8,
    README.md says to back up without saying how.
 8. **One client can delay another's withdrawal.** With the most zones and hours, 30 dials a second held
    it up by as much as 5.5 seconds. Each was recorded in the end.
+
+## 2027-01-08, again, at 7ba3ffd
+**One bug was found, in the example console.** None was found in the server.
+
+### Bug: examples/console.py says that a report was refused when it was saved
+It takes a clock that's about five seconds fast, and one reply that's over half a second late.
+
+**Input.** Start the server and define `ask` as in README.md's "Try it". The pause stands for a busy server.
+
+    server=$!
+    ask '{"type":"callback","from":"2030-02-01T15:00:00Z","at":"2027-01-01T00:00:00Z"}'
+    kill -STOP $server; (sleep 0.8; kill -CONT $server) &
+    ask '{"type":"cancel_callback","at":"'$(date -u -d '+5 sec' +%FT%TZ)'"}'
+    ask '{"type":"dial","number":"+12125550100","purpose":"fraud"}'
+
+**Right answer.** The cancellation prints `recorded`, which is the server's reply to the console's last
+copy of it. README.md says that after any error but `unavailable`, "nothing was saved".
+
+**What it did.** It printed `future_time`, so the agent would think that the requested time still stood.
+But the dial was `allowed`. A `grant` did the same when a relay held its first reply for 0.6 seconds: it
+printed `future_time`, and consent stood granted. With no late reply, that grant printed `recorded`.
+
+### What was tried
+All of it ran on the built server, over real sockets. Cutting the power still wasn't tried.
+- Moving the server's own clock: through a promised call, a weekend and the start of daylight saving time,
+  forward and back by minutes and by a year, and across restarts in years from 1970 to 2106.
+- Syncs that took up to 7 seconds, and syncs and writes that failed, during races and retransmissions.
+  Nothing that was confirmed was lost, and no limit was passed.
+- Two million writes under a 128 MB limit, with 25 kills and 800,000 attempts given back. All 200,000
+  checks of limits were right, and all 50,000 withdrawals held.
+- That store with its table files changed, swapped or cut short. No withdrawn customer was permitted.
+  Of 100 slow copies that were made while it was busy, 99 were refused at startup, so that's no way to back up.
+- Upgrading by way of 1ecb20f and 87290f0, and going back. Purposes and clients that were removed or renamed.
+- The console with late and lost replies, IPv6, odd keys and zone names, datagrams of 0 to 65,507 bytes,
+  signals, and a stranger's flood. Requests were dropped only in the heaviest flood, of about 3 GB a second.
+
+### More gaps for the owner to decide
+Each was seen. The worst come first.
+
+9. **Renaming a purpose or a client drops its withdrawals, with no warning.** A customer withdraws from
+   `survey`, which needs no consent. Once the policy calls it `surveys`, a dial is `allowed`. Renaming
+   `acme` to `Acme` does the same to a withdrawal of all purposes, even with `DATA_THERE=1`.
+10. **A withdrawal is refused while its purpose is out of the policy,** with `unknown_purpose`. When the
+    purpose is put back, the old grant stands and a dial is `allowed`. One that's dated 3027 is refused too,
+    as `malformed`, though README.md says that a withdrawal is never refused for being ahead.
+11. **`EST` is accepted as a zone, and has no daylight saving time.** A New York customer who's confirmed in
+    `EST` was `allowed` at 20:30 their time in July, under hours that end at 20:00. `Factory`, which is
+    IANA's name for an unset zone, is taken as UTC, and allowed a call at 05:00 in New York.
+12. **A write that takes over 4 seconds to save gets no reply, and nothing is logged.** With syncs of 5
+    seconds and one dial a second, the console gave up on 59 of 60, and said to check the server's log. All
+    59 had used up an attempt. With syncs of 3 seconds, it was 7 of 60. Once the disk is quick, a copy is answered.
+13. **The console's command never shows the id that it made, and can't be given one.** So no outcome can be
+    reported for its calls, and the attempt of a dial that got no reply can't be given back.
+14. **A mistake in the server's own clock can't always be undone.** A dial is made while it's a year fast,
+    and is reported `no_answer` or `reached`. Once it's put right, that customer is blocked for a year under
+    the example's `support`. And if it's set back two minutes just after a `confirm_number`, a new
+    `wrong_number` is `recorded` but blocks nothing.
