@@ -55,7 +55,7 @@ pub fn policies() -> Text {
 }
 
 // Calls need no consent, and may be made at any hour.
-fn open_terms(attempts: Int, minutes: Int = 120) -> Text {
+pub fn open_terms(attempts: Int, minutes: Int = 120) -> Text {
   days = `["mon", "tue", "wed", "thu", "fri", "sat", "sun"]`
   """
     \{
@@ -94,8 +94,12 @@ pub fn rest_policies(survey_fields: Str = "") -> Text {
 // Each of the fields ends with a comma.
 fn with_fields(terms: Str, fields: Str) -> Text { `{` + fields + terms.trim_prefix(`{`) }
 
-fn open_policies_for(purposes: Str) -> Text {
-  open = `{"zones_by_prefix":{"+1":["America/New_York"]},"purposes":` + purposes + "}"
+pub fn new_york_policy(purposes: Str) -> Text {
+  `{"zones_by_prefix":{"+1":["America/New_York"]},"purposes":` + purposes + "}"
+}
+
+pub fn open_policies_for(purposes: Str) -> Text {
+  open = new_york_policy(purposes)
   `{"acme":` + open + `,"globex":` + open + "}"
 }
 
