@@ -1,6 +1,9 @@
 // The operator renames, removes or retires a purpose or a client, and restarts the real main.
+import random
 import server/scenarios { send_sigterm, start, start_command, write_file }
-import ./console { Desk, dial, grant, key_of, new_york, recorded, summary, withdraw, withdraw_for }
+import ./console {
+  Desk, check, dial, grant, key_of, new_york, recorded, summary, withdraw, withdraw_for, zones,
+}
 import ./main
 
 with scenarios
@@ -30,11 +33,9 @@ fn first_policies() -> Text { acme_with(["survey", "sales"]) }
 
 fn with_server(scenario: fn()) { console.with_server(main.main, first_policies(), scenario) }
 
-fn key_for(name: Str) -> Text { "CLIENT_KEYS={name}={key_of(name)}" }
-
-fn restart(policies: Str, key_holder: Str = "acme") {
+fn restart(policies: Str, key_holders: [Str] = ["acme"]) {
   write_file("policies.json", policies)
-  start([key_for(key_holder)])
+  start(["CLIENT_KEYS=" + key_holders.map(name => "{name}={key_of(name)}").join(",")])
 }
 
 // Expects the server to refuse to start, and returns its error.
@@ -66,7 +67,7 @@ test "the server won't start once a client that has a withdrawal is renamed" {
     renamed = client("Acme", ["survey", "sales"])
     expect refusal_of(object([renamed]), key_holder: "Acme").contains("missing client acme\n")
 
-    restart(object([renamed, client("acme", ["survey", "sales"])]), key_holder: "Acme")
+    restart(object([renamed, client("acme", ["survey", "sales"])]), key_holders: ["Acme"])
     expect desk.send("2", dial(new_york, "survey")) == ""
   })
 }
@@ -83,5 +84,71 @@ test "the server won't start once a purpose that has a grant is removed" {
   with_server(() => {
     expect desk.send("1", grant("sales", hour_before)) == recorded
     expect refusal_of(acme_with(["survey"])).contains("missing purpose sales of client acme\n")
+  })
+}
+
+const client_names = ["acme", "Acme", "globex"]
+const purpose_names = ["survey", "surveys", "sales"]
+
+// A grant or a withdrawal. One with no purpose withdraws them all.
+data Said { by: Desk, purpose: Text?, action: Text }
+
+fn draw_said(edit rng: random.Rng) -> Said {
+  by = Desk { client: client_names[rng.below(3)], customer: "customer-{rng.below(2)}" }
+  purpose = purpose_names[rng.below(3)]
+  match rng.below(3) {
+    0 => Said { by, purpose, action: grant(purpose, hour_before) }
+    1 => Said { by, purpose, action: withdraw_for(purpose, at) }
+    else => Said { by, purpose: none, action: withdraw(at) }
+  }
+}
+
+fn verdicts_on(history: [Said]) -> List<Text> {
+  history.map(said => summary(said.by.send("look", check(new_york, said.purpose else "support"))))
+}
+
+test "under any new policy, what customers said still holds or the server won't start" (seed: u64) {
+  with_server(() => {
+    var rng = random.new(seed)
+    whole = object(client_names.map(name => client(name, purpose_names + ["support"])))
+    restart(whole, client_names)
+    history = List.filled_by(rng.below(6), _ => draw_said(edit rng))
+    for id, said in history { expect said.by.send("{id}", said.action) == recorded }
+    verdicts = verdicts_on(history)
+
+    // No other kind of record keeps a name in the policy.
+    for name in client_names {
+      bystander = Desk { client: name }
+      expect bystander.send("zones", zones(["UTC"], at)) == recorded
+      expect summary(bystander.send("dial", dial(new_york, "survey"))) == "allowed"
+    }
+
+    var kept = Map<Text, List<Str>>()
+    kept["newcomer"] = purpose_names.map(it => it)
+    for name in client_names.filter(_ => rng.below(4) > 0) {
+      kept[name] = purpose_names.filter(_ => rng.below(3) > 0) + ["support"]
+    }
+
+    var missing = Set<Text>()
+    for said in history {
+      name = said.by.client
+      if not kept.has(name) { missing.add("missing client {name}") }
+      if said.purpose is some(purpose) and kept.get(name)?.has(purpose) != true {
+        missing.add("missing purpose {purpose} of client {name}")
+      }
+    }
+
+    changed = object(kept.map((name, purposes) => client(name, purposes)))
+    if missing.is_empty() {
+      restart(changed, client_names.filter(name => kept.has(name)) + ["newcomer"])
+    } else {
+      refusal = refusal_of(changed, key_holder: "newcomer")
+      named = refusal.lines().filter(line => line.starts_with("missing "))
+      expect named.sorted().join("\n") == missing.keys().sorted().join("\n")
+      expect not refusal.contains("customer-")
+      restart(whole, client_names)
+    }
+
+    expect verdicts_on(history) == verdicts
   })
 }
