@@ -24,6 +24,8 @@ None.
     that reached me.
 13. An attempt is given back only by `not_dialed` for that very dial, and that dial is never permitted
     again.
+14. The server never answers a request while a saved grant or withdrawal names a client or a purpose that
+    its policies lack.
 
 ## Other rules that a user would notice
 - A permission to dial counts as an attempt at the moment that it's given, and until it's reported
@@ -35,12 +37,14 @@ None.
 - Consent, zones, attempts, requested times, outcomes and confirmations all belong to one client, so
   two clients may each call the same person up to their own limits.
 - A client's policy is in a file that the operator gives the server at startup.
+- If a missing client stops the server, the purposes that its grants and withdrawals name are listed as
+  missing too. No other kind of record keeps a name in the policy.
 - A withdrawal blocks calls as soon as it's recorded, even if it's dated in the future. It isn't
   refused for that. If it's up to two days ahead of the server's clock, it keeps its date, so consent
   can't be renewed before then. A later date is cut to five minutes ahead, or to that of the
   customer's newest grant if that's later.
 - A withdrawal that's dated before the newest grant doesn't block calls for that grant's purpose. A
-  withdrawal of all purposes gets `still_granted` even if that purpose has since left the policy.
+  withdrawal of all purposes gets `still_granted` even if that purpose has since been retired.
 - Consent is for a customer and a purpose, on all their numbers. A grant lifts a withdrawal of all
   purposes only for the purpose that it names.
 - Attempts for every purpose count toward the limits of the call that's being asked about.

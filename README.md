@@ -47,6 +47,21 @@ The policy file is read at startup, and maps each client's name to its policy.
   - `may_call_back_during_rest`: whether a rest gives way to a time that the customer asked for (see
     below). It's false if it's left out, and does nothing without `rest_minutes`.
 
+### Names are permanent
+Grants and withdrawals are saved under the names of their client and purpose, so **never rename or remove
+either.** Retire it instead:
+- For a purpose, keep it with empty `hours`. No call for it is allowed, and withdrawals are still recorded.
+- For a client, keep its policy, but remove its key from `CLIENT_KEYS`. Its consoles then get no reply.
+
+If a saved grant or withdrawal has a name that the policy file lacks, the server exits with 2. It answers
+no request and changes no record, and it lists each name to put back on standard error:
+
+    missing client globex
+    missing purpose survey of client acme
+
+So each start reads every customer's record, which takes about a second for two million of them. If any is
+damaged, the server exits with 4.
+
 ## The protocol
 A request is one datagram of up to 8,192 bytes, and so is its reply:
 
@@ -199,6 +214,11 @@ These are **proved** of the answer to one request, for any policy, saved records
   as that client and under its policy. This says nothing of who sent it. Nor does it cover timing, or
   `unavailable`: clients share a disk and a queue.
 
+These are **proved of the check at startup**:
+- It finds nothing missing exactly when the policies have the client and any purpose of every saved grant
+  and withdrawal. No request under those policies can then make that false.
+- No request is read until the check has returned, for the very policies that are then used.
+
 These are **proved of every write, and also checked as it's made**:
 - An outcome, or the saved copy of a request and its answer, is never changed or removed.
 - Nor is an attempt, unless it's removed as `not_dialed`. It's counted only when its request is first saved.
@@ -211,6 +231,7 @@ same if they encode to the same JSON.
 
 Everything else is **only tested**. That includes:
 - reading keys, policies and requests, and what a field means when it's left out
+- that the check at startup is given the saved records, lists each name that's missing, and then exits
 - accepting a rightly signed datagram, and giving a `check` the latest saved records
 - that the reply carries the proved answer, is rightly signed and has its reasons in order
 - agents who dial or report at once, and that what's confirmed survives a crash

@@ -20,6 +20,14 @@ fn Statement.at(self) -> Moment {
   }
 }
 
+// Returns none for a withdrawal of all purposes.
+pub fn Statement.purpose(self) -> Purpose? {
+  match self {
+    :grant(purpose, _) => purpose
+    :withdrawal(scope, _) => scope
+  }
+}
+
 fn Statement.grants(self, purpose: Purpose) -> Bool {
   self is :grant(named, _) and named == purpose
 }

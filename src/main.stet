@@ -13,15 +13,18 @@ import server/saved_state_disk
 import server/store
 import ./actions
 import ./envelope { Keyring }
+import ./permanence
 import ./policy { Policies }
 import ./privacy
 import ./state { database }
 import ./talk { Clients }
 
-// The records are only reached by way of a datagram whose signature has been checked.
+// Apart from the check at startup, the records are only reached by way of a datagram whose
+// signature has been checked.
 claim never uses saved_state.Database.change except [talk.run]
-claim never uses store.read_state except [talk.run]
+claim never uses store.read_state except [talk.run, check_saved_names]
 claim never uses talk.run except [talk.handle_datagram]
+claim never uses talk.serve except [serve_until_stopped]
 
 // Every request is judged at exactly the time that the clock shows.
 claim never uses actions.apply_once except [talk.apply_now]
@@ -44,7 +47,30 @@ fn read_clients(policy_file: Path) -> Clients {
   Clients { keyring, policies }
 }
 
+fn check_saved_names(policies: Policies) {
+  missing = store.read_state(database.state(), state => permanence.missing_names(policies, state))
+  if missing.is_empty() { return }
+
+  // A server's log drops lines if its reader is slow, so these don't go through it.
+  for name in missing {
+    _ = Stderr.write(match name {
+      :client(client) => "missing client {client}\n"
+      :purpose(client, purpose) => "missing purpose {purpose} of client {client}\n"
+    })
+  }
+
+  fail settings.invalid(
+    "--policies",
+    "put back the missing names, since saved grants or withdrawals use them",
+  )
+}
+
 fn serve_until_stopped(address: net.Address, clients: Clients) {
+  claim before talk.serve(_, served) {
+    last check_saved_names(policies) returned _ and identical(policies, served.policies)
+  }
+
+  check_saved_names(clients.policies)
   socket = net.listen_udp(address.host, address.port)
   Console.line("listening on {address}")
   was_told_to_stop =

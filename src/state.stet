@@ -6,7 +6,7 @@ import server/store
 import ./attempts { NewestFirst, is_newest_first }
 import ./consent { Statement }
 import ./decision { RequestedTime }
-import ./names { ClientId, CustomerId, PhoneNumber, RequestId }
+import ./names { ClientId, CustomerId, PhoneNumber, Purpose, RequestId }
 import ./numbers { NumberReports }
 import ./protocol { Answer, Outcome }
 import ./whereabouts { Whereabouts }
@@ -161,6 +161,27 @@ pub fn State.edit_customer(edit self, key: CustomerKey, change: fn(edit Customer
   var customer = @customer(key)
   change(edit customer)
   @customers.put(key, customer)
+}
+
+// The client and the purpose of every saved grant and withdrawal.
+pub fn State.names_in_consent(self) -> Set<(ClientId, Purpose?)> {
+  claim every key: CustomerKey {
+    every said in @saved_customer(key).consent { result.has((key.0, said.purpose())) }
+  }
+
+  claim every found in result {
+    any key: CustomerKey {
+      any said in @saved_customer(key).consent { found == (key.0, said.purpose()) }
+    }
+  }
+
+  var found = Set<(ClientId, Purpose?)>()
+  for row in @customers.all() {
+    client = row.key().0
+    for said in row.value().consent { found.add((client, said.purpose())) }
+  }
+
+  found
 }
 
 pub fn State.add_attempt(

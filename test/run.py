@@ -29,11 +29,16 @@ AMERICA = """Adak Anchorage Asuncion Barbados Belize Bogota Boise Cancun Caracas
 servers = []
 
 
-def start():
+def launch(stderr=None):
     env = {**os.environ, "CLIENT_KEYS": f"acme={KEY}"}
-    servers.append(subprocess.Popen(COMMAND, env=env, stdout=subprocess.PIPE))
-    assert servers[-1].stdout.readline().startswith(b"listening"), "the server didn't start"
+    servers.append(subprocess.Popen(COMMAND, env=env, stdout=subprocess.PIPE, stderr=stderr))
     return servers[-1]
+
+
+def start():
+    server = launch()
+    assert server.stdout.readline().startswith(b"listening"), "the server didn't start"
+    return server
 
 
 def ask(customer, request_id=None, **action):
@@ -90,24 +95,25 @@ def check_largest_search():
     assert reply == {"result": "blocked", "reasons": ["outside_hours"], "next": None}, reply
 
 
-def report_attempts(customer, batches):
-    """Reports 50 attempts in each batch, which is much quicker than the console's one at a time."""
-    action = {"type": "attempt", "number": "+12125550100", "at": AT}
+def record_all(requests):
+    """Sends reports 50 at a time, which is much quicker than the console's one at a time."""
     with socket.socket(socket.AF_INET, socket.SOCK_DGRAM) as udp:
         udp.settimeout(20)
-        for batch in range(batches):
-            for n in range(50):
-                request = {"id": f"{customer}-{batch}-{n}", "customer": customer, "action": action}
+        for first in range(0, len(requests), 50):
+            batch = requests[first : first + 50]
+            for request in batch:
                 body = json.dumps(request).encode()
                 signature = console.sign(KEY, b"request acme " + body)
                 udp.sendto(b"acme %s %s" % (signature, body), ("127.0.0.1", PORT))
-            for _ in range(50):
+            for _ in batch:
                 assert json.loads(udp.recv(8192).partition(b" ")[2]) == RECORDED
 
 
 def check_long_history():
     """Every client's writes wait while a dial reads this customer's 150,000 attempts."""
-    report_attempts("switchboard", 3_000)
+    action = {"type": "attempt", "number": "+12125550100", "at": AT}
+    report = {"customer": "switchboard", "action": action}
+    record_all([{"id": f"switchboard-{n}", **report} for n in range(150_000)])
     began = time.monotonic()
     reply = dial("switchboard", "longest", purpose="unlimited")
     seconds = time.monotonic() - began
@@ -123,7 +129,7 @@ def check_long_history():
 
 def check_outcomes_in_long_history():
     began = time.monotonic()
-    assert ask("switchboard", type="outcome", call="switchboard-0-0", outcome="wrong_number") == RECORDED
+    assert ask("switchboard", type="outcome", call="switchboard-0", outcome="wrong_number") == RECORDED
     assert ask("switchboard", type="outcome", call="longest", outcome="not_dialed") == RECORDED
     seconds = time.monotonic() - began
     print(f"outcomes for its first and last calls took {seconds:.2f} s")
@@ -180,6 +186,28 @@ def check_kill(server):
     return server
 
 
+def check_many_missing_names():
+    """All 20,000 are named, though that's more than a server's log holds for a slow reader."""
+    purposes = [f"{n:063}" for n in range(20_000)]
+    policies = json.loads(Path("policies.json").read_text())
+    retired = {**policies["acme"]["purposes"]["fraud"], "hours": []}
+    policies["acme"]["purposes"].update(dict.fromkeys(purposes, retired))
+    Path("policies.json").write_text(json.dumps(policies))
+    server = start()
+    actions = [{"type": "withdraw", "purpose": purpose, "at": AT} for purpose in purposes]
+    record_all([{"id": f"w-{n}", "customer": f"leaver-{n}", "action": a} for n, a in enumerate(actions)])
+    server.kill()
+    server.wait()
+
+    write_policies()
+    server = launch(stderr=subprocess.PIPE)
+    time.sleep(2)
+    output, error = server.communicate(timeout=60)
+    assert server.returncode == 2 and not output and b"leaver" not in error, error[-500:]
+    named = sorted(line for line in error.decode().splitlines() if line.startswith("missing "))
+    assert named == [f"missing purpose {p} of client acme" for p in purposes], len(named)
+
+
 try:
     write_policies()
     check_bad_settings()
@@ -193,6 +221,7 @@ try:
     server = check_kill(server)
     server.terminate()
     assert server.wait(20) == 0, "the server didn't stop cleanly"
+    check_many_missing_names()
 finally:
     for server in servers:
         server.kill()
