@@ -2,7 +2,8 @@
 import random
 import server/scenarios { send_sigterm, start, start_command, write_file }
 import ./console {
-  Desk, check, dial, grant, key_of, new_york, recorded, summary, withdraw, withdraw_for, zones,
+  Desk, check, dial, error_in, grant, key_of, new_york, recorded, summary, withdraw, withdraw_for,
+  zones,
 }
 import ./main
 
@@ -84,6 +85,20 @@ test "the server won't start once a purpose that has a grant is removed" {
   with_server(() => {
     expect desk.send("1", grant("sales", hour_before)) == recorded
     expect refusal_of(acme_with(["survey"])).contains("missing purpose sales of client acme\n")
+  })
+}
+
+test "a retired purpose permits no call, and still takes withdrawals" {
+  with_server(() => {
+    expect desk.send("1", grant("sales", hour_before)) == recorded
+    retired = console.open_terms(1).cut_text(`"hours"`).0 + `"hours": []}`
+    restart(console.open_policies_for(object([`"sales":` + retired])))
+    expect summary(desk.send("2", dial(new_york, "sales"))) == "outside_hours, never"
+    expect desk.send("3", withdraw_for("sales", at)) == recorded
+    expect error_in(desk.send("4", withdraw_for("sale", at))) == "unknown_purpose"
+
+    restart(first_policies())
+    expect summary(desk.send("5", dial(new_york, "sales"))) == "consent_withdrawn, never"
   })
 }
 
