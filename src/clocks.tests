@@ -1,7 +1,7 @@
 // Consoles whose clocks are a little fast or slow, through the real main.
 import json
 import tasks
-import server/scenarios { power_loss, set_disk_fault, start, wait }
+import server/scenarios { move_clock, power_loss, set_disk_fault, start, wait }
 import ./console {
   Desk, attempt, cancel_callback, check, dial, error_in, grant, new_york, next_in, recorded,
   still_granted, summary, withdraw, withdraw_for, zones,
@@ -122,5 +122,38 @@ test "a withdrawal warns of a grant that's still being saved" {
       },
     )
     expect granted == recorded and withdrawn == still_granted
+  })
+}
+
+test "a withdrawal whose year is mistyped is recorded, and its date is cut" {
+  with_server(() => {
+    now = Clock.now()
+    mistyped = withdraw(each("3027-01-08T00:00:00Z", "9999-12-31T23:59:59Z"))
+    for _ in 0..2 { expect desk.send("w", mistyped) == recorded }
+    expect verdict_on("support") == "consent_withdrawn, never"
+
+    move_clock(6m)
+    start([])
+    expect desk.send("1", grant("support", "{now + 4m}")) == recorded
+    expect verdict_on("support") == "consent_withdrawn, never"
+    expect desk.send("2", grant("support", "{now + 6m}")) == recorded
+    expect verdict_on("support") == "clear"
+  })
+}
+
+test "no other report may be dated after 2999, and no withdrawal before 1970" {
+  with_server(() => {
+    far = "3027-01-08T00:00:00Z"
+    refused = [
+      grant("support", far),
+      console.callback("03-01T11:00", "03-01T12:00", far),
+      cancel_callback(far),
+      attempt(new_york, far),
+      zones(["Europe/London"], far),
+      console.confirm_number(new_york, far),
+      withdraw("1969-12-31T23:59:59Z"),
+    ]
+
+    for report in refused { expect error_in(desk.send("1", report)) == "malformed" }
   })
 }
