@@ -62,3 +62,26 @@ test "a requested time lifts a rest from exactly its start until exactly its end
   expect check(saved, client, "ann", call, began + 6h)
     == :blocked(Blockage { reasons: [:recently_reached], next: began + 24h })
 }
+
+// West of Greenwich, the end of 9999 is already the year 10000 in UTC.
+test "a withdrawal in any year and at any offset is read, recorded and blocks calls" {
+  policies = json.decode_strict<policy.Policies>(console.open_policies())
+  client = Client { id: "acme", policy: policies.get("acme") else panic("acme has no policy") }
+  call = Call { number: "+12125550100", purpose: "support" }
+  now = Moment.from_seconds(1_800_000_000)
+  rest_of_date = each("01-01T00:00:00+23:59", "12-31T23:59:59.999999Z", "12-31T23:59:59-23:59")
+
+  for year in 1971..=9999 {
+    at = "{year}-{rest_of_date}"
+    for action in [console.withdraw(at), console.withdraw_for("support", at)] {
+      request = protocol.parse(`{"id":"w","customer":"ann","action":` + action + "}")
+      var saved = State()
+      for _ in 0..2 {
+        expect apply_once(edit saved, client, request, now) is :recorded
+      }
+
+      expect check(saved, client, "ann", call, now)
+        == :blocked(Blockage { reasons: [:consent_withdrawn], next: none })
+    }
+  }
+}

@@ -41,6 +41,8 @@ pub fn Model.new() -> Model { Model {} }
 
 // Returns the reply as `console.summary` shortens it, or the name of its error.
 pub fn Model.answer(edit self, request: Request, now: Moment) -> Text {
+  if request.action.is_malformed() { return "malformed" }
+
   own = @log.filter(entry => entry.request.client == request.client)
   history = History {
     client: request.client,
@@ -74,6 +76,13 @@ pub fn Model.answer(edit self, request: Request, now: Moment) -> Text {
 
   @log.push(Entry { request, received: now, reply })
   reply
+}
+
+fn Action.is_malformed(self) -> Bool {
+  match self {
+    :dial(_) | :check(_) | :outcome(_, _) | :withdraw(_, _) => false
+    else => "{@at()}" >= "3000"
+  }
 }
 
 fn Action.at(self) -> Moment {

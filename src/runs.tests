@@ -10,6 +10,7 @@ import ./model { Action, Call, Model, Number, Place, Purpose, Request }
 with scenarios
 
 const steps_in_run = 100
+const millennium = 1_000 * 365 * 24h
 
 // Monday 2027-03-01, at 10:00 UTC.
 const first_hour = Moment.from_seconds(1_803_895_200)
@@ -22,7 +23,7 @@ fn pick<T: Copy + Owned>(edit rng: random.Rng, choices: [T]) -> T {
 fn draw_action(edit rng: random.Rng, now: Moment) -> Action {
   purpose = pick(edit rng, Purpose.all)
   number = if rng.below(2) == 0 { Number.london } else { pick(edit rng, Number.all) }
-  at = now + pick(edit rng, [0h, 0h, 0h, -1h, -1h, -2h, -23h, 5m, 5m, 6m, 1h, 3h, 72h])
+  at = now + pick(edit rng, [0h, 0h, 0h, -1h, -1h, -2h, -23h, 5m, 5m, 6m, 1h, 3h, 72h, millennium])
   match rng.below(16) {
     0..=5 => :dial(Call { number, purpose })
     6..=7 => :check(Call { number, purpose })
