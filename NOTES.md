@@ -26,6 +26,7 @@ None.
     again.
 14. The server never answers a request while a saved grant or withdrawal names a client or a purpose that
     its policies lack.
+15. A withdrawal is never refused for being dated ahead.
 
 ## Other rules that a user would notice
 - A permission to dial counts as an attempt at the moment that it's given, and until it's reported

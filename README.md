@@ -74,8 +74,8 @@ or wrongly signed gets no reply. [examples/console.py](examples/console.py) is a
 
 Give each request an `id` that its client has never used, such as a UUID. If no reply comes, send the
 same request again. Ids, customers, purposes and clients' names have 1 to 64 letters, digits or `-_.:`.
-A number is `+` and 7 to 15 digits. Times are RFC 3339, in the years 1970 to 2999, and `at` is when
-the thing happened. Fields in brackets are optional.
+A number is `+` and 7 to 15 digits. Times are RFC 3339, in the years 1970 to 2999, or up to 9999 for a
+`withdraw`. `at` is when the thing happened. Fields in brackets are optional.
 
 | `type` | Fields | What it does |
 |-|-|-|

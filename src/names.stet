@@ -31,3 +31,6 @@ const start_of_year_3000 = Moment.from_seconds(32_503_680_000)
 // The bound leaves room to look ahead from any such time, and still write the result as a date.
 pub type Time = Moment
   where Moment.epoch() <= it < start_of_year_3000, "must be in the years 1970 to 2999"
+
+// No date is too late for a withdrawal, since one that's far ahead is cut before it's used.
+pub type WithdrawalTime = Moment where Moment.epoch() <= it, "must be in the year 1970 or later"

@@ -1,7 +1,7 @@
 // The JSON of requests and replies. README.md describes it.
 import json { Json }
 import ./decision { Reason }
-import ./names { CustomerId, PhoneNumber, Purpose, RequestId, Time, ZoneNames }
+import ./names { CustomerId, PhoneNumber, Purpose, RequestId, Time, WithdrawalTime, ZoneNames }
 
 pub data Request { id: RequestId, customer: CustomerId, action: Action }
 
@@ -24,7 +24,7 @@ pub Action is Json { tag = :member("type") }
 
 pub data Call { number: PhoneNumber, purpose: Purpose }
 pub data Grant { purpose: Purpose, at: Time }
-pub data Withdrawal { purpose: Purpose? = none, at: Time }
+pub data Withdrawal { purpose: Purpose? = none, at: WithdrawalTime }
 pub data Attempt { number: PhoneNumber, at: Time }
 
 pub data Zones { zones: ZoneNames, confirmed: Bool = false, at: Time }
