@@ -1,0 +1,73 @@
+// Which names may stand for a time zone, through the real main.
+import time
+import server/rules
+import server/saved_state
+import server/saved_state_disk
+import server/scenarios { checkpoint, move_clock, send_sigterm, start, start_command, write_file }
+import ./console { Desk, check, error_in, new_york, recorded, summary, zones }
+import ./main
+import ./state { database }
+import ./whereabouts { Whereabouts }
+
+with scenarios
+
+const desk = Desk {}
+const at = "2027-03-01T09:00:00Z"
+const refused_names: List<Text> = ["EST", "GMT", "Japan", "Factory"]
+
+fn policies() -> Text {
+  console.open_policies().replace("00:00", "09:00").replace("24:00", "20:00")
+}
+
+fn with_server(scenario: fn()) { console.with_server(main.main, policies(), scenario) }
+
+test "a zone's name needs a slash, unless it's UTC" {
+  with_server(() => {
+    for name in refused_names {
+      expect error_in(desk.send("1", zones([name], at))) == "malformed"
+      expect desk.send("1", zones([name], at)).contains("America/New_York")
+      expect error_in(desk.send("1", zones(["America/New_York", name], at))) == "malformed"
+    }
+
+    for id, name in ["UTC", "US/Eastern", "Etc/GMT+5"] {
+      expect desk.send("{id}", zones([name], at)) == recorded
+    }
+  })
+}
+
+test "a policy with such a name stops the server" {
+  with_server(() => {
+    send_sigterm()
+    write_file("policies.json", policies().replace(`York"`, "York\",\"{each(refused_names)}\""))
+    server = start_command("--listen 127.0.0.1:8090 --policies policies.json")
+    expect server.wait_for_exit(10s) == 2
+    expect server.stderr().contains("zones_by_prefix")
+  })
+}
+
+// Saves a confirmed zone as an earlier build did, when any name in the database was accepted.
+fn restart_with_saved_zone(name: Text) {
+  send_sigterm()
+  with saved_state.Store = saved_state_disk.open_in(database, "data") {
+    database.change(rules.no_caller(), (saved, _) => {
+      known = Whereabouts { zones: [name], is_confirmed: true }
+      saved.edit_customer(("acme", "ann"), it => it.whereabouts.report(known, Moment.epoch()))
+    })
+
+    database.close()
+  }
+
+  start([])
+}
+
+test "a customer whose saved zone is now refused is blocked until it's replaced" {
+  with_server(() => {
+    restart_with_saved_zone("EST")
+    july_evening = time.parse("2027-07-15T00:30:00Z") else panic("that's a time")
+    move_clock(july_evening - Moment.from_ms(checkpoint().at))
+    expect summary(desk.send("1", check(new_york))) == "zone_unknown, never"
+
+    expect desk.send("2", zones(["America/New_York"], at)) == recorded
+    expect summary(desk.send("3", check(new_york))) == "outside_hours, 07-15T13:00"
+  })
+}
