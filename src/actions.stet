@@ -180,6 +180,11 @@ pub fn apply_once(edit state: State, client: Client, request: Request, now: Mome
       and not endings.breaks_a_rest(old state, client.policy, key, call, now)
   }
 
+  // Nor does one go by a zone whose name would now be refused, whichever build saved it.
+  claim if succeeds and result is :allowed(_) and request.action is :dial(call) {
+    not conditions.trusts_a_refused_zone(old state, client.policy, key, call)
+  }
+
   // An attempt is given back only by `not_dialed` for that very dial. It then has an outcome for
   // good, so every copy of it is expired.
   claim every id: RequestId {
@@ -336,6 +341,7 @@ pub fn check(
   claim if succeeds and result is :clear(_) {
     not endings.rings_a_stranger(state, (client.id, customer), call)
       and not endings.breaks_a_rest(state, client.policy, (client.id, customer), call, now)
+      and not conditions.trusts_a_refused_zone(state, client.policy, (client.id, customer), call)
   }
 
   proof conditions.permissions_heed_outcomes(state, client.policy, (client.id, customer), now)

@@ -7,7 +7,7 @@ import ./consent
 import ./decision { Case, Reason }
 import ./endings
 import ./hours
-import ./names { RequestId }
+import ./names { RequestId, ZoneName }
 import ./numbers { NumberReports }
 import ./policy { AttemptLimit, Policy, Terms }
 import ./protocol { Answer, Blockage, Call }
@@ -92,8 +92,29 @@ spec fn Facts.might_be_in(self, zone_name: Text) -> Bool {
 
 spec fn Facts.has_known_zones(self) -> Bool {
   any name: Text { @might_be_in(name) } and every name: Text {
-    if @might_be_in(name) { tzdata.load(name) is not none }
+    if @might_be_in(name) { is_accepted_zone(name) }
   }
+}
+
+spec fn is_accepted_zone(name: Text) -> Bool {
+  tzdata.load(name) is not none and (name.has('/') or name == "UTC")
+}
+
+// No name that's refused gets in by way of a request or a policy, and no other is kept out.
+pub proof fn just_those_names_are_read(name: Text) {
+  claim (ZoneName.of(name) is not none) == is_accepted_zone(name)
+}
+
+// Whether one of the call's candidate zones has a name that a request couldn't give today.
+pub spec fn trusts_a_refused_zone(
+  state: State,
+  policy: Policy,
+  key: CustomerKey,
+  call: Call,
+) -> Bool {
+  opaque
+  facts_of(state, policy, key, call) is some(facts)
+    and any name: Text { facts.might_be_in(name) and not is_accepted_zone(name) }
 }
 
 pub spec fn Facts.allow(self, at: Moment) -> Bool {
