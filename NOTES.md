@@ -27,6 +27,7 @@ None.
 14. The server never answers a request while a saved grant or withdrawal names a client or a purpose that
     its policies lack.
 15. A withdrawal is never refused for being dated ahead.
+16. No reply permits a call when a candidate zone's name would now be refused.
 
 ## Other rules that a user would notice
 - A permission to dial counts as an attempt at the moment that it's given, and until it's reported
@@ -52,6 +53,8 @@ None.
 - An attempt stops counting when it's exactly as old as a limit's span. One that's ahead of the
   server's clock counts already.
 - A call with no candidate zone is blocked. So is one whose saved zone is no longer in the database.
+- A `zones` that lists a refused name is `malformed` even if it's a copy of one that an earlier build
+  recorded.
 - A customer has one requested time, which applies to every purpose and isn't cleared by a call. It's
   fulfilled by a reached call that's no earlier than its `from`, and later than its `at`. It then never
   gives `after_requested_time`, but still blocks calls before its `from`.

@@ -47,6 +47,14 @@ The policy file is read at startup, and maps each client's name to its policy.
   - `may_call_back_during_rest`: whether a rest gives way to a time that the customer asked for (see
     below). It's false if it's left out, and does nothing without `rest_minutes`.
 
+### Time zones
+A zone's name is an IANA name that contains `/`, such as `America/New_York`, or is `UTC`. Any other, such
+as `EST`, stops the server at startup if it's in a policy, and is `malformed` in a `zones`. A customer for
+whom an earlier build saved one is blocked with `zone_unknown` until their zones are replaced.
+
+**`UTC` and the `Etc/` zones have no daylight saving time.** In July, `Etc/GMT+5` is an hour behind New
+York, so name the customer's own region.
+
 ### Names are permanent
 Grants and withdrawals are saved under the names of their client and purpose, so **never rename or remove
 either.** Retire it instead:
@@ -184,6 +192,7 @@ These are **proved** of the answer to one request, for any policy, saved records
     Otherwise all of them are blocked.
 - **Hours** are the policy's days and times, by each zone's own calendar and clock. The candidates are
   the customer's recorded zones and, unless those are confirmed, those of the number's longest prefix.
+  No reply, first or repeated, permits a call when a candidate's name would now be refused.
 - **Attempts.** An allowed dial or a reported attempt saves exactly one, and nothing else saves any.
   A new permission never takes a customer over its purpose's limits, counting their attempts on every
   number and for every purpose. A reported attempt can, and so can a dial for a purpose with looser limits.

@@ -7,7 +7,7 @@ import ./conditions { facts_of }
 import ./consent
 import ./decision { Case, Reason, RequestedTime, Verdict }
 import ./endings
-import ./names { ClientId, CustomerId, Purpose, RequestId }
+import ./names { ClientId, CustomerId, Purpose, RequestId, has_accepted_form }
 import ./numbers { NumberReports }
 import ./outcomes
 import ./policy { Policy, Terms }
@@ -472,13 +472,16 @@ fn build_case(
   }
 }
 
-// A saved name could be dropped from a later zone database. The customer's zone is then unknown, so
-// this returns no zones at all, and not just the others.
+// A saved name may be one that only an earlier build, or its zone database, accepted. The
+// customer's zone is then unknown, so this returns no zones at all, and not just the others.
 fn load_zones(names: Set<Text>) -> List<Zone> {
   claim conditions.are_loaded(names, result)
 
   var zones = List<Zone>()
-  for name in names { zones.push(tzdata.load(name) else return []) }
+  for name in names {
+    if not has_accepted_form(name) { return [] }
+    zones.push(tzdata.load(name) else return [])
+  }
 
   zones
 }

@@ -1,7 +1,7 @@
 import ./console
 
 expect load_zones(Set.of(["UTC", "Asia/Manila"])).size == 2
-expect load_zones(Set.of(["UTC", "Asia/Atlantis"])).is_empty()
+expect load_zones(Set.of(["UTC", each("Asia/Atlantis", "EST")])).is_empty()
 
 test "a time within the current millisecond isn't in the future" {
   now = Moment.from_seconds(1_800_000_000)

@@ -7,7 +7,7 @@ import ./consent
 import ./decision { Case, Reason }
 import ./endings
 import ./hours
-import ./names { RequestId, ZoneName }
+import ./names { AcceptedZoneNames, RequestId, ZoneNames }
 import ./numbers { NumberReports }
 import ./policy { AttemptLimit, Policy, Terms }
 import ./protocol { Answer, Blockage, Call }
@@ -91,6 +91,7 @@ spec fn Facts.might_be_in(self, zone_name: Text) -> Bool {
 }
 
 spec fn Facts.has_known_zones(self) -> Bool {
+  opaque
   any name: Text { @might_be_in(name) } and every name: Text {
     if @might_be_in(name) { is_accepted_zone(name) }
   }
@@ -101,8 +102,8 @@ spec fn is_accepted_zone(name: Text) -> Bool {
 }
 
 // No name that's refused gets in by way of a request or a policy, and no other is kept out.
-pub proof fn just_those_names_are_read(name: Text) {
-  claim (ZoneName.of(name) is not none) == is_accepted_zone(name)
+pub proof fn just_those_names_are_read(names: ZoneNames) {
+  claim (AcceptedZoneNames.of(names) is not none) == every name in names { is_accepted_zone(name) }
 }
 
 // Whether one of the call's candidate zones has a name that a request couldn't give today.
@@ -234,7 +235,7 @@ pub proof fn others_fill_no_more(
 // ## Why a gathered Case has the same reasons
 
 pub spec fn are_loaded(names: Set<Text>, zones: [Zone]) -> Bool {
-  if every name in names { tzdata.load(name) is not none } {
+  if every name in names { is_accepted_zone(name) } {
     every name in names {
       any zone in zones { identical(tzdata.load(name), some(zone)) }
     }

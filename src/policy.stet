@@ -4,11 +4,14 @@ import time
 import zone { Zone }
 import ./attempts { Limit }
 import ./hours { Window }
-import ./names { ClientId, PhoneNumber, Prefix, Purpose, ZoneNames }
+import ./names { AcceptedZoneNames, ClientId, PhoneNumber, Prefix, Purpose, ZoneNames }
 
 pub type Policies = Map<ClientId, Policy>
 
-pub data Policy is Json { zones_by_prefix: Map<Prefix, ZoneNames>, purposes: Map<Purpose, Terms> }
+pub data Policy is Json {
+  zones_by_prefix: Map<Prefix, AcceptedZoneNames>,
+  purposes: Map<Purpose, Terms>,
+}
 
 // The terms for calls with one purpose. Only those on the rest are optional, so leaving out any
 // other can't permit a call.

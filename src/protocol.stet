@@ -1,7 +1,9 @@
 // The JSON of requests and replies. README.md describes it.
 import json { Json }
 import ./decision { Reason }
-import ./names { CustomerId, PhoneNumber, Purpose, RequestId, Time, WithdrawalTime, ZoneNames }
+import ./names {
+  AcceptedZoneNames, CustomerId, PhoneNumber, Purpose, RequestId, Time, WithdrawalTime, ZoneNames,
+}
 
 pub data Request { id: RequestId, customer: CustomerId, action: Action }
 
@@ -77,5 +79,16 @@ pub type ErrorCode =
   | outcome_conflict  // The call has a different outcome already.
 
 pub fn parse(body: [u8]) -> Request fails Problem {
-  json.decode_strict<Request>(body) catch e { fail Problem { error: :malformed, detail: "{e}" } }
+  claim if succeeds and result.action is :zones(report) {
+    AcceptedZoneNames.of(report.zones) is not none
+  }
+
+  request = json.decode_strict<Request>(body) catch e { fail malformed("{e}") }
+  if request.action is :zones(report) and AcceptedZoneNames.of(report.zones) is none {
+    fail malformed(`"action.zones": must each be UTC or have a /, as in America/New_York`)
+  }
+
+  request
 }
+
+fn malformed(detail: Str) -> Problem { Problem { error: :malformed, detail } }

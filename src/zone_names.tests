@@ -41,7 +41,7 @@ test "a policy with such a name stops the server" {
     write_file("policies.json", policies().replace(`York"`, "York\",\"{each(refused_names)}\""))
     server = start_command("--listen 127.0.0.1:8090 --policies policies.json")
     expect server.wait_for_exit(10s) == 2
-    expect server.stderr().contains("zones_by_prefix")
+    expect server.stderr().contains("must each be UTC or have a /, as in America/New_York")
   })
 }
 
