@@ -1,5 +1,6 @@
 #!/usr/bin/env python3
 """Runs the example console against the built server, and with replies that are late or lost."""
+import itertools
 import json
 import os
 import socket
@@ -12,6 +13,10 @@ from datetime import datetime, timedelta, timezone
 from pathlib import Path
 
 EXAMPLES = Path(__file__).resolve().parent.parent / "examples"
+sys.dont_write_bytecode = True
+sys.path.insert(0, str(EXAMPLES))
+import console
+
 KEY = "0123456789abcdef" * 2
 SERVER = ("127.0.0.1", int(os.environ["PORT"]))
 RECORDED = {"result": "recorded"}
@@ -93,9 +98,57 @@ def check_refused_every_time():
     assert ask("bo", type="check", **CALL)["reasons"] == ["before_requested_time"]
 
 
+def ask_fake_server(plan):
+    """The plan has an answer for each copy, and whether it's held until the next copy arrives.
+
+    Returns the console's reply, which says which copy it's for, and the number of the last copy.
+    """
+    copies, held = [], []
+
+    def answer(udp, datagram, sender):
+        while held:
+            udp.sendto(*held.pop())
+        word, is_held = plan[len(copies)]
+        reply = RECORDED if word == "recorded" else {"result": "error", "error": word}
+        body = json.dumps({**reply, "copy": len(copies)}).encode()
+        signature = console.sign(KEY, b"reply %s %s" % (datagram.split()[1], body))
+        copies.append(datagram)
+        if is_held:
+            held.append((signature + b" " + body, sender))
+        elif word != "lost":
+            udp.sendto(signature + b" " + body, sender)
+
+    with listening(answer) as address:
+        try:
+            reply = console.ask(address, "acme", KEY, "ann", {})
+        except TimeoutError:
+            reply = None
+    assert len(set(copies)) == 1, copies
+    return reply, len(copies) - 1
+
+
+def check_every_order_of_replies():
+    console.WAITS = (0.1, 0.1, 2)
+    words = ["recorded", "future_time", "unknown_call", "unavailable"]
+    fates = [*itertools.product(words, [False, True]), ("lost", False)]
+    plans = list(itertools.product(fates, repeat=3))
+    with ThreadPoolExecutor(100) as threads:
+        for plan, (reply, last) in zip(plans, threads.map(ask_fake_server, plans)):
+            if reply is None:
+                # It sent every copy, and passed over no success and no answer to the last.
+                word, is_held = plan[2]
+                assert last == 2 and (is_held or word in ["lost", "unavailable"]), plan
+                assert "recorded" not in [plan[0][0], plan[1][0]], plan
+            elif reply["result"] == "error":
+                assert reply["copy"] == last, (plan, reply)
+                assert reply["error"] != "unavailable", plan
+                assert reply["error"] != "future_time" or last == 2, plan
+
+
 CHECKS = [
     check_saved_after_late_refusal,
     check_refused_every_time,
+    check_every_order_of_replies,
 ]
 
 server = launch_server()
