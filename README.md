@@ -115,6 +115,10 @@ clock; see below), `id_reused` (by a different request), `expired` (a `dial` was
 after it was decided, or after its outcome, so ask with a new id), `unknown_call`, `outcome_conflict` and
 `unavailable` (the store failed, so send the same request again).
 
+An error only speaks for the copy that it answers, and a later copy may be saved. So **a console should show
+an error only if it's the reply to its last copy.** If that gets no reply, the request may have been saved.
+The example console tells the replies apart by sending each copy from a new socket.
+
 ### How a call ended
 `call` is the id of this customer's allowed `dial` or recorded `attempt`, however old. Anything else gets
 `unknown_call`. The rules go by the call's time, which is the moment of the permission or the attempt's

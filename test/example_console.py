@@ -98,6 +98,13 @@ def check_refused_every_time():
     assert ask("bo", type="check", **CALL)["reasons"] == ["before_requested_time"]
 
 
+def check_silence():
+    with listening(lambda *_: None) as address:
+        result = run_console(address, "cy", {"type": "dial", **CALL})
+    assert result.returncode == 1 and not result.stdout, result
+    assert "may have been saved" in result.stderr, result
+
+
 def ask_fake_server(plan):
     """The plan has an answer for each copy, and whether it's held until the next copy arrives.
 
@@ -128,7 +135,7 @@ def ask_fake_server(plan):
 
 
 def check_every_order_of_replies():
-    console.WAITS = (0.1, 0.1, 2)
+    console.WAITS = (0.1, 0.1, 4)
     words = ["recorded", "future_time", "unknown_call", "unavailable"]
     fates = [*itertools.product(words, [False, True]), ("lost", False)]
     plans = list(itertools.product(fates, repeat=3))
@@ -148,6 +155,7 @@ def check_every_order_of_replies():
 CHECKS = [
     check_saved_after_late_refusal,
     check_refused_every_time,
+    check_silence,
     check_every_order_of_replies,
 ]
 
