@@ -3,6 +3,7 @@
 import itertools
 import json
 import os
+import re
 import socket
 import subprocess
 import sys
@@ -19,6 +20,7 @@ import console
 
 KEY = "0123456789abcdef" * 2
 SERVER = ("127.0.0.1", int(os.environ["PORT"]))
+NO_SERVER = ("127.0.0.1", SERVER[1] + 1)
 RECORDED = {"result": "recorded"}
 CALL = {"number": "+12125550100", "purpose": "survey"}
 
@@ -98,11 +100,29 @@ def check_refused_every_time():
     assert ask("bo", type="check", **CALL)["reasons"] == ["before_requested_time"]
 
 
+def id_shown_by(result):
+    line = re.match(r"id: (\S+)\n", result.stderr)
+    assert line, result
+    return line[1]
+
+
+def dial_and_give_back(*given_id):
+    result = run_console(SERVER, "di", {"type": "dial", **CALL}, *given_id)
+    call = id_shown_by(result)
+    assert json.loads(result.stdout)["result"] == "allowed", result
+    assert ask("di", type="outcome", call=call, outcome="not_dialed") == RECORDED
+    return call
+
+
+def check_ids():
+    assert dial_and_give_back("call-1") == "call-1"
+    assert dial_and_give_back() != dial_and_give_back()
+
+
 def check_silence():
-    with listening(lambda *_: None) as address:
-        result = run_console(address, "cy", {"type": "dial", **CALL})
+    result = run_console(NO_SERVER, "cy", {"type": "dial", **CALL})
     assert result.returncode == 1 and not result.stdout, result
-    assert "may have been saved" in result.stderr, result
+    assert id_shown_by(result) and "may have been saved" in result.stderr, result
 
 
 def ask_fake_server(plan):
@@ -155,6 +175,7 @@ def check_every_order_of_replies():
 CHECKS = [
     check_saved_after_late_refusal,
     check_refused_every_time,
+    check_ids,
     check_silence,
     check_every_order_of_replies,
 ]
