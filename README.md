@@ -11,7 +11,7 @@ call would be allowed.
     export KEY=$(python3 -c 'import secrets; print(secrets.token_hex(32))')
     CLIENT_KEYS="acme=$KEY" tmp/main --listen 127.0.0.1:9000 --policies examples/policies.json &
 
-    ask() { python3 examples/console.py 127.0.0.1:9000 acme ann "$1"; }
+    ask() { python3 examples/console.py 127.0.0.1:9000 acme ann "$@"; }
     ask '{"type":"grant","purpose":"support","at":"2026-12-01T10:00:00-05:00"}'
     ask '{"type":"dial","number":"+18505550100","purpose":"support"}'
     ask '{"type":"withdraw","at":"2026-12-02T10:00:00-05:00"}'
@@ -20,6 +20,9 @@ call would be allowed.
 
 The first dial is `allowed` if it's calling hours in both New York and Chicago, and otherwise says
 when it will be. The second is `blocked`, with `consent_withdrawn`.
+
+The console takes a request's id as an optional last argument, and otherwise makes one. Before sending, it
+writes `id: ID` to standard error. Use a dial's id to report how that call ended.
 
 `CLIENT_KEYS` holds `name=key` pairs, separated by commas. Each client needs its own random key of at
 least 32 bytes. Records are kept in the folder that `--data` names, or `data`. SIGTERM stops the server.
@@ -247,6 +250,8 @@ Everything else is **only tested**. That includes:
 - that the check at startup is given the saved records, lists each name that's missing, and then exits
 - accepting a rightly signed datagram, and giving a `check` the latest saved records
 - that the reply carries the proved answer, is rightly signed and has its reasons in order
+- that a withdrawal can be read whatever its year, up to 9999
+- the example console
 - agents who dial or report at once, and that what's confirmed survives a crash
 
 Tests crash the server, cut its power and break its disk during a dial, a withdrawal, an outcome and a

@@ -1,5 +1,7 @@
 #!/usr/bin/env python3
-"""Sends one request, and prints the reply: KEY=... console.py HOST:PORT CLIENT CUSTOMER ACTION"""
+"""KEY=... console.py HOST:PORT CLIENT CUSTOMER ACTION [ID]
+
+Writes one request's id to standard error, sends the request, and prints the reply."""
 import hmac
 import json
 import os
@@ -58,12 +60,16 @@ def wait_for_reply(copies, last_copy, key, request_signature, deadline):
 
 
 if __name__ == "__main__":
-    if len(sys.argv) != 5 or "KEY" not in os.environ:
+    if len(sys.argv) not in (5, 6) or "KEY" not in os.environ:
         sys.exit(__doc__)
     host, _, port = sys.argv[1].rpartition(":")
-    client, customer, action = sys.argv[2:]
+    client, customer, action = sys.argv[2:5]
     address = (host.strip("[]"), int(port))
+    given_id = sys.argv[5] if len(sys.argv) == 6 else None
+    request_id = given_id or str(uuid.uuid4())
+    print(f"id: {request_id}", file=sys.stderr, flush=True)
     try:
-        print(json.dumps(ask(address, client, os.environ["KEY"], customer, json.loads(action))))
+        reply = ask(address, client, os.environ["KEY"], customer, json.loads(action), request_id)
     except TimeoutError as error:
         sys.exit(str(error))
+    print(json.dumps(reply))
