@@ -53,6 +53,8 @@ Each was seen, and could hurt a customer. Earlier tickets accepted gaps 1 and 8,
 ## 2027-01-08, again, at 7ba3ffd
 **One bug was found, in the example console.** None was found in the server.
 
+That bug, and gaps 9, 10, 11 and 13, have since been fixed.
+
 ### Bug: examples/console.py says that a report was refused when it was saved
 It takes a clock that's about five seconds fast, and one reply that's over half a second late.
 
