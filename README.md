@@ -185,9 +185,9 @@ Sending the same withdrawal again only gets its first answer, whatever has been 
 ## What's proved, and what's tested
 These are **proved** of the answer to one request, for any policy, saved records and time:
 - **Permission.** A new `dial` is `allowed`, and a `check` is `clear`, exactly when consent is in order,
-  there's a candidate zone, every candidate is within hours, every limit has room, the requested time
-  permits the call, the number isn't blocked as wrong and any rest is over or lifted. Otherwise every
-  reason that applies is named once, and no other is.
+  there's a candidate zone, every candidate has an accepted name and is within hours, every limit has
+  room, the requested time permits the call, the number isn't blocked as wrong and any rest is over or
+  lifted. Otherwise every reason that applies is named once, and no other is.
 - **The next moment** meets all those conditions, and no earlier one does, even across clock changes.
   If none is given, no moment in the next 400 days meets them.
 - **The time** that a request is judged at is exactly what the server's clock gave for it.
@@ -256,7 +256,8 @@ Everything else is **only tested**. That includes:
 
 Tests crash the server, cut its power and break its disk during a dial, a withdrawal, an outcome and a
 confirmation. They also compare it with a plain model, over drawn runs of every kind of request from two
-clients, with retransmissions, restarts and a clock that jumps both ways.
+clients, with retransmissions, restarts and a clock that jumps both ways. Others restart it under drawn
+changes of policy.
 
 ## What it leaves out
 - Datagrams are signed but not encrypted, so run it on a private network that's trusted not to replay
@@ -276,7 +277,7 @@ clients, with retransmissions, restarts and a clock that jumps both ways.
 In src/, `decision` combines the rules in `consent`, `hours` and `attempts`. `actions` gathers the
 facts from `policy`, `whereabouts`, `numbers` and `state`, and carries out each request, with `outcomes`
 to record how calls end. `talk`, `envelope` and `protocol` handle datagrams, and `names` checks the
-values in them.
+values in them. At startup, `permanence` finds the saved names that the policies lack.
 
 The main claims are on `actions.apply_once` and `actions.check`, in terms that `conditions`, `reports`
 and `endings` define. `privacy` proves that answers reveal nothing of other clients. model.tests is the

@@ -16,6 +16,7 @@ pub fn a_check_reveals_nothing(
   proved require a.agrees_with(b, client.id)
   claim result
 
+  // A check reads only the customer's attempts, their record and the reports on that number.
   spec key = (client.id, customer)
   proof same_rows_give_same_times(a, b, key)
   prove identical(a.saved_customer(key), b.saved_customer(key))
