@@ -1,4 +1,5 @@
-import ./console
+import ./helpers/messages
+import ./helpers/policy_files { policies }
 
 expect load_zones(Set.of(["UTC", "Asia/Manila"])).size == 2
 expect load_zones(Set.of(["UTC", each("Asia/Atlantis", "EST")])).is_empty()
@@ -16,7 +17,7 @@ test "a time exactly five minutes ahead isn't far ahead" {
 }
 
 test "a rest ends exactly that long after the permission" {
-  policies = json.decode_strict<policy.Policies>(console.outcome_policies())
+  policies = json.decode_strict<policy.Policies>(policy_files.outcome_policies())
   client = Client { id: "acme", policy: policies.get("acme") else panic("acme has no policy") }
   call = Call { number: "+12125550100", purpose: "support" }
   reached = protocol.Action.outcome(protocol.Ending { call: "a", outcome: :reached })
@@ -41,7 +42,7 @@ test "a rest ends exactly that long after the permission" {
 }
 
 test "a requested time lifts a rest from exactly its start until exactly its end" {
-  policies = json.decode_strict<policy.Policies>(console.rest_policies())
+  policies = json.decode_strict<policy.Policies>(policy_files.rest_policies())
   client = Client { id: "acme", policy: policies.get("acme") else panic("acme has no policy") }
   call = Call { number: "+12125550100", purpose: "support" }
   began = Moment.from_seconds(1_800_000_000) + 7us
@@ -65,7 +66,7 @@ test "a requested time lifts a rest from exactly its start until exactly its end
 
 // West of Greenwich, the end of 9999 is already the year 10000 in UTC.
 test "a withdrawal in any year and at any offset is read, recorded and blocks calls" {
-  policies = json.decode_strict<policy.Policies>(console.open_policies())
+  policies = json.decode_strict<policy.Policies>(policy_files.open_policies())
   client = Client { id: "acme", policy: policies.get("acme") else panic("acme has no policy") }
   call = Call { number: "+12125550100", purpose: "support" }
   now = Moment.from_seconds(1_800_000_000)
@@ -73,7 +74,7 @@ test "a withdrawal in any year and at any offset is read, recorded and blocks ca
 
   for year in 1971..=9999 {
     at = "{year}-{rest_of_date}"
-    for action in [console.withdraw(at), console.withdraw_for("support", at)] {
+    for action in [messages.withdraw(at), messages.withdraw_for("support", at)] {
       request = protocol.parse(`{"id":"w","customer":"ann","action":` + action + "}")
       var saved = State()
       for _ in 0..2 {

@@ -2,10 +2,13 @@
 import json
 import tasks
 import server/scenarios { move_clock, power_loss, set_disk_fault, start, wait }
-import ./console {
-  Desk, attempt, cancel_callback, check, dial, error_in, grant, new_york, next_in, recorded,
+import ./helpers/desks { Desk }
+import ./helpers/messages {
+  attempt, cancel_callback, check, dial, error_in, grant, new_york, next_in, recorded,
   still_granted, summary, withdraw, withdraw_for, zones,
 }
+import ./helpers/operator
+import ./helpers/policy_files
 import ./main
 
 with scenarios
@@ -13,7 +16,7 @@ with scenarios
 const desk = Desk {}
 
 fn with_server(scenario: fn()) {
-  console.with_server(main.main, console.open_policies(), scenario)
+  operator.with_server(main.main, policy_files.open_policies(), scenario)
 }
 
 fn callback(from: Moment, at: Moment) -> Text {
@@ -146,11 +149,11 @@ test "no other report may be dated after 2999, and no withdrawal before 1970" {
     far = "3027-01-08T00:00:00Z"
     refused = [
       grant("support", far),
-      console.callback("03-01T11:00", "03-01T12:00", far),
+      messages.callback("03-01T11:00", "03-01T12:00", far),
       cancel_callback(far),
       attempt(new_york, far),
       zones(["Europe/London"], far),
-      console.confirm_number(new_york, far),
+      messages.confirm_number(new_york, far),
       withdraw("1969-12-31T23:59:59Z"),
     ]
 

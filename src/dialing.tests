@@ -3,21 +3,25 @@ import tasks
 import server/scenarios {
   checkpoint, move_clock, power_loss, send_sigterm, set_disk_fault, start, wait,
 }
-import ./console {
-  Desk, attempt, check, dial, error_in, grant, london, new_york, next_in, recorded, summary,
-  withdraw,
+import ./helpers/desks { Desk }
+import ./helpers/messages {
+  attempt, check, dial, error_in, grant, london, new_york, next_in, recorded, summary, withdraw,
 }
+import ./helpers/operator
+import ./helpers/policy_files
 import ./main
 
 with scenarios
 
 const desk = Desk {}
 
-fn with_server(scenario: fn()) { console.with_server(main.main, console.policies(), scenario) }
+fn with_server(scenario: fn()) {
+  operator.with_server(main.main, policy_files.policies(), scenario)
+}
 
 // In two hours, this allows one call about support or two about billing.
 fn with_open_server(scenario: fn()) {
-  console.with_server(main.main, console.open_policies(), scenario)
+  operator.with_server(main.main, policy_files.open_policies(), scenario)
 }
 
 // The policy allows two of these an hour.

@@ -1,15 +1,20 @@
 // These tests run the real main on a simulated network, disk and clock.
 import server/scenarios { checkpoint, move_clock, send_sigterm }
-import ./console {
-  Desk, attempt, callback, cancel_callback, check, either_coast, london, new_york, nowhere, summary,
-  error_in, grant, key_of, recorded, sign, withdraw, zones,
+import ./helpers/desks { Desk, sign }
+import ./helpers/messages {
+  attempt, callback, cancel_callback, check, either_coast, error_in, grant, london, new_york,
+  nowhere, recorded, summary, withdraw, zones,
 }
+import ./helpers/operator { key_of }
+import ./helpers/policy_files
 
 with scenarios
 
 const desk = Desk {}
 
-fn with_server(scenario: fn()) { console.with_server(main, console.policies(), scenario) }
+fn with_server(scenario: fn()) {
+  operator.with_server(main, policy_files.policies(), scenario)
+}
 
 test "consent is recorded, unless it's a grant from the future" {
   with_server(() => {

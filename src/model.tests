@@ -1,6 +1,6 @@
 // A slow, plain version of the server, written from README.md and NOTES.md, for the policies in
-// console.tests. It keeps every request, and reads them all again for each answer. It must share no
-// code with the server.
+// helpers/policy_files.tests. It keeps every request, and reads them all again for each answer. It
+// must share no code with the server.
 import tzdata
 
 pub type Client = acme | globex
@@ -39,7 +39,7 @@ pub type Model { log: List<Entry> = [] }
 
 pub fn Model.new() -> Model { Model {} }
 
-// Returns the reply as `console.summary` shortens it, or the name of its error.
+// Returns the reply as `messages.summary` shortens it, or the name of its error.
 pub fn Model.answer(edit self, request: Request, now: Moment) -> Text {
   if request.action.is_malformed() { return "malformed" }
 

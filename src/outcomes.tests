@@ -1,10 +1,13 @@
 // How calls end, through the real main.
 import tasks
 import server/scenarios { move_clock, power_loss, set_disk_fault, start, wait }
-import ./console {
-  Desk, attempt, check, confirm_number, dial, error_in, grant, new_york, next_in, outcome, recorded,
+import ./helpers/desks { Desk }
+import ./helpers/messages {
+  attempt, check, confirm_number, dial, error_in, grant, new_york, next_in, outcome, recorded,
   summary,
 }
+import ./helpers/operator
+import ./helpers/policy_files
 import ./main
 
 with scenarios
@@ -13,7 +16,7 @@ const desk = Desk {}
 const other_number = "+12125550101"
 
 fn with_server(scenario: fn()) {
-  console.with_server(main.main, console.outcome_policies(), scenario)
+  operator.with_server(main.main, policy_files.outcome_policies(), scenario)
 }
 
 // Returns the moment of the permission.
@@ -119,7 +122,7 @@ test "a call takes an outcome however old it is" {
 }
 
 test "a receipt for a zone that has left the database isn't a call" {
-  action = console.zones(["Asia/Atlantis"], "2027-01-01T00:00:00Z")
+  action = messages.zones(["Asia/Atlantis"], "2027-01-01T00:00:00Z")
   request_json = `{"id":"1","customer":"ann","action":` + action + "}"
   expect call_in(Receipt { request_json, at: Moment.epoch(), answer: :recorded }, "ann") is none
 }

@@ -1,10 +1,12 @@
 // The operator renames, removes or retires a purpose or a client, and restarts the real main.
 import random
 import server/scenarios { send_sigterm, start, start_command, write_file }
-import ./console {
-  Desk, check, dial, error_in, grant, key_of, new_york, recorded, summary, withdraw, withdraw_for,
-  zones,
+import ./helpers/desks { Desk }
+import ./helpers/messages {
+  check, dial, error_in, grant, new_york, recorded, summary, withdraw, withdraw_for, zones,
 }
+import ./helpers/operator { key_of }
+import ./helpers/policy_files { policies }
 import ./main
 
 with scenarios
@@ -19,10 +21,10 @@ fn object(members: [Text]) -> Text { `{` + members.join(",") + "}" }
 fn client(name: Str, purposes: [Str]) -> Text {
   terms = purposes.map(purpose => {
     needs_consent = "consent\": {purpose == "sales"}"
-    "\"{purpose}\":" + console.open_terms(1).replace(`consent": false`, needs_consent)
+    "\"{purpose}\":" + policy_files.open_terms(1).replace(`consent": false`, needs_consent)
   })
 
-  "\"{name}\":" + console.new_york_policy(object(terms))
+  "\"{name}\":" + policy_files.new_york_policy(object(terms))
 }
 
 // Globex keeps both purposes, whatever acme has.
@@ -32,7 +34,7 @@ fn acme_with(purposes: [Str]) -> Text {
 
 fn first_policies() -> Text { acme_with(["survey", "sales"]) }
 
-fn with_server(scenario: fn()) { console.with_server(main.main, first_policies(), scenario) }
+fn with_server(scenario: fn()) { operator.with_server(main.main, first_policies(), scenario) }
 
 fn restart(policies: Str, key_holders: [Str] = ["acme"]) {
   write_file("policies.json", policies)
@@ -91,8 +93,8 @@ test "the server won't start once a purpose that has a grant is removed" {
 test "a retired purpose permits no call, and still takes withdrawals" {
   with_server(() => {
     expect desk.send("1", grant("sales", hour_before)) == recorded
-    retired = console.open_terms(1).cut_text(`"hours"`).0 + `"hours": []}`
-    restart(console.open_policies_for(object([`"sales":` + retired])))
+    retired = policy_files.open_terms(1).cut_text(`"hours"`).0 + `"hours": []}`
+    restart(policy_files.open_policies_for(object([`"sales":` + retired])))
     expect summary(desk.send("2", dial(new_york, "sales"))) == "outside_hours, never"
     expect desk.send("3", withdraw_for("sales", at)) == recorded
     expect error_in(desk.send("4", withdraw_for("sale", at))) == "unknown_purpose"

@@ -1,9 +1,10 @@
 // Calling back during a rest, through the real main.
 import tasks
 import server/scenarios { power_loss, run_command, start }
-import ./console {
-  Desk, attempt, cancel_callback, dial, new_york, recorded, rest_policies, summary, withdraw,
-}
+import ./helpers/desks { Desk }
+import ./helpers/messages { attempt, cancel_callback, dial, new_york, recorded, summary, withdraw }
+import ./helpers/operator
+import ./helpers/policy_files { policies, rest_policies }
 import ./main
 import ./outcomes { allowed_dial, ask_for_time, blocked, look, report, set_clock }
 
@@ -11,7 +12,7 @@ with scenarios
 
 const desk = Desk {}
 
-fn with_server(scenario: fn()) { console.with_server(main.main, rest_policies(), scenario) }
+fn with_server(scenario: fn()) { operator.with_server(main.main, rest_policies(), scenario) }
 
 // The customer is reached, and asks to be called three to six hours later. Returns the call's time.
 fn promise_a_call() -> Moment {
@@ -42,7 +43,7 @@ test "a promised call may be made during a rest, even after a restart" {
 
 test "a purpose keeps its rest if the setting is left out, or is false" {
   policies = rest_policies(survey_fields: each("", `"may_call_back_during_rest": false,`))
-  console.with_server(main.main, policies, () => {
+  operator.with_server(main.main, policies, () => {
     began = promise_a_call()
     set_clock(began + 3h)
     expect look("survey") == blocked(["recently_reached"], began + 24h)
@@ -128,10 +129,10 @@ test "a permission isn't repeated once the requested time has ended, or been can
 test "the next moment waits out the rest only if the hours stay closed for the requested time" {
   // New York is open from 14:00 until 22:00 UTC, and the rest ends at 06:00 on the 2nd.
   office_hours = rest_policies().replace("00:00", "09:00").replace("24:00", "17:00")
-  console.with_server(main.main, office_hours, () => {
+  operator.with_server(main.main, office_hours, () => {
     reach("x", Clock.now() - 3h)
     (until, next) = each(("03-01T14:01", "03-01T14:00"), ("03-01T14:00", "03-02T14:00"))
-    expect desk.send("1", console.callback("03-01T08:00", until, at: "{Clock.now()}")) == recorded
+    expect desk.send("1", messages.callback("03-01T08:00", until, at: "{Clock.now()}")) == recorded
     expect summary(look()) == "outside_hours, {next}"
   })
 }
@@ -160,7 +161,7 @@ test "when agents make the promised call at once, only one is allowed" {
 }
 
 test "without a rest, the setting is accepted and does nothing" {
-  console.with_server(main.main, rest_policies().replace(`"rest_minutes": 1440,`, ""), () => {
+  operator.with_server(main.main, rest_policies().replace(`"rest_minutes": 1440,`, ""), () => {
     began = promise_a_call()
     purpose = each("support", "survey")
     expect look(purpose) == blocked(["attempt_limit", "before_requested_time"], began + 3h)
@@ -172,7 +173,7 @@ test "without a rest, the setting is accepted and does nothing" {
 test "a setting that isn't true or false stops the server, with an error that names it" {
   policies =
     rest_policies().replace(`_rest": true`, `_rest": ` + each(`"yes"`, `"true"`, "1", "null"))
-  keys = "CLIENT_KEYS=acme={console.key_of("acme")}"
+  keys = "CLIENT_KEYS=acme={operator.key_of("acme")}"
   scenarios.run(
     main.main,
     autostart: false,

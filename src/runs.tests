@@ -3,7 +3,10 @@
 import json
 import random
 import server/scenarios { checkpoint, kill, move_clock, power_loss, send_sigterm, start }
-import ./console { Desk, error_in, summary }
+import ./helpers/desks { Desk }
+import ./helpers/messages { error_in, summary }
+import ./helpers/operator
+import ./helpers/policy_files
 import ./main
 import ./model { Action, Call, Model, Number, Place, Purpose, Request }
 
@@ -130,31 +133,31 @@ fn draw_during_rests(edit rng: random.Rng, sent: [Request], now: Moment) -> Requ
 }
 
 table digits(number: Number) -> Str {
-  :london        => console.london
+  :london        => messages.london
   :london_mobile => "+447700900000"
-  :new_york      => console.new_york
-  :either_coast  => console.either_coast
-  :nowhere       => console.nowhere
+  :new_york      => messages.new_york
+  :either_coast  => messages.either_coast
+  :nowhere       => messages.nowhere
 }
 
 fn encode(action: Action) -> Text {
   match action {
-    :dial(call) => console.dial(digits(call.number), call.purpose.name)
-    :check(call) => console.check(digits(call.number), call.purpose.name)
-    :grant(purpose, at) => console.grant(purpose.name, "{at}")
-    :withdraw(none, at) => console.withdraw("{at}")
-    :withdraw(some(purpose), at) => console.withdraw_for(purpose.name, "{at}")
-    :attempt(number, at) => console.attempt(digits(number), "{at}")
+    :dial(call) => messages.dial(digits(call.number), call.purpose.name)
+    :check(call) => messages.check(digits(call.number), call.purpose.name)
+    :grant(purpose, at) => messages.grant(purpose.name, "{at}")
+    :withdraw(none, at) => messages.withdraw("{at}")
+    :withdraw(some(purpose), at) => messages.withdraw_for(purpose.name, "{at}")
+    :attempt(number, at) => messages.attempt(digits(number), "{at}")
     :zones(places, confirmed, at) => {
-      console.zones(places.map(place => Text(place.zone_name)), "{at}", confirmed)
+      messages.zones(places.map(place => Text(place.zone_name)), "{at}", confirmed)
     }
     :callback(from, until, at) => {
       fields = json.object().put("type", "callback").put("from", from).put("at", at)
       if until is some(end) { fields.put("until", end).finish() } else { fields.finish() }
     }
-    :cancel_callback(at) => console.cancel_callback("{at}")
-    :outcome(call, outcome) => console.outcome("{call}", outcome.name)
-    :confirm_number(number, at) => console.confirm_number(digits(number), "{at}")
+    :cancel_callback(at) => messages.cancel_callback("{at}")
+    :outcome(call, outcome) => messages.outcome("{call}", outcome.name)
+    :confirm_number(number, at) => messages.confirm_number(digits(number), "{at}")
   }
 }
 
@@ -175,7 +178,7 @@ fn restart(edit rng: random.Rng) {
 }
 
 fn compare_run(seed: u64, draw: fn(edit random.Rng, [Request], Moment) -> Request) {
-  console.with_server(main.main, console.policies(), () => {
+  operator.with_server(main.main, policy_files.policies(), () => {
     var rng = random.new(seed), plain = Model(), sent = List<Request>(), hour = first_hour
     for step in 0..steps_in_run {
       if rng.below(8) == 0 { hour += pick(edit rng, [1h, 1h, 1h, 2h, 2h, 3h, 15h, -2h]) }

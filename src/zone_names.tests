@@ -4,7 +4,10 @@ import server/rules
 import server/saved_state
 import server/saved_state_disk
 import server/scenarios { checkpoint, move_clock, send_sigterm, start, start_command, write_file }
-import ./console { Desk, check, error_in, new_york, recorded, summary, zones }
+import ./helpers/desks { Desk }
+import ./helpers/messages { check, error_in, new_york, recorded, summary, zones }
+import ./helpers/operator
+import ./helpers/policy_files
 import ./main
 import ./state { database }
 import ./whereabouts { Whereabouts }
@@ -16,10 +19,10 @@ const at = "2027-03-01T09:00:00Z"
 const refused_names: List<Text> = ["EST", "GMT", "Japan", "Factory"]
 
 fn policies() -> Text {
-  console.open_policies().replace("00:00", "09:00").replace("24:00", "20:00")
+  policy_files.open_policies().replace("00:00", "09:00").replace("24:00", "20:00")
 }
 
-fn with_server(scenario: fn()) { console.with_server(main.main, policies(), scenario) }
+fn with_server(scenario: fn()) { operator.with_server(main.main, policies(), scenario) }
 
 test "a zone's name needs a slash, unless it's UTC" {
   with_server(() => {
