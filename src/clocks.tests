@@ -8,16 +8,14 @@ import ./helpers/messages {
   still_granted, summary, withdraw, withdraw_for, zones,
 }
 import ./helpers/operator
-import ./helpers/policy_files
+import ./helpers/policy_files { open_policies }
 import ./main
 
 with scenarios
 
 const desk = Desk {}
 
-fn with_server(scenario: fn()) {
-  operator.with_server(main.main, policy_files.open_policies(), scenario)
-}
+fn with_server(scenario: fn()) { operator.with_server(main.main, open_policies(), scenario) }
 
 fn callback(from: Moment, at: Moment) -> Text {
   json.object().put("type", "callback").put("from", from).put("at", at).finish()

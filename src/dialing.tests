@@ -8,21 +8,17 @@ import ./helpers/messages {
   attempt, check, dial, error_in, grant, london, new_york, next_in, recorded, summary, withdraw,
 }
 import ./helpers/operator
-import ./helpers/policy_files
+import ./helpers/policy_files { office_policies, open_policies }
 import ./main
 
 with scenarios
 
 const desk = Desk {}
 
-fn with_server(scenario: fn()) {
-  operator.with_server(main.main, policy_files.policies(), scenario)
-}
+fn with_server(scenario: fn()) { operator.with_server(main.main, office_policies(), scenario) }
 
 // In two hours, this allows one call about support or two about billing.
-fn with_open_server(scenario: fn()) {
-  operator.with_server(main.main, policy_files.open_policies(), scenario)
-}
+fn with_open_server(scenario: fn()) { operator.with_server(main.main, open_policies(), scenario) }
 
 // The policy allows two of these an hour.
 fn dial_about_fraud(from: Desk, id: Str, number: Str = london) -> Text {

@@ -6,15 +6,13 @@ import ./helpers/messages {
   nowhere, recorded, summary, withdraw, zones,
 }
 import ./helpers/operator { key_of }
-import ./helpers/policy_files
+import ./helpers/policy_files { office_policies }
 
 with scenarios
 
 const desk = Desk {}
 
-fn with_server(scenario: fn()) {
-  operator.with_server(main, policy_files.policies(), scenario)
-}
+fn with_server(scenario: fn()) { operator.with_server(main, office_policies(), scenario) }
 
 test "consent is recorded, unless it's a grant from the future" {
   with_server(() => {

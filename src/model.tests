@@ -1,6 +1,6 @@
-// A slow, plain version of the server, written from README.md and NOTES.md, for the policies in
-// helpers/policy_files.tests. It keeps every request, and reads them all again for each answer. It
-// must share no code with the server.
+// A slow, plain version of the server, written from README.md and NOTES.md, for the terms in
+// `office_policies`. It keeps every request, and reads them all again for each answer. It must
+// share no code with the server.
 import tzdata
 
 pub type Client = acme | globex

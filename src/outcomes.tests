@@ -7,7 +7,7 @@ import ./helpers/messages {
   summary,
 }
 import ./helpers/operator
-import ./helpers/policy_files
+import ./helpers/policy_files { Limit, Terms, for_both_clients }
 import ./main
 
 with scenarios
@@ -15,9 +15,14 @@ with scenarios
 const desk = Desk {}
 const other_number = "+12125550101"
 
-fn with_server(scenario: fn()) {
-  operator.with_server(main.main, policy_files.outcome_policies(), scenario)
+fn policies() -> Text {
+  for_both_clients([
+    ("support", Terms { may_call_after_requested_time: false, rest_minutes: 1440 }),
+    ("fraud", Terms { attempt_limits: [Limit { attempts: 5, minutes: 60 }] }),
+  ])
 }
+
+fn with_server(scenario: fn()) { operator.with_server(main.main, policies(), scenario) }
 
 // Returns the moment of the permission.
 pub fn allowed_dial(id: Str, purpose: Str = "support") -> Moment {

@@ -6,7 +6,7 @@ import ./helpers/messages {
   check, dial, error_in, grant, new_york, recorded, summary, withdraw, withdraw_for, zones,
 }
 import ./helpers/operator { key_of }
-import ./helpers/policy_files { policies }
+import ./helpers/policy_files { Policy, Terms, for_both_clients, policy_file }
 import ./main
 
 with scenarios
@@ -15,21 +15,15 @@ const desk = Desk {}
 const at = "2027-03-01T09:00:00Z"
 const hour_before = "2027-03-01T08:00:00Z"
 
-fn object(members: [Text]) -> Text { `{` + members.join(",") + "}" }
-
 // One member of a policy file. Only calls about sales need consent.
-fn client(name: Str, purposes: [Str]) -> Text {
-  terms = purposes.map(purpose => {
-    needs_consent = "consent\": {purpose == "sales"}"
-    "\"{purpose}\":" + policy_files.open_terms(1).replace(`consent": false`, needs_consent)
-  })
-
-  "\"{name}\":" + policy_files.new_york_policy(object(terms))
+fn client(name: Str, purposes: [Str]) -> (Text, Policy) {
+  terms = Map.of(purposes, purpose => (Text(purpose), Terms { needs_consent: purpose == "sales" }))
+  (name, Policy { purposes: terms })
 }
 
 // Globex keeps both purposes, whatever acme has.
 fn acme_with(purposes: [Str]) -> Text {
-  object([client("acme", purposes), client("globex", ["survey", "sales"])])
+  policy_file([client("acme", purposes), client("globex", ["survey", "sales"])])
 }
 
 fn first_policies() -> Text { acme_with(["survey", "sales"]) }
@@ -68,9 +62,9 @@ test "the server won't start once a client that has a withdrawal is renamed" {
   with_server(() => {
     expect desk.send("1", withdraw(at)) == recorded
     renamed = client("Acme", ["survey", "sales"])
-    expect refusal_of(object([renamed]), key_holder: "Acme").contains("missing client acme\n")
+    expect refusal_of(policy_file([renamed]), key_holder: "Acme").contains("missing client acme\n")
 
-    restart(object([renamed, client("acme", ["survey", "sales"])]), key_holders: ["Acme"])
+    restart(policy_file([renamed, client("acme", ["survey", "sales"])]), key_holders: ["Acme"])
     expect desk.send("2", dial(new_york, "survey")) == ""
   })
 }
@@ -93,8 +87,7 @@ test "the server won't start once a purpose that has a grant is removed" {
 test "a retired purpose permits no call, and still takes withdrawals" {
   with_server(() => {
     expect desk.send("1", grant("sales", hour_before)) == recorded
-    retired = policy_files.open_terms(1).cut_text(`"hours"`).0 + `"hours": []}`
-    restart(policy_files.open_policies_for(object([`"sales":` + retired])))
+    restart(for_both_clients([("sales", Terms { hours: [] })]))
     expect summary(desk.send("2", dial(new_york, "sales"))) == "outside_hours, never"
     expect desk.send("3", withdraw_for("sales", at)) == recorded
     expect error_in(desk.send("4", withdraw_for("sale", at))) == "unknown_purpose"
@@ -127,7 +120,7 @@ fn verdicts_on(history: [Said]) -> List<Text> {
 test "under any new policy, what customers said still holds or the server won't start" (seed: u64) {
   with_server(() => {
     var rng = random.new(seed)
-    whole = object(client_names.map(name => client(name, purpose_names + ["support"])))
+    whole = policy_file(client_names.map(name => client(name, purpose_names + ["support"])))
     restart(whole, client_names)
     history = List.filled_by(rng.below(6), _ => draw_said(edit rng))
     for id, said in history { expect said.by.send("{id}", said.action) == recorded }
@@ -155,7 +148,7 @@ test "under any new policy, what customers said still holds or the server won't 
       }
     }
 
-    changed = object(kept.map((name, purposes) => client(name, purposes)))
+    changed = policy_file(kept.map((name, purposes) => client(name, purposes)))
     if missing.is_empty() {
       restart(changed, client_names.filter(name => kept.has(name)) + ["newcomer"])
     } else {

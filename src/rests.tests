@@ -4,7 +4,7 @@ import server/scenarios { power_loss, run_command, start }
 import ./helpers/desks { Desk }
 import ./helpers/messages { attempt, cancel_callback, dial, new_york, recorded, summary, withdraw }
 import ./helpers/operator
-import ./helpers/policy_files { policies, rest_policies }
+import ./helpers/policy_files { Terms, daily, for_both_clients }
 import ./main
 import ./outcomes { allowed_dial, ask_for_time, blocked, look, report, set_clock }
 
@@ -12,7 +12,13 @@ with scenarios
 
 const desk = Desk {}
 
-fn with_server(scenario: fn()) { operator.with_server(main.main, rest_policies(), scenario) }
+const calls_back = Terms { rest_minutes: 1440, may_call_back_during_rest: true }
+
+fn policies(support: Terms = calls_back, survey: Terms = Terms { rest_minutes: 1440 }) -> Text {
+  for_both_clients([("support", support), ("survey", survey)])
+}
+
+fn with_server(scenario: fn()) { operator.with_server(main.main, policies(), scenario) }
 
 // The customer is reached, and asks to be called three to six hours later. Returns the call's time.
 fn promise_a_call() -> Moment {
@@ -42,8 +48,8 @@ test "a promised call may be made during a rest, even after a restart" {
 }
 
 test "a purpose keeps its rest if the setting is left out, or is false" {
-  policies = rest_policies(survey_fields: each("", `"may_call_back_during_rest": false,`))
-  operator.with_server(main.main, policies, () => {
+  survey = Terms { rest_minutes: 1440, may_call_back_during_rest: each(none, false) }
+  operator.with_server(main.main, policies(calls_back, survey), () => {
     began = promise_a_call()
     set_clock(began + 3h)
     expect look("survey") == blocked(["recently_reached"], began + 24h)
@@ -128,8 +134,8 @@ test "a permission isn't repeated once the requested time has ended, or been can
 
 test "the next moment waits out the rest only if the hours stay closed for the requested time" {
   // New York is open from 14:00 until 22:00 UTC, and the rest ends at 06:00 on the 2nd.
-  office_hours = rest_policies().replace("00:00", "09:00").replace("24:00", "17:00")
-  operator.with_server(main.main, office_hours, () => {
+  support = Terms { ..calls_back, hours: daily("09:00", "17:00") }
+  operator.with_server(main.main, policies(support), () => {
     reach("x", Clock.now() - 3h)
     (until, next) = each(("03-01T14:01", "03-01T14:00"), ("03-01T14:00", "03-02T14:00"))
     expect desk.send("1", messages.callback("03-01T08:00", until, at: "{Clock.now()}")) == recorded
@@ -161,7 +167,8 @@ test "when agents make the promised call at once, only one is allowed" {
 }
 
 test "without a rest, the setting is accepted and does nothing" {
-  operator.with_server(main.main, rest_policies().replace(`"rest_minutes": 1440,`, ""), () => {
+  restless = policies(support: Terms { may_call_back_during_rest: true }, survey: Terms {})
+  operator.with_server(main.main, restless, () => {
     began = promise_a_call()
     purpose = each("support", "survey")
     expect look(purpose) == blocked(["attempt_limit", "before_requested_time"], began + 3h)
@@ -171,14 +178,22 @@ test "without a rest, the setting is accepted and does nothing" {
 }
 
 test "a setting that isn't true or false stops the server, with an error that names it" {
-  policies =
-    rest_policies().replace(`_rest": true`, `_rest": ` + each(`"yes"`, `"true"`, "1", "null"))
+  misfit = """
+    \{"acme": \{"zones_by_prefix": \{}, "purposes": \{"support": \{
+      "needs_consent": false,
+      "hours": [],
+      "attempt_limits": [],
+      "may_call_after_requested_time": true,
+      "rest_minutes": 1440,
+      "may_call_back_during_rest": {each(`"yes"`, `"true"`, "1", "null")}
+    }}}}
+    """
   keys = "CLIENT_KEYS=acme={operator.key_of("acme")}"
   scenarios.run(
     main.main,
     autostart: false,
     settings: [keys],
-    files: [("policies.json", policies)],
+    files: [("policies.json", misfit)],
     () => {
       ended = run_command("--listen 127.0.0.1:8090 --policies policies.json")
       expect ended.exit_code == 2

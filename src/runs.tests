@@ -6,7 +6,7 @@ import server/scenarios { checkpoint, kill, move_clock, power_loss, send_sigterm
 import ./helpers/desks { Desk }
 import ./helpers/messages { error_in, summary }
 import ./helpers/operator
-import ./helpers/policy_files
+import ./helpers/policy_files { office_policies }
 import ./main
 import ./model { Action, Call, Model, Number, Place, Purpose, Request }
 
@@ -178,7 +178,7 @@ fn restart(edit rng: random.Rng) {
 }
 
 fn compare_run(seed: u64, draw: fn(edit random.Rng, [Request], Moment) -> Request) {
-  operator.with_server(main.main, policy_files.policies(), () => {
+  operator.with_server(main.main, office_policies(), () => {
     var rng = random.new(seed), plain = Model(), sent = List<Request>(), hour = first_hour
     for step in 0..steps_in_run {
       if rng.below(8) == 0 { hour += pick(edit rng, [1h, 1h, 1h, 2h, 2h, 3h, 15h, -2h]) }

@@ -7,7 +7,7 @@ import server/scenarios { checkpoint, move_clock, send_sigterm, start, start_com
 import ./helpers/desks { Desk }
 import ./helpers/messages { check, error_in, new_york, recorded, summary, zones }
 import ./helpers/operator
-import ./helpers/policy_files
+import ./helpers/policy_files { Policy, Terms, daily, policy_file }
 import ./main
 import ./state { database }
 import ./whereabouts { Whereabouts }
@@ -18,8 +18,13 @@ const desk = Desk {}
 const at = "2027-03-01T09:00:00Z"
 const refused_names: List<Text> = ["EST", "GMT", "Japan", "Factory"]
 
-fn policies() -> Text {
-  policy_files.open_policies().replace("00:00", "09:00").replace("24:00", "20:00")
+fn policies(zones_of_numbers: [Text] = ["America/New_York"]) -> Text {
+  policy = Policy {
+    zones_by_prefix: Map.of_pairs([("+1", zones_of_numbers)]),
+    purposes: Map.of_pairs([("support", Terms { hours: daily("09:00", "20:00") })]),
+  }
+
+  policy_file([("acme", policy), ("globex", policy)])
 }
 
 fn with_server(scenario: fn()) { operator.with_server(main.main, policies(), scenario) }
@@ -41,7 +46,7 @@ test "a zone's name needs a slash, unless it's UTC" {
 test "a policy with such a name stops the server" {
   with_server(() => {
     send_sigterm()
-    write_file("policies.json", policies().replace(`York"`, "York\",\"{each(refused_names)}\""))
+    write_file("policies.json", policies(["America/New_York", each(refused_names)]))
     server = start_command("--listen 127.0.0.1:8090 --policies policies.json")
     expect server.wait_for_exit(10s) == 2
     expect server.stderr().contains("must each be UTC or have a /, as in America/New_York")
