@@ -1,5 +1,5 @@
 import ./helpers/messages
-import ./helpers/policy_files
+import ./helpers/policy_files { Policy }
 
 expect load_zones(Set.of(["UTC", "Asia/Manila"])).size == 2
 expect load_zones(Set.of(["UTC", each("Asia/Atlantis", "EST")])).is_empty()

@@ -7,22 +7,19 @@ import ./helpers/messages {
   attempt, cancel_callback, check, dial, error_in, grant, new_york, next_in, recorded,
   still_granted, summary, withdraw, withdraw_for, zones,
 }
-import ./helpers/operator
+import ./helpers/operator { with_server }
 import ./helpers/policy_files { open_policies }
-import ./main
 
 with scenarios
 
 const desk = Desk {}
-
-fn with_server(scenario: fn()) { operator.with_server(main.main, open_policies(), scenario) }
 
 fn callback(from: Moment, at: Moment) -> Text {
   json.object().put("type", "callback").put("from", from).put("at", at).finish()
 }
 
 test "a requested time from a fast console blocks calls at once" {
-  with_server(() => {
+  with_server(open_policies(), () => {
     now = Clock.now()
     expect desk.send("1", callback(now + 1h, now + each(2s, 5m))) == recorded
     reply = desk.send("2", dial(new_york))
@@ -31,7 +28,7 @@ test "a requested time from a fast console blocks calls at once" {
 }
 
 test "an attempt from a fast console counts at once, and keeps its date" {
-  with_server(() => {
+  with_server(open_policies(), () => {
     now = Clock.now()
     expect desk.send("1", attempt(new_york, "{now + 4m}")) == recorded
     reply = desk.send("2", dial(new_york))
@@ -40,14 +37,14 @@ test "an attempt from a fast console counts at once, and keeps its date" {
 }
 
 test "zones from a fast console apply at once" {
-  with_server(() => {
+  with_server(open_policies(), () => {
     expect desk.send("1", zones(["Europe/London"], "{Clock.now() + 5m}")) == recorded
     expect summary(desk.send("2", dial("+442071234567"))) == "allowed"
   })
 }
 
 test "a report may be only five minutes ahead, and a grant or a cancellation not at all" {
-  with_server(() => {
+  with_server(open_policies(), () => {
     now = Clock.now()
     far = now + 5m + 1s
     refused = [
@@ -63,7 +60,7 @@ test "a report may be only five minutes ahead, and a grant or a cancellation not
 }
 
 test "a fast console's report outranks one that's made just after it elsewhere" {
-  with_server(() => {
+  with_server(open_policies(), () => {
     now = Clock.now()
     expect desk.send("1", callback(now + 1h, now + 4m)) == recorded
     expect desk.send("2", each(callback(now + 2h, now), cancel_callback("{now}"))) == recorded
@@ -74,7 +71,7 @@ test "a fast console's report outranks one that's made just after it elsewhere" 
 fn verdict_on(purpose: Str) -> Text { summary(desk.send("look", check(new_york, purpose))) }
 
 test "a withdrawal from a slow console says that consent still stands, and says so if it's resent" {
-  with_server(() => {
+  with_server(open_policies(), () => {
     now = Clock.now()
     expect desk.send("1", grant("support", "{now - 1m}")) == recorded
     expect desk.send("w", withdraw("{now - 3m}")) == still_granted
@@ -91,7 +88,7 @@ test "a withdrawal from a slow console says that consent still stands, and says 
 }
 
 test "a withdrawal only warns of a grant that it covers, and that still stands" {
-  with_server(() => {
+  with_server(open_policies(), () => {
     now = Clock.now()
     expect desk.send("1", grant("support", "{now - 1m}")) == recorded
     expect desk.send("2", withdraw_for("billing", "{now - 3m}")) == recorded
@@ -103,7 +100,7 @@ test "a withdrawal only warns of a grant that it covers, and that still stands" 
 }
 
 test "a withdrawal that worked gets the same answer after consent is renewed" {
-  with_server(() => {
+  with_server(open_policies(), () => {
     now = Clock.now()
     expect desk.send("w", withdraw("{now - 3m}")) == recorded
     expect desk.send("1", grant("support", "{now - 1m}")) == recorded
@@ -112,7 +109,7 @@ test "a withdrawal that worked gets the same answer after consent is renewed" {
 }
 
 test "a withdrawal warns of a grant that's still being saved" {
-  with_server(() => {
+  with_server(open_policies(), () => {
     now = Clock.now()
     set_disk_fault(:slow(1s))
     (granted, withdrawn) = tasks.all(
@@ -127,7 +124,7 @@ test "a withdrawal warns of a grant that's still being saved" {
 }
 
 test "a withdrawal whose year is mistyped is recorded, and its date is cut" {
-  with_server(() => {
+  with_server(open_policies(), () => {
     now = Clock.now()
     mistyped = withdraw(each("3027-01-08T00:00:00Z", "9999-12-31T23:59:59Z"))
     for _ in 0..2 { expect desk.send("w", mistyped) == recorded }
@@ -143,7 +140,7 @@ test "a withdrawal whose year is mistyped is recorded, and its date is cut" {
 }
 
 test "no other report may be dated after 2999, and no withdrawal before 1970" {
-  with_server(() => {
+  with_server(open_policies(), () => {
     far = "3027-01-08T00:00:00Z"
     refused = [
       grant("support", far),

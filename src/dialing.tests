@@ -1,24 +1,16 @@
 // Permission to dial, through the real main: retransmissions, races, crashes and a bad disk.
 import tasks
-import server/scenarios {
-  checkpoint, move_clock, power_loss, send_sigterm, set_disk_fault, start, wait,
-}
+import server/scenarios { move_clock, power_loss, send_sigterm, set_disk_fault, start, wait }
 import ./helpers/desks { Desk }
 import ./helpers/messages {
   attempt, check, dial, error_in, grant, london, new_york, next_in, recorded, summary, withdraw,
 }
-import ./helpers/operator
+import ./helpers/operator { set_clock, with_server }
 import ./helpers/policy_files { office_policies, open_policies }
-import ./main
 
 with scenarios
 
 const desk = Desk {}
-
-fn with_server(scenario: fn()) { operator.with_server(main.main, office_policies(), scenario) }
-
-// In two hours, this allows one call about support or two about billing.
-fn with_open_server(scenario: fn()) { operator.with_server(main.main, open_policies(), scenario) }
 
 // The policy allows two of these an hour.
 fn dial_about_fraud(from: Desk, id: Str, number: Str = london) -> Text {
@@ -26,7 +18,7 @@ fn dial_about_fraud(from: Desk, id: Str, number: Str = london) -> Text {
 }
 
 test "a dial counts as an attempt, and a check or a blocked dial doesn't" {
-  with_server(() => {
+  with_server(office_policies(), () => {
     expect summary(desk.send("1", dial(london))) == "consent_missing, never"
     expect desk.send("2", grant("support")) == recorded
     expect summary(desk.send("3", check(london))) == "clear"
@@ -41,7 +33,7 @@ test "a dial counts as an attempt, and a check or a blocked dial doesn't" {
 }
 
 test "attempts for one purpose count toward the limits of another" {
-  with_server(() => {
+  with_server(office_policies(), () => {
     expect desk.send("1", grant("support")) == recorded
     expect summary(dial_about_fraud(desk, "2", new_york)) == "allowed"
     expect summary(desk.send("3", dial(london))) == "attempt_limit, 03-01T11:00"
@@ -49,7 +41,7 @@ test "attempts for one purpose count toward the limits of another" {
 }
 
 test "a retransmitted dial gets the same permission and counts once, even after a power failure" {
-  with_server(() => {
+  with_server(office_policies(), () => {
     first = dial_about_fraud(desk, "1")
     expect summary(first) == "allowed"
     expect dial_about_fraud(Desk { name: "another socket" }, "1") == first
@@ -64,7 +56,7 @@ test "a retransmitted dial gets the same permission and counts once, even after 
 }
 
 test "a permission isn't repeated once consent is withdrawn" {
-  with_server(() => {
+  with_server(office_policies(), () => {
     expect summary(dial_about_fraud(desk, "1")) == "allowed"
     expect desk.send("2", withdraw("2027-03-01T09:00:00Z")) == recorded
     expect summary(dial_about_fraud(desk, "1")) == "consent_withdrawn, never"
@@ -72,7 +64,7 @@ test "a permission isn't repeated once consent is withdrawn" {
 }
 
 test "a permission isn't repeated once other attempts fill the limit" {
-  with_open_server(() => {
+  with_server(open_policies(), () => {
     first = desk.send("a", dial(new_york))
     expect summary(first) == "allowed"
     expect desk.send("1", attempt(new_york, "{next_in(first) - 10m}")) == recorded
@@ -85,7 +77,7 @@ test "a permission isn't repeated once other attempts fill the limit" {
 }
 
 test "permissions that fill the limit between them are each repeated" {
-  with_open_server(() => {
+  with_server(open_policies(), () => {
     billing = dial(new_york, "billing")
     b = desk.send("b", billing)
     c = desk.send("c", billing)
@@ -99,7 +91,7 @@ test "permissions that fill the limit between them are each repeated" {
 }
 
 test "another attempt blocks a repeat whether it's older, newer or from the very same moment" {
-  with_open_server(() => {
+  with_server(open_policies(), () => {
     given = next_in(desk.send("a", dial(new_york)))
     expect desk.send(each("1", "z"), attempt(london, "{given + each(-1us, 0s, 4m)}")) == recorded
     expect summary(desk.send("a", dial(new_york))).starts_with("attempt_limit, ")
@@ -107,7 +99,7 @@ test "another attempt blocks a repeat whether it's older, newer or from the very
 }
 
 test "a permission is repeated once the attempt that blocked it is too old to count" {
-  with_open_server(() => {
+  with_server(open_policies(), () => {
     first = desk.send("a", dial(new_york))
     expect desk.send("1", attempt(new_york, "{next_in(first) - 120m + 30s}")) == recorded
     expect summary(desk.send("a", dial(new_york))) == "attempt_limit, 03-01T11:00"
@@ -122,7 +114,7 @@ test "a permission is repeated once the attempt that blocked it is too old to co
 }
 
 test "an old id can't be used for a second call" {
-  with_server(() => {
+  with_server(office_policies(), () => {
     expect summary(dial_about_fraud(desk, "1")) == "allowed"
     move_clock(each(61s, 24h, -2h))
     expect error_in(dial_about_fraud(desk, "1")) == "expired"
@@ -130,7 +122,7 @@ test "an old id can't be used for a second call" {
 }
 
 test "a late copy of a blocked dial doesn't use up an attempt" {
-  with_server(() => {
+  with_server(office_policies(), () => {
     expect summary(desk.send("1", dial(london))) == "consent_missing, never"
     expect desk.send("2", grant("support")) == recorded
     expect summary(desk.send("1", dial(london))) == "consent_missing, never"
@@ -139,7 +131,7 @@ test "a late copy of a blocked dial doesn't use up an attempt" {
 }
 
 test "setting the server's clock back doesn't free any attempts" {
-  with_server(() => {
+  with_server(office_policies(), () => {
     for id in ["1", "2"] { expect summary(dial_about_fraud(desk, id)) == "allowed" }
     move_clock(-3h)
     expect summary(dial_about_fraud(desk, "3")) == "attempt_limit, 03-01T10:00"
@@ -147,21 +139,20 @@ test "setting the server's clock back doesn't free any attempts" {
 }
 
 test "a dial at the very moment that it was told to wait for is allowed" {
-  with_server(() => {
+  with_server(office_policies(), () => {
     for id in ["1", "2"] {
       expect desk.send(id, attempt(london, "2027-03-01T08:30:00.000001Z")) == recorded
     }
 
-    // The clock only moves by whole milliseconds, and rounds them down.
     next = next_in(dial_about_fraud(desk, "3"))
-    move_clock(next + 1ms - Clock.now())
+    set_clock(next)
     expect next <= Clock.now() and Clock.now().ms() == next.ms()
     expect summary(dial_about_fraud(desk, "4")) == "allowed"
   })
 }
 
 test "a dial keeps to the hours as a check does, just after the clock is set back a little" {
-  with_server(() => {
+  with_server(office_policies(), () => {
     expect desk.send("1", grant("support")) == recorded
     move_clock(-50s)
     expect summary(desk.send("2", check(london))) == "outside_hours, 03-01T09:00"
@@ -170,7 +161,7 @@ test "a dial keeps to the hours as a check does, just after the clock is set bac
 }
 
 test "when four agents dial different numbers at once, only two are allowed" {
-  with_server(() => {
+  with_server(office_policies(), () => {
     replies = simulate(only: [], () => tasks.map_index(4, i => {
       summary(dial_about_fraud(Desk { name: "desk-{i}" }, "{i}", "+44207946000{i}"))
     }))
@@ -181,7 +172,7 @@ test "when four agents dial different numbers at once, only two are allowed" {
 }
 
 test "copies of one dial that arrive together count once" {
-  with_server(() => {
+  with_server(office_policies(), () => {
     replies = simulate(only: [], () => {
       tasks.map_index(3, i => dial_about_fraud(Desk { name: "desk-{i}" }, "1"))
     })
@@ -192,7 +183,7 @@ test "copies of one dial that arrive together count once" {
 }
 
 test "a copy of a dial isn't allowed while the first is still being saved" {
-  with_server(() => {
+  with_server(office_policies(), () => {
     set_disk_fault(:slow(2s))
     began = Clock.now()
     waits = tasks.map_index(2, i => {
@@ -206,7 +197,7 @@ test "a copy of a dial isn't allowed while the first is still being saved" {
 }
 
 test "a dial is blocked by a withdrawal that's still being saved" {
-  with_server(() => {
+  with_server(office_policies(), () => {
     set_disk_fault(:slow(1s))
     (withdrawn, dialed) = tasks.all(
       () => desk.send("1", withdraw("2027-03-01T09:00:00Z")),
@@ -220,7 +211,7 @@ test "a dial is blocked by a withdrawal that's still being saved" {
 }
 
 test "a repeat is blocked by another system's attempt that's still being saved" {
-  with_open_server(() => {
+  with_server(open_policies(), () => {
     expect summary(desk.send("a", dial(new_york))) == "allowed"
     set_disk_fault(:slow(1s))
     (reported, repeated) = tasks.all(
@@ -235,7 +226,7 @@ test "a repeat is blocked by another system's attempt that's still being saved" 
 }
 
 test "no permission is given while the attempt can't be saved" {
-  with_server(() => {
+  with_server(office_policies(), () => {
     expect summary(dial_about_fraud(desk, "1")) == "allowed"
     set_disk_fault(:full)
     expect error_in(dial_about_fraud(desk, "2")) == "unavailable"
@@ -245,7 +236,7 @@ test "no permission is given while the attempt can't be saved" {
 }
 
 test "a shutdown waits for a write that has begun" {
-  with_server(() => {
+  with_server(office_policies(), () => {
     set_disk_fault(:slow(1s))
     (reply, _) = tasks.all(
       () => dial_about_fraud(desk, "1"),
@@ -259,12 +250,12 @@ test "a shutdown waits for a write that has begun" {
 }
 
 test "whatever fails, a permission that was given is counted, and its retransmission isn't" {
-  with_server(() => {
-    began = checkpoint()
+  with_server(office_policies(), () => {
+    began = Clock.now()
     var reply = simulate(() => dial_about_fraud(desk, "1"))
 
     // The simulation lets a minute pass as it ends a fault, but a console would retransmit sooner.
-    move_clock((began.at - checkpoint().at) * 1ms)
+    set_clock(began)
     if reply == "" or summary(reply) == "error" {
       reply = dial_about_fraud(Desk { name: "retry" }, "1")
     }
@@ -285,7 +276,7 @@ test "whatever fails, a permission that was given is counted, and its retransmis
 }
 
 test "whatever fails, a withdrawal that was confirmed blocks calls" {
-  with_server(() => {
+  with_server(office_policies(), () => {
     withdrawal = withdraw("2027-03-01T09:00:00Z")
     reply = simulate(() => desk.send("1", withdrawal))
     if reply != recorded {

@@ -5,17 +5,15 @@ import ./helpers/messages {
   attempt, callback, cancel_callback, check, either_coast, error_in, grant, london, new_york,
   nowhere, recorded, summary, withdraw, zones,
 }
-import ./helpers/operator { key_of }
+import ./helpers/operator { key_of, set_clock, with_server }
 import ./helpers/policy_files { office_policies }
 
 with scenarios
 
 const desk = Desk {}
 
-fn with_server(scenario: fn()) { operator.with_server(main, office_policies(), scenario) }
-
 test "consent is recorded, unless it's a grant from the future" {
-  with_server(() => {
+  with_server(office_policies(), () => {
     expect desk.send("1", grant("support")) == recorded
     expect desk.send("2", withdraw("2099-01-01T00:00:00Z")) == recorded
     expect error_in(desk.send("3", grant("support", at: "2099-01-01T00:00:00Z"))) == "future_time"
@@ -24,7 +22,7 @@ test "consent is recorded, unless it's a grant from the future" {
 }
 
 test "a call needs consent, and a withdrawal blocks it until newer consent is recorded" {
-  with_server(() => {
+  with_server(office_policies(), () => {
     expect desk.send("1", check(london))
       == `{"result":"blocked","reasons":["consent_missing"],"next":null}`
     expect summary(desk.send("2", check(london, "fraud"))) == "clear"
@@ -42,7 +40,7 @@ test "a call needs consent, and a withdrawal blocks it until newer consent is re
 }
 
 test "a withdrawal from a clock that's far ahead blocks at once, but not for good" {
-  with_server(() => {
+  with_server(office_policies(), () => {
     expect desk.send("1", withdraw("2099-01-01T00:00:00Z")) == recorded
     expect summary(desk.send("2", check(london))) == "consent_withdrawn, never"
     move_clock(1h)
@@ -54,7 +52,7 @@ test "a withdrawal from a clock that's far ahead blocks at once, but not for goo
 }
 
 test "a withdrawal outranks an earlier grant, even if the server's clock has been set back" {
-  with_server(() => {
+  with_server(office_policies(), () => {
     expect desk.send("1", grant("fraud", at: "2027-03-01T08:50:00Z")) == recorded
     move_clock(-3h)
     expect desk.send("2", withdraw("2027-03-01T09:00:00Z")) == recorded
@@ -63,21 +61,21 @@ test "a withdrawal outranks an earlier grant, even if the server's clock has bee
 }
 
 test "a grant that's sent again doesn't lift the withdrawal that followed it" {
-  with_server(() => {
+  with_server(office_policies(), () => {
     // The console's clock is ahead, or the server's is behind.
-    granted = Moment.from_ms(checkpoint().at) + each(10m, 8h, 26h)
+    granted = Clock.now() + each(10m, 8h, 26h)
     consent = grant("fraud", at: "{granted}")
     expect error_in(desk.send("1", consent)) == "future_time"
     expect desk.send("2", withdraw("{granted + 1m}")) == recorded
 
-    move_clock(granted - Moment.from_ms(checkpoint().at))
+    set_clock(granted)
     expect desk.send("1", consent) == recorded
     expect summary(desk.send("3", check(london, "fraud"))) == "consent_withdrawn, never"
   })
 }
 
 test "the hour has to suit every zone that the number might be in" {
-  with_server(() => {
+  with_server(office_policies(), () => {
     expect desk.send("1", grant("support")) == recorded
     expect desk.send("2", check(new_york))
       == `{"result":"blocked","reasons":["outside_hours"],"next":"2027-03-01T14:00:00.000Z"}`
@@ -87,7 +85,7 @@ test "the hour has to suit every zone that the number might be in" {
 }
 
 test "a customer's recorded zones add to the number's, or replace them once they're confirmed" {
-  with_server(() => {
+  with_server(office_policies(), () => {
     expect desk.send("1", grant("support")) == recorded
     expect desk.send("2", zones(["America/Chicago"], "2027-02-01T00:00:00Z")) == recorded
     expect summary(desk.send("3", check(new_york))) == "outside_hours, 03-01T15:00"
@@ -109,7 +107,7 @@ test "a customer's recorded zones add to the number's, or replace them once they
 }
 
 test "a report of zones is refused if it can't be right" {
-  with_server(() => {
+  with_server(office_policies(), () => {
     at = "2027-02-01T00:00:00Z"
     expect error_in(desk.send("1", zones(["Asia/Atlantis"], at))) == "malformed"
     expect error_in(desk.send("1", zones(List.filled(101, Text("UTC")), at))) == "malformed"
@@ -119,7 +117,7 @@ test "a report of zones is refused if it can't be right" {
 }
 
 test "consent belongs to one customer of one client" {
-  with_server(() => {
+  with_server(office_policies(), () => {
     expect desk.send("1", grant("support")) == recorded
     other = each(Desk { client: "globex" }, Desk { customer: "an" })
     expect summary(other.send("2", check(london))) == "consent_missing, never"
@@ -127,7 +125,7 @@ test "consent belongs to one customer of one client" {
 }
 
 test "attempts on all of a customer's numbers are counted, in whatever order they're reported" {
-  with_server(() => {
+  with_server(office_policies(), () => {
     expect desk.send("1", grant("support")) == recorded
     expect desk.send("2", attempt(new_york, "2027-03-01T08:30:00Z")) == recorded
     expect summary(desk.send("3", check(london))) == "attempt_limit, 03-01T10:30"
@@ -144,7 +142,7 @@ test "attempts on all of a customer's numbers are counted, in whatever order the
 }
 
 test "a retransmitted attempt is counted once, and only for its own client and customer" {
-  with_server(() => {
+  with_server(office_policies(), () => {
     report = attempt(london, "2027-03-01T08:30:00Z")
     for _ in 0..3 { expect desk.send("1", report) == recorded }
     expect summary(desk.send("2", check(london, "fraud"))) == "clear"
@@ -157,7 +155,7 @@ test "a retransmitted attempt is counted once, and only for its own client and c
 }
 
 test "a client can't use one id for two requests, but another client can use it" {
-  with_server(() => {
+  with_server(office_policies(), () => {
     expect desk.send("1", grant("support")) == recorded
     expect error_in(desk.send("1", grant("fraud"))) == "id_reused"
     expect error_in(Desk { customer: "bo" }.send("1", grant("support"))) == "id_reused"
@@ -166,7 +164,7 @@ test "a client can't use one id for two requests, but another client can use it"
 }
 
 test "a call waits for the requested time, and the policy says whether it may come later" {
-  with_server(() => {
+  with_server(office_policies(), () => {
     expect desk.send("1", grant("support")) == recorded
     expect desk.send("2", callback("03-01T11:00", "03-01T12:00")) == recorded
     expect summary(desk.send("3", check(london))) == "before_requested_time, 03-01T11:00"
@@ -182,7 +180,7 @@ test "a call waits for the requested time, and the policy says whether it may co
 }
 
 test "a requested time doesn't override the hours or the limits" {
-  with_server(() => {
+  with_server(office_policies(), () => {
     expect desk.send("1", grant("support")) == recorded
     expect desk.send("2", callback("03-01T21:00", "03-01T22:00")) == recorded
     expect summary(desk.send("3", check(london))) == "before_requested_time, never"
@@ -195,7 +193,7 @@ test "a requested time doesn't override the hours or the limits" {
 }
 
 test "the newest request or cancellation stands, in whatever order they arrive" {
-  with_server(() => {
+  with_server(office_policies(), () => {
     fraud = check(london, "fraud")
     newer = callback("03-02T11:00", "03-02T12:00", at: "2027-02-10T00:00:00Z")
     expect desk.send("1", newer) == recorded
@@ -210,7 +208,7 @@ test "the newest request or cancellation stands, in whatever order they arrive" 
 }
 
 test "a requested time may be centuries away, but not empty or reported from the future" {
-  with_server(() => {
+  with_server(office_policies(), () => {
     far = `{"type":"callback","from":"2999-12-31T23:00:00Z","at":"2027-02-01T00:00:00Z"}`
     expect desk.send("1", far) == recorded
     expect desk.send("2", check(london, "fraud")).contains(`"next":"2999-12-31T23:00:00.000Z"`)
@@ -222,7 +220,7 @@ test "a requested time may be centuries away, but not empty or reported from the
 }
 
 test "a purpose that the policy doesn't have is an error" {
-  with_server(() => {
+  with_server(office_policies(), () => {
     misspelled = `{"type":"withdraw","purpose":"sales","at":"2027-02-01T00:00:00Z"}`
     for action in [check(london, "sales"), grant("sales"), misspelled] {
       expect error_in(desk.send("1", action)) == "unknown_purpose"
@@ -231,7 +229,7 @@ test "a purpose that the policy doesn't have is an error" {
 }
 
 test "a datagram that its client didn't sign gets no reply" {
-  with_server(() => {
+  with_server(office_policies(), () => {
     body = `{"id":"1","customer":"ann","action":` + grant("support") + "}"
     expect desk.send_datagram(body) == ""
     expect desk.send_datagram("acme {sign(key_of("globex"), "request acme {body}")} {body}") == ""
@@ -241,7 +239,7 @@ test "a datagram that its client didn't sign gets no reply" {
 }
 
 test "a signature in upper case gets no reply, and its request isn't carried out" {
-  with_server(() => {
+  with_server(office_policies(), () => {
     body = `{"id":"1","customer":"ann","action":` + grant("support") + "}"
     signature = sign(key_of("acme"), "request acme {body}").upper_ascii()
     expect desk.send_datagram("acme {signature} {body}") == ""
@@ -250,7 +248,7 @@ test "a signature in upper case gets no reply, and its request isn't carried out
 }
 
 test "a datagram may have 8,192 bytes, and a longer one gets no reply and changes nothing" {
-  with_server(() => {
+  with_server(office_policies(), () => {
     body = `{"id":"1","customer":"ann","action":` + grant("support") + "}"
     room = 8_192 - "acme {sign("any key", "")} ".size
     expect desk.send_body(body.pad_end(room + 1)) == ""
@@ -260,7 +258,7 @@ test "a datagram may have 8,192 bytes, and a longer one gets no reply and change
 }
 
 test "the server stops cleanly" {
-  with_server(() => {
+  with_server(office_policies(), () => {
     since = checkpoint()
     send_sigterm()
     expect since.exit_codes() == [0]

@@ -6,9 +6,8 @@ import ./helpers/messages {
   attempt, check, confirm_number, dial, error_in, grant, new_york, next_in, outcome, recorded,
   summary,
 }
-import ./helpers/operator
+import ./helpers/operator { set_clock, with_server }
 import ./helpers/policy_files { Limit, Terms, for_both_clients }
-import ./main
 
 with scenarios
 
@@ -21,8 +20,6 @@ fn policies() -> Text {
     ("fraud", Terms { attempt_limits: [Limit { attempts: 5, minutes: 60 }] }),
   ])
 }
-
-fn with_server(scenario: fn()) { operator.with_server(main.main, policies(), scenario) }
 
 // Returns the moment of the permission.
 pub fn allowed_dial(id: Str, purpose: Str = "support") -> Moment {
@@ -39,15 +36,12 @@ pub fn look(purpose: Str = "support", number: Str = new_york) -> Text {
   desk.send("look", check(number, purpose))
 }
 
-// The simulated clock moves by whole milliseconds, so this leaves it just past that moment.
-pub fn set_clock(to: Moment) { move_clock((to.ms() + 1 - Clock.now().ms()) * 1ms) }
-
 pub fn blocked(reasons: [Text], next: Moment?) -> Text {
   json.object().put("result", "blocked").put("reasons", reasons).put("next", next).finish()
 }
 
 test "a permission that wasn't used is given back, and a call that wasn't answered isn't" {
-  with_server(() => {
+  with_server(policies(), () => {
     began = allowed_dial("a")
     report("a", "not_dialed")
     set_clock(began + 5s)
@@ -61,7 +55,7 @@ test "a permission that wasn't used is given back, and a call that wasn't answer
 }
 
 test "not_dialed gives back only its own attempt, however often it's sent" {
-  with_server(() => {
+  with_server(policies(), () => {
     began = allowed_dial("a")
     expect desk.send("x", attempt(new_york, "{began}")) == recorded
     for id in ["1", "1", "2"] { expect desk.send(id, outcome("a", "not_dialed")) == recorded }
@@ -73,7 +67,7 @@ test "not_dialed gives back only its own attempt, however often it's sent" {
 }
 
 test "an outcome needs one of the customer's own calls, and a known word" {
-  with_server(() => {
+  with_server(policies(), () => {
     began = allowed_dial("a")
     expect desk.send("b", dial(new_york)) == blocked(["attempt_limit"], began + 120m)
     expect desk.send("x", attempt(new_york, "{began}")) == recorded
@@ -96,7 +90,7 @@ test "an outcome needs one of the customer's own calls, and a known word" {
 }
 
 test "a call has one outcome" {
-  with_server(() => {
+  with_server(policies(), () => {
     began = allowed_dial("a")
     for id in ["1", "2"] { expect desk.send(id, outcome("a", "no_answer")) == recorded }
     expect error_in(desk.send("3", outcome("a", "not_dialed"))) == "outcome_conflict"
@@ -106,7 +100,7 @@ test "a call has one outcome" {
 }
 
 test "a dial that has any outcome isn't permitted again, even after a power failure" {
-  with_server(() => {
+  with_server(policies(), () => {
     began = allowed_dial("a")
     report("a", each(protocol.Outcome.all).name)
     power_loss()
@@ -117,7 +111,7 @@ test "a dial that has any outcome isn't permitted again, even after a power fail
 }
 
 test "a call takes an outcome however old it is" {
-  with_server(() => {
+  with_server(policies(), () => {
     _ = allowed_dial("a")
     expect desk.send("x", attempt(new_york, "1970-01-01T00:00:00Z")) == recorded
     move_clock(800 * 24h)
@@ -133,7 +127,7 @@ test "a receipt for a zone that has left the database isn't a call" {
 }
 
 test "a customer who was reached gets a rest on every number, from purposes that have one" {
-  with_server(() => {
+  with_server(policies(), () => {
     began = allowed_dial("a")
     set_clock(began + 10m)
     report("a", "reached")
@@ -154,7 +148,7 @@ test "a customer who was reached gets a rest on every number, from purposes that
 }
 
 test "the rest runs from the latest reached call for any purpose, whichever is reported first" {
-  with_server(() => {
+  with_server(policies(), () => {
     began = allowed_dial("a", "fraud")
     expect desk.send("x", attempt(other_number, "{began - 3h}")) == recorded
     for call in each(["a", "x"], ["x", "a"]) { report(call, "reached") }
@@ -163,7 +157,7 @@ test "the rest runs from the latest reached call for any purpose, whichever is r
 }
 
 test "a permission isn't repeated during a rest" {
-  with_server(() => {
+  with_server(policies(), () => {
     began = allowed_dial("a")
     expect desk.send("x", attempt(other_number, "{began - 3h}")) == recorded
     report("x", "reached")
@@ -178,7 +172,7 @@ pub fn ask_for_time(id: Str, from: Moment, until: Moment?, at: Moment) {
 }
 
 test "a callback that was kept no longer blocks calls, but one asked for during the call does" {
-  with_server(() => {
+  with_server(policies(), () => {
     now = Clock.now()
     ask_for_time("1", now - 30h, now - 29h, at: now - 40h)
     expect desk.send("x", attempt(new_york, "{now - 30h}")) == recorded
@@ -192,7 +186,7 @@ test "a callback that was kept no longer blocks calls, but one asked for during 
 }
 
 test "only a reached call that's no earlier than from, and later than at, fulfills a time" {
-  with_server(() => {
+  with_server(policies(), () => {
     called = Clock.now() - 30h
     word = each("reached", "no_answer")
     from = called + each(0s, 1us)
@@ -207,7 +201,7 @@ test "only a reached call that's no earlier than from, and later than at, fulfil
 }
 
 test "a fulfilled time still holds off earlier calls, and the next moment may come after its end" {
-  with_server(() => {
+  with_server(policies(), () => {
     now = Clock.now()
     ask_for_time("1", now + 3m, now + 1h, at: now - 1h)
     expect desk.send("x", attempt(new_york, "{now + 4m}")) == recorded
@@ -221,7 +215,7 @@ test "a fulfilled time still holds off earlier calls, and the next moment may co
 const wrong_number = `{"result":"blocked","reasons":["wrong_number"],"next":null}`
 
 test "a wrong number is blocked for that customer until it's confirmed after the call" {
-  with_server(() => {
+  with_server(policies(), () => {
     began = allowed_dial("a", "fraud")
     report("a", "wrong_number")
     set_clock(began + 1m)
@@ -245,7 +239,7 @@ test "a wrong number is blocked for that customer until it's confirmed after the
 }
 
 test "the latest wrong call and the latest confirmation decide, in whatever order they arrive" {
-  with_server(() => {
+  with_server(policies(), () => {
     called = Clock.now() - 3h
     lead = each(0s, 1us)
     expect desk.send("x", attempt(new_york, "{called}")) == recorded
@@ -266,7 +260,7 @@ test "the latest wrong call and the latest confirmation decide, in whatever orde
 }
 
 test "nothing else lifts a wrong number, and its reason comes just before that of a rest" {
-  with_server(() => {
+  with_server(policies(), () => {
     now = "{Clock.now()}"
     expect desk.send("x", attempt(new_york, "1970-01-01T00:00:00Z")) == recorded
     report("x", "wrong_number")
@@ -285,7 +279,7 @@ test "nothing else lifts a wrong number, and its reason comes just before that o
 }
 
 test "a permission isn't repeated once another call finds that the number is wrong" {
-  with_server(() => {
+  with_server(policies(), () => {
     began = allowed_dial("a", "fraud")
     _ = allowed_dial("b", "fraud")
     report("b", "wrong_number")
@@ -297,7 +291,7 @@ test "a permission isn't repeated once another call finds that the number is wro
 }
 
 test "when agents report different outcomes for a call at once, only one takes effect" {
-  with_server(() => {
+  with_server(policies(), () => {
     _ = allowed_dial("a")
     words = ["no_answer", "not_dialed", "reached", "wrong_number"]
     verdicts = [
@@ -318,7 +312,7 @@ test "when agents report different outcomes for a call at once, only one takes e
 }
 
 test "an attempt that's still being given back goes to one new dial, and not to its own" {
-  with_server(() => {
+  with_server(policies(), () => {
     _ = allowed_dial("a")
     set_disk_fault(:slow(1s))
     (_, replies) = tasks.all(
@@ -347,7 +341,7 @@ fn record_despite_faults(action: Str) {
 const later_desk = Desk { name: "later" }
 
 test "whatever fails, an attempt that was given back stays so, and its dial stays expired" {
-  with_server(() => {
+  with_server(policies(), () => {
     began = allowed_dial("a")
     record_despite_faults(outcome("a", "not_dialed"))
     set_clock(began + 5s)
@@ -357,7 +351,7 @@ test "whatever fails, an attempt that was given back stays so, and its dial stay
 }
 
 test "whatever fails, a wrong number that was recorded blocks calls" {
-  with_server(() => {
+  with_server(policies(), () => {
     _ = allowed_dial("a")
     record_despite_faults(outcome("a", "wrong_number"))
     expect later_desk.send("b", dial(new_york, "fraud")) == wrong_number
@@ -365,7 +359,7 @@ test "whatever fails, a wrong number that was recorded blocks calls" {
 }
 
 test "whatever fails, a confirmation that was recorded lifts a wrong number" {
-  with_server(() => {
+  with_server(policies(), () => {
     expect desk.send("x", attempt(new_york, "2020-01-01T00:00:00Z")) == recorded
     report("x", "wrong_number")
     record_despite_faults(confirm_number(new_york, "2020-01-02T00:00:00Z"))

@@ -1,13 +1,12 @@
 // The operator renames, removes or retires a purpose or a client, and restarts the real main.
 import random
-import server/scenarios { send_sigterm, start, start_command, write_file }
+import server/scenarios
 import ./helpers/desks { Desk }
 import ./helpers/messages {
   check, dial, error_in, grant, new_york, recorded, summary, withdraw, withdraw_for, zones,
 }
-import ./helpers/operator { key_of }
+import ./helpers/operator { refusal_of, restart_with, with_server }
 import ./helpers/policy_files { Policy, Terms, for_both_clients, policy_file }
-import ./main
 
 with scenarios
 
@@ -28,71 +27,53 @@ fn acme_with(purposes: [Str]) -> Text {
 
 fn first_policies() -> Text { acme_with(["survey", "sales"]) }
 
-fn with_server(scenario: fn()) { operator.with_server(main.main, first_policies(), scenario) }
-
-fn restart(policies: Str, key_holders: [Str] = ["acme"]) {
-  write_file("policies.json", policies)
-  start(["CLIENT_KEYS=" + key_holders.map(name => "{name}={key_of(name)}").join(",")])
-}
-
-// Expects the server to refuse to start, and returns its error.
-fn refusal_of(policies: Str, key_holder: Str = "acme") -> Text {
-  send_sigterm()
-  write_file("policies.json", policies)
-  keys = "CLIENT_KEYS='{key_holder}={key_of(key_holder)}'"
-  server = start_command("{keys} --listen 127.0.0.1:8090 --policies policies.json")
-  expect server.wait_for_exit(10s) == 2
-  expect server.stdout() == ""
-  server.stderr()
-}
-
 test "the server won't start once a purpose that has a withdrawal is renamed" {
-  with_server(() => {
+  with_server(first_policies(), () => {
     expect desk.send("1", withdraw_for("survey", at)) == recorded
     refusal = refusal_of(acme_with(["surveys", "sales"]))
     expect refusal.contains("missing purpose survey of client acme\n")
     expect not refusal.contains(desk.customer) and not refusal.contains("globex")
 
-    restart(first_policies())
+    restart_with(first_policies())
     expect summary(desk.send("2", dial(new_york, "survey"))) == "consent_withdrawn, never"
   })
 }
 
 test "the server won't start once a client that has a withdrawal is renamed" {
-  with_server(() => {
+  with_server(first_policies(), () => {
     expect desk.send("1", withdraw(at)) == recorded
     renamed = client("Acme", ["survey", "sales"])
     expect refusal_of(policy_file([renamed]), key_holder: "Acme").contains("missing client acme\n")
 
-    restart(policy_file([renamed, client("acme", ["survey", "sales"])]), key_holders: ["Acme"])
+    restart_with(policy_file([renamed, client("acme", ["survey", "sales"])]), key_holders: ["Acme"])
     expect desk.send("2", dial(new_york, "survey")) == ""
   })
 }
 
 test "a withdrawal of all purposes names none, and covers one that's renamed" {
-  with_server(() => {
+  with_server(first_policies(), () => {
     expect desk.send("1", withdraw(at)) == recorded
-    restart(acme_with(["surveys", "sales"]))
+    restart_with(acme_with(["surveys", "sales"]))
     expect summary(desk.send("2", dial(new_york, "surveys"))) == "consent_withdrawn, never"
   })
 }
 
 test "the server won't start once a purpose that has a grant is removed" {
-  with_server(() => {
+  with_server(first_policies(), () => {
     expect desk.send("1", grant("sales", hour_before)) == recorded
     expect refusal_of(acme_with(["survey"])).contains("missing purpose sales of client acme\n")
   })
 }
 
 test "a retired purpose permits no call, and still takes withdrawals" {
-  with_server(() => {
+  with_server(first_policies(), () => {
     expect desk.send("1", grant("sales", hour_before)) == recorded
-    restart(for_both_clients([("sales", Terms { hours: [] })]))
+    restart_with(for_both_clients([("sales", Terms { hours: [] })]))
     expect summary(desk.send("2", dial(new_york, "sales"))) == "outside_hours, never"
     expect desk.send("3", withdraw_for("sales", at)) == recorded
     expect error_in(desk.send("4", withdraw_for("sale", at))) == "unknown_purpose"
 
-    restart(first_policies())
+    restart_with(first_policies())
     expect summary(desk.send("5", dial(new_york, "sales"))) == "consent_withdrawn, never"
   })
 }
@@ -118,10 +99,10 @@ fn verdicts_on(history: [Said]) -> List<Text> {
 }
 
 test "under any new policy, what customers said still holds or the server won't start" (seed: u64) {
-  with_server(() => {
+  with_server(first_policies(), () => {
     var rng = random.new(seed)
     whole = policy_file(client_names.map(name => client(name, purpose_names + ["support"])))
-    restart(whole, client_names)
+    restart_with(whole, client_names)
     history = List.filled_by(rng.below(6), _ => draw_said(edit rng))
     for id, said in history { expect said.by.send("{id}", said.action) == recorded }
     verdicts = verdicts_on(history)
@@ -150,13 +131,13 @@ test "under any new policy, what customers said still holds or the server won't 
 
     changed = policy_file(kept.map((name, purposes) => client(name, purposes)))
     if missing.is_empty() {
-      restart(changed, client_names.filter(name => kept.has(name)) + ["newcomer"])
+      restart_with(changed, client_names.filter(name => kept.has(name)) + ["newcomer"])
     } else {
       refusal = refusal_of(changed, key_holder: "newcomer")
       named = refusal.lines().filter(line => line.starts_with("missing "))
       expect named.sorted().join("\n") == missing.keys().sorted().join("\n")
       expect not refusal.contains("customer-")
-      restart(whole, client_names)
+      restart_with(whole, client_names)
     }
 
     expect verdicts_on(history) == verdicts

@@ -1,12 +1,11 @@
 // Calling back during a rest, through the real main.
 import tasks
-import server/scenarios { power_loss, run_command, start }
+import server/scenarios { power_loss, start }
 import ./helpers/desks { Desk }
 import ./helpers/messages { attempt, cancel_callback, dial, new_york, recorded, summary, withdraw }
-import ./helpers/operator
+import ./helpers/operator { refusal_of, set_clock, with_server }
 import ./helpers/policy_files { Terms, daily, for_both_clients }
-import ./main
-import ./outcomes { allowed_dial, ask_for_time, blocked, look, report, set_clock }
+import ./outcomes { allowed_dial, ask_for_time, blocked, look, report }
 
 with scenarios
 
@@ -17,8 +16,6 @@ const calls_back = Terms { rest_minutes: 1440, may_call_back_during_rest: true }
 fn policies(support: Terms = calls_back, survey: Terms = Terms { rest_minutes: 1440 }) -> Text {
   for_both_clients([("support", support), ("survey", survey)])
 }
-
-fn with_server(scenario: fn()) { operator.with_server(main.main, policies(), scenario) }
 
 // The customer is reached, and asks to be called three to six hours later. Returns the call's time.
 fn promise_a_call() -> Moment {
@@ -35,7 +32,7 @@ fn reach(id: Str, at: Moment) {
 }
 
 test "a promised call may be made during a rest, even after a restart" {
-  with_server(() => {
+  with_server(policies(), () => {
     began = promise_a_call()
     set_clock(began + 150m)
     expect look() == blocked(["before_requested_time", "recently_reached"], began + 3h)
@@ -49,7 +46,7 @@ test "a promised call may be made during a rest, even after a restart" {
 
 test "a purpose keeps its rest if the setting is left out, or is false" {
   survey = Terms { rest_minutes: 1440, may_call_back_during_rest: each(none, false) }
-  operator.with_server(main.main, policies(calls_back, survey), () => {
+  with_server(policies(calls_back, survey), () => {
     began = promise_a_call()
     set_clock(began + 3h)
     expect look("survey") == blocked(["recently_reached"], began + 24h)
@@ -57,7 +54,7 @@ test "a purpose keeps its rest if the setting is left out, or is false" {
 }
 
 test "a promised call that isn't answered may be tried again, until the requested time ends" {
-  with_server(() => {
+  with_server(policies(), () => {
     began = promise_a_call()
     set_clock(began + 3h)
     second = allowed_dial("b")
@@ -74,7 +71,7 @@ test "a promised call that isn't answered may be tried again, until the requeste
 }
 
 test "a promised call that reaches the customer starts a rest that the promise doesn't lift" {
-  with_server(() => {
+  with_server(policies(), () => {
     began = promise_a_call()
     set_clock(began + 3h)
     second = allowed_dial("b")
@@ -85,7 +82,7 @@ test "a promised call that reaches the customer starts a rest that the promise d
 }
 
 test "a time lifts the rest if it was asked for no earlier than the call, until it's canceled" {
-  with_server(() => {
+  with_server(policies(), () => {
     now = Clock.now()
     resting = blocked(["recently_reached"], now + 21h)
     reach("x", now - 3h)
@@ -99,7 +96,7 @@ test "a time lifts the rest if it was asked for no earlier than the call, until 
 }
 
 test "the time that stands and the latest reached call decide, in whatever order they arrive" {
-  with_server(() => {
+  with_server(policies(), () => {
     now = Clock.now()
     latest_call = now - 3h + each(0s, 1us)
     for step in each([0, 1, 2, 3], [3, 2, 1, 0], [2, 0, 3, 1]) {
@@ -117,7 +114,7 @@ test "the time that stands and the latest reached call decide, in whatever order
 }
 
 test "a permission isn't repeated once the requested time has ended, or been canceled" {
-  with_server(() => {
+  with_server(policies(), () => {
     began = promise_a_call()
     set_clock(began + 6h - 30s)
     _ = allowed_dial("b")
@@ -135,7 +132,7 @@ test "a permission isn't repeated once the requested time has ended, or been can
 test "the next moment waits out the rest only if the hours stay closed for the requested time" {
   // New York is open from 14:00 until 22:00 UTC, and the rest ends at 06:00 on the 2nd.
   support = Terms { ..calls_back, hours: daily("09:00", "17:00") }
-  operator.with_server(main.main, policies(support), () => {
+  with_server(policies(support), () => {
     reach("x", Clock.now() - 3h)
     (until, next) = each(("03-01T14:01", "03-01T14:00"), ("03-01T14:00", "03-02T14:00"))
     expect desk.send("1", messages.callback("03-01T08:00", until, at: "{Clock.now()}")) == recorded
@@ -144,7 +141,7 @@ test "the next moment waits out the rest only if the hours stay closed for the r
 }
 
 test "a promise lifts neither a withdrawal nor a wrong number" {
-  with_server(() => {
+  with_server(policies(), () => {
     began = promise_a_call()
     set_clock(began + 3h)
     expect desk.send("x", attempt(new_york, "{began}")) == recorded
@@ -155,7 +152,7 @@ test "a promise lifts neither a withdrawal nor a wrong number" {
 }
 
 test "when agents make the promised call at once, only one is allowed" {
-  with_server(() => {
+  with_server(policies(), () => {
     set_clock(promise_a_call() + 3h)
     replies = simulate(only: [], () => tasks.map(["b", "c", "d"], id => {
       summary(Desk { name: id }.send(id, dial(new_york)))
@@ -168,7 +165,7 @@ test "when agents make the promised call at once, only one is allowed" {
 
 test "without a rest, the setting is accepted and does nothing" {
   restless = policies(support: Terms { may_call_back_during_rest: true }, survey: Terms {})
-  operator.with_server(main.main, restless, () => {
+  with_server(restless, () => {
     began = promise_a_call()
     purpose = each("support", "survey")
     expect look(purpose) == blocked(["attempt_limit", "before_requested_time"], began + 3h)
@@ -188,16 +185,8 @@ test "a setting that isn't true or false stops the server, with an error that na
       "may_call_back_during_rest": {each(`"yes"`, `"true"`, "1", "null")}
     }}}}
     """
-  keys = "CLIENT_KEYS=acme={operator.key_of("acme")}"
-  scenarios.run(
-    main.main,
-    autostart: false,
-    settings: [keys],
-    files: [("policies.json", misfit)],
-    () => {
-      ended = run_command("--listen 127.0.0.1:8090 --policies policies.json")
-      expect ended.exit_code == 2
-      expect ended.stderr.contains("may_call_back_during_rest")
-    },
-  )
+
+  with_server(policies(), () => {
+    expect refusal_of(misfit).contains("may_call_back_during_rest")
+  })
 }

@@ -2,12 +2,11 @@
 // main has to give each request the same reply as the plain model does.
 import json
 import random
-import server/scenarios { checkpoint, kill, move_clock, power_loss, send_sigterm, start }
+import server/scenarios { kill, power_loss, send_sigterm, start }
 import ./helpers/desks { Desk }
 import ./helpers/messages { error_in, summary }
-import ./helpers/operator
+import ./helpers/operator { set_clock, with_server }
 import ./helpers/policy_files { office_policies }
-import ./main
 import ./model { Action, Call, Model, Number, Place, Purpose, Request }
 
 with scenarios
@@ -178,14 +177,14 @@ fn restart(edit rng: random.Rng) {
 }
 
 fn compare_run(seed: u64, draw: fn(edit random.Rng, [Request], Moment) -> Request) {
-  operator.with_server(main.main, office_policies(), () => {
+  with_server(office_policies(), () => {
     var rng = random.new(seed), plain = Model(), sent = List<Request>(), hour = first_hour
     for step in 0..steps_in_run {
       if rng.below(8) == 0 { hour += pick(edit rng, [1h, 1h, 1h, 2h, 2h, 3h, 15h, -2h]) }
       if rng.below(40) == 0 { restart(edit rng) }
 
       // The server's clock creeps on, but stays within the minute that the model's is at.
-      move_clock(hour + step * 500ms - Moment.from_ms(checkpoint().at))
+      set_clock(hour + step * 500ms)
       request = draw(edit rng, sent, hour)
       expect ask_server(request) == plain.answer(request, hour)
       sent.push(request)

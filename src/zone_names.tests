@@ -3,12 +3,11 @@ import time
 import server/rules
 import server/saved_state
 import server/saved_state_disk
-import server/scenarios { checkpoint, move_clock, send_sigterm, start, start_command, write_file }
+import server/scenarios { send_sigterm, start }
 import ./helpers/desks { Desk }
 import ./helpers/messages { check, error_in, new_york, recorded, summary, zones }
-import ./helpers/operator
+import ./helpers/operator { refusal_of, set_clock, with_server }
 import ./helpers/policy_files { Policy, Terms, daily, policy_file }
-import ./main
 import ./state { database }
 import ./whereabouts { Whereabouts }
 
@@ -27,10 +26,8 @@ fn policies(zones_of_numbers: [Text] = ["America/New_York"]) -> Text {
   policy_file([("acme", policy), ("globex", policy)])
 }
 
-fn with_server(scenario: fn()) { operator.with_server(main.main, policies(), scenario) }
-
 test "a zone's name needs a slash, unless it's UTC" {
-  with_server(() => {
+  with_server(policies(), () => {
     for name in refused_names {
       expect error_in(desk.send("1", zones([name], at))) == "malformed"
       expect desk.send("1", zones([name], at)).contains("America/New_York")
@@ -44,12 +41,9 @@ test "a zone's name needs a slash, unless it's UTC" {
 }
 
 test "a policy with such a name stops the server" {
-  with_server(() => {
-    send_sigterm()
-    write_file("policies.json", policies(["America/New_York", each(refused_names)]))
-    server = start_command("--listen 127.0.0.1:8090 --policies policies.json")
-    expect server.wait_for_exit(10s) == 2
-    expect server.stderr().contains("must each be UTC or have a /, as in America/New_York")
+  with_server(policies(), () => {
+    refusal = refusal_of(policies(["America/New_York", each(refused_names)]))
+    expect refusal.contains("must each be UTC or have a /, as in America/New_York")
   })
 }
 
@@ -69,10 +63,10 @@ fn restart_with_saved_zone(name: Text) {
 }
 
 test "a customer whose saved zone is now refused is blocked until it's replaced" {
-  with_server(() => {
+  with_server(policies(), () => {
     restart_with_saved_zone("EST")
     july_evening = time.parse("2027-07-15T00:30:00Z") else panic("that's a time")
-    move_clock(july_evening - Moment.from_ms(checkpoint().at))
+    set_clock(july_evening)
     expect summary(desk.send("1", check(new_york))) == "zone_unknown, never"
 
     expect desk.send("2", zones(["America/New_York"], at)) == recorded
