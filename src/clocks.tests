@@ -1,27 +1,20 @@
 // Consoles whose clocks are a little fast or slow, through the real main.
-import json
 import tasks
 import server/scenarios { move_clock, power_loss, set_disk_fault, start, wait }
-import ./helpers/desks { Desk }
+import ./helpers/desks { Desk, desk }
 import ./helpers/messages {
-  attempt, cancel_callback, check, dial, error_in, grant, new_york, next_in, recorded,
-  still_granted, summary, withdraw, withdraw_for, zones,
+  attempt, callback, cancel_callback, confirm_number, dial, error_in, grant, new_york, next_in,
+  recorded, still_granted, summary, utc, withdraw, withdraw_for, zones,
 }
 import ./helpers/operator { with_server }
 import ./helpers/policy_files { open_policies }
 
 with scenarios
 
-const desk = Desk {}
-
-fn callback(from: Moment, at: Moment) -> Text {
-  json.object().put("type", "callback").put("from", from).put("at", at).finish()
-}
-
 test "a requested time from a fast console blocks calls at once" {
   with_server(open_policies(), () => {
     now = Clock.now()
-    expect desk.send("1", callback(now + 1h, now + each(2s, 5m))) == recorded
+    expect desk.send("1", callback(now + 1h, none, at: now + each(2s, 5m))) == recorded
     reply = desk.send("2", dial(new_york))
     expect summary(reply) == "before_requested_time, 03-01T10:00" and next_in(reply) == now + 1h
   })
@@ -50,7 +43,7 @@ test "a report may be only five minutes ahead, and a grant or a cancellation not
     refused = [
       zones(["Europe/London"], "{far}"),
       attempt(new_york, "{far}"),
-      callback(now + 1h, far),
+      callback(now + 1h, none, at: far),
       grant("support", "{now + 2s}"),
       cancel_callback("{now + 2s}"),
     ]
@@ -62,24 +55,23 @@ test "a report may be only five minutes ahead, and a grant or a cancellation not
 test "a fast console's report outranks one that's made just after it elsewhere" {
   with_server(open_policies(), () => {
     now = Clock.now()
-    expect desk.send("1", callback(now + 1h, now + 4m)) == recorded
-    expect desk.send("2", each(callback(now + 2h, now), cancel_callback("{now}"))) == recorded
+    expect desk.send("1", callback(now + 1h, none, at: now + 4m)) == recorded
+    expect desk.send("2", each(callback(now + 2h, none, at: now), cancel_callback("{now}")))
+      == recorded
     expect next_in(desk.send("3", dial(new_york))) == now + 1h
   })
 }
-
-fn verdict_on(purpose: Str) -> Text { summary(desk.send("look", check(new_york, purpose))) }
 
 test "a withdrawal from a slow console says that consent still stands, and says so if it's resent" {
   with_server(open_policies(), () => {
     now = Clock.now()
     expect desk.send("1", grant("support", "{now - 1m}")) == recorded
     expect desk.send("w", withdraw("{now - 3m}")) == still_granted
-    expect verdict_on("support") == "clear"
-    expect verdict_on("billing") == "consent_withdrawn, never"
+    expect summary(desk.look("support")) == "clear"
+    expect summary(desk.look("billing")) == "consent_withdrawn, never"
 
     expect desk.send("2", withdraw("{now - 1m}")) == recorded
-    expect verdict_on("support") == "consent_withdrawn, never"
+    expect summary(desk.look("support")) == "consent_withdrawn, never"
 
     power_loss()
     start([])
@@ -128,14 +120,14 @@ test "a withdrawal whose year is mistyped is recorded, and its date is cut" {
     now = Clock.now()
     mistyped = withdraw(each("3027-01-08T00:00:00Z", "9999-12-31T23:59:59Z"))
     for _ in 0..2 { expect desk.send("w", mistyped) == recorded }
-    expect verdict_on("support") == "consent_withdrawn, never"
+    expect summary(desk.look("support")) == "consent_withdrawn, never"
 
     move_clock(6m)
     start([])
     expect desk.send("1", grant("support", "{now + 4m}")) == recorded
-    expect verdict_on("support") == "consent_withdrawn, never"
+    expect summary(desk.look("support")) == "consent_withdrawn, never"
     expect desk.send("2", grant("support", "{now + 6m}")) == recorded
-    expect verdict_on("support") == "clear"
+    expect summary(desk.look("support")) == "clear"
   })
 }
 
@@ -144,11 +136,11 @@ test "no other report may be dated after 2999, and no withdrawal before 1970" {
     far = "3027-01-08T00:00:00Z"
     refused = [
       grant("support", far),
-      messages.callback("03-01T11:00", "03-01T12:00", far),
+      callback(utc("2027-03-01T11:00"), utc("2027-03-01T12:00"), at: utc("3027-01-08T00:00")),
       cancel_callback(far),
       attempt(new_york, far),
       zones(["Europe/London"], far),
-      messages.confirm_number(new_york, far),
+      confirm_number(new_york, far),
       withdraw("1969-12-31T23:59:59Z"),
     ]
 

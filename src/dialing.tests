@@ -1,16 +1,15 @@
 // Permission to dial, through the real main: retransmissions, races, crashes and a bad disk.
 import tasks
 import server/scenarios { move_clock, power_loss, send_sigterm, set_disk_fault, start, wait }
-import ./helpers/desks { Desk }
+import ./helpers/desks { Desk, desk }
 import ./helpers/messages {
-  attempt, check, dial, error_in, grant, london, new_york, next_in, recorded, summary, withdraw,
+  attempt, blocked, check, dial, error_in, grant, london, new_york, next_in, recorded, summary,
+  withdraw,
 }
 import ./helpers/operator { set_clock, with_server }
 import ./helpers/policy_files { office_policies, open_policies }
 
 with scenarios
-
-const desk = Desk {}
 
 // The policy allows two of these an hour.
 fn dial_about_fraud(from: Desk, id: Str, number: Str = london) -> Text {

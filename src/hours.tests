@@ -1,9 +1,7 @@
-import time
 import tzdata
+import ./helpers/messages { utc }
 
 fn named(name: Str) -> Zone { tzdata.load(name) else panic("no such zone") }
-
-fn utc(text: Str) -> Moment { time.parse("{text}:00Z") else panic("no such time") }
 
 fn daily(opens: Duration, closes: Duration) -> List<Window> {
   List.filled_by(7, i => Window { opens: i * day + opens, closes: i * day + closes })

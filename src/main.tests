@@ -1,16 +1,14 @@
 // These tests run the real main on a simulated network, disk and clock.
 import server/scenarios { checkpoint, move_clock, send_sigterm }
-import ./helpers/desks { Desk, sign }
+import ./helpers/desks { Desk, desk, sign }
 import ./helpers/messages {
   attempt, callback, cancel_callback, check, either_coast, error_in, grant, london, new_york,
-  nowhere, recorded, summary, withdraw, zones,
+  nowhere, recorded, summary, utc, withdraw, zones,
 }
 import ./helpers/operator { key_of, set_clock, with_server }
 import ./helpers/policy_files { office_policies }
 
 with scenarios
-
-const desk = Desk {}
 
 test "consent is recorded, unless it's a grant from the future" {
   with_server(office_policies(), () => {
@@ -166,7 +164,7 @@ test "a client can't use one id for two requests, but another client can use it"
 test "a call waits for the requested time, and the policy says whether it may come later" {
   with_server(office_policies(), () => {
     expect desk.send("1", grant("support")) == recorded
-    expect desk.send("2", callback("03-01T11:00", "03-01T12:00")) == recorded
+    expect desk.send("2", callback(utc("2027-03-01T11:00"), utc("2027-03-01T12:00"))) == recorded
     expect summary(desk.send("3", check(london))) == "before_requested_time, 03-01T11:00"
     expect summary(desk.send("4", check(london, "fraud"))) == "before_requested_time, 03-01T11:00"
 
@@ -182,10 +180,10 @@ test "a call waits for the requested time, and the policy says whether it may co
 test "a requested time doesn't override the hours or the limits" {
   with_server(office_policies(), () => {
     expect desk.send("1", grant("support")) == recorded
-    expect desk.send("2", callback("03-01T21:00", "03-01T22:00")) == recorded
+    expect desk.send("2", callback(utc("2027-03-01T21:00"), utc("2027-03-01T22:00"))) == recorded
     expect summary(desk.send("3", check(london))) == "before_requested_time, never"
 
-    expect desk.send("4", callback("03-01T09:30", "03-01T11:00")) == recorded
+    expect desk.send("4", callback(utc("2027-03-01T09:30"), utc("2027-03-01T11:00"))) == recorded
     expect desk.send("5", attempt(london, "2027-03-01T08:15:00Z")) == recorded
     expect summary(desk.send("6", check(london)))
       == "attempt_limit before_requested_time, 03-01T10:15"
@@ -195,9 +193,9 @@ test "a requested time doesn't override the hours or the limits" {
 test "the newest request or cancellation stands, in whatever order they arrive" {
   with_server(office_policies(), () => {
     fraud = check(london, "fraud")
-    newer = callback("03-02T11:00", "03-02T12:00", at: "2027-02-10T00:00:00Z")
+    newer = callback(utc("2027-03-02T11:00"), utc("2027-03-02T12:00"), at: utc("2027-02-10T00:00"))
     expect desk.send("1", newer) == recorded
-    expect desk.send("2", callback("03-01T11:00", "03-01T12:00")) == recorded
+    expect desk.send("2", callback(utc("2027-03-01T11:00"), utc("2027-03-01T12:00"))) == recorded
     expect desk.send("3", cancel_callback("2027-02-09T00:00:00Z")) == recorded
     expect summary(desk.send("4", fraud)) == "before_requested_time, 03-02T11:00"
 
@@ -209,13 +207,26 @@ test "the newest request or cancellation stands, in whatever order they arrive" 
 
 test "a requested time may be centuries away, but not empty or reported from the future" {
   with_server(office_policies(), () => {
-    far = `{"type":"callback","from":"2999-12-31T23:00:00Z","at":"2027-02-01T00:00:00Z"}`
-    expect desk.send("1", far) == recorded
+    far = utc("2999-12-31T23:00")
+    expect desk.send("1", callback(far, none)) == recorded
     expect desk.send("2", check(london, "fraud")).contains(`"next":"2999-12-31T23:00:00.000Z"`)
-    expect error_in(desk.send("3", far.replace("2999", "9999"))) == "malformed"
-    expect error_in(desk.send("3", callback("03-01T11:00", "03-01T11:00"))) == "malformed"
-    expect error_in(desk.send("3", far.replace("2027", "2028"))) == "future_time"
+    expect error_in(desk.send("3", callback(utc("9999-12-31T23:00"), none))) == "malformed"
+    expect error_in(desk.send("3", callback(utc("2027-03-01T11:00"), utc("2027-03-01T11:00"))))
+      == "malformed"
+    expect error_in(desk.send("3", callback(far, none, at: utc("2028-02-01T00:00"))))
+      == "future_time"
     expect error_in(desk.send("3", cancel_callback("2028-01-01T00:00:00Z"))) == "future_time"
+  })
+}
+
+test "a requested time whose end is null has no end" {
+  with_server(office_policies(), () => {
+    expect desk.send("1", grant("support")) == recorded
+    times = `"from":"2027-03-01T11:00:00Z","until":null,"at":"2027-02-01T00:00:00Z"`
+    expect desk.send("2", `{"type":"callback",` + times + "}") == recorded
+    expect summary(desk.send("3", check(london))) == "before_requested_time, 03-01T11:00"
+    move_clock(7 * 24h + 2h)
+    expect summary(desk.send("4", check(london))) == "clear"
   })
 }
 

@@ -1,17 +1,16 @@
 // How calls end, through the real main.
 import tasks
 import server/scenarios { move_clock, power_loss, set_disk_fault, start, wait }
-import ./helpers/desks { Desk }
+import ./helpers/desks { Desk, desk }
 import ./helpers/messages {
-  attempt, check, confirm_number, dial, error_in, grant, new_york, next_in, outcome, recorded,
-  summary,
+  attempt, blocked, confirm_number, dial, error_in, grant, new_york, outcome, recorded, summary,
+  zones,
 }
 import ./helpers/operator { set_clock, with_server }
 import ./helpers/policy_files { Limit, Terms, for_both_clients }
 
 with scenarios
 
-const desk = Desk {}
 const other_number = "+12125550101"
 
 fn policies() -> Text {
@@ -21,54 +20,35 @@ fn policies() -> Text {
   ])
 }
 
-// Returns the moment of the permission.
-pub fn allowed_dial(id: Str, purpose: Str = "support") -> Moment {
-  reply = desk.send(id, dial(new_york, purpose))
-  expect summary(reply) == "allowed"
-  next_in(reply)
-}
-
-pub fn report(call: Str, word: Str) {
-  expect desk.send("{call}-{word}", outcome(call, word)) == recorded
-}
-
-pub fn look(purpose: Str = "support", number: Str = new_york) -> Text {
-  desk.send("look", check(number, purpose))
-}
-
-pub fn blocked(reasons: [Text], next: Moment?) -> Text {
-  json.object().put("result", "blocked").put("reasons", reasons).put("next", next).finish()
-}
-
 test "a permission that wasn't used is given back, and a call that wasn't answered isn't" {
   with_server(policies(), () => {
-    began = allowed_dial("a")
-    report("a", "not_dialed")
+    began = desk.allowed_dial("a")
+    desk.report_outcome("a", "not_dialed")
     set_clock(began + 5s)
     expect error_in(desk.send("a", dial(new_york))) == "expired"
 
     set_clock(began + 10s)
-    second = allowed_dial("b")
-    report("b", "no_answer")
-    expect look() == blocked(["attempt_limit"], second + 120m)
+    second = desk.allowed_dial("b")
+    desk.report_outcome("b", "no_answer")
+    expect desk.look() == blocked(["attempt_limit"], second + 120m)
   })
 }
 
 test "not_dialed gives back only its own attempt, however often it's sent" {
   with_server(policies(), () => {
-    began = allowed_dial("a")
+    began = desk.allowed_dial("a")
     expect desk.send("x", attempt(new_york, "{began}")) == recorded
     for id in ["1", "1", "2"] { expect desk.send(id, outcome("a", "not_dialed")) == recorded }
-    expect look() == blocked(["attempt_limit"], began + 120m)
+    expect desk.look() == blocked(["attempt_limit"], began + 120m)
 
-    for id in ["b", "c", "d", "e"] { _ = allowed_dial(id, "fraud") }
-    expect look("fraud") == blocked(["attempt_limit"], began + 60m)
+    for id in ["b", "c", "d", "e"] { _ = desk.allowed_dial(id, "fraud") }
+    expect desk.look("fraud") == blocked(["attempt_limit"], began + 60m)
   })
 }
 
 test "an outcome needs one of the customer's own calls, and a known word" {
   with_server(policies(), () => {
-    began = allowed_dial("a")
+    began = desk.allowed_dial("a")
     expect desk.send("b", dial(new_york)) == blocked(["attempt_limit"], began + 120m)
     expect desk.send("x", attempt(new_york, "{began}")) == recorded
     expect desk.send("g", grant("support")) == recorded
@@ -91,18 +71,18 @@ test "an outcome needs one of the customer's own calls, and a known word" {
 
 test "a call has one outcome" {
   with_server(policies(), () => {
-    began = allowed_dial("a")
+    began = desk.allowed_dial("a")
     for id in ["1", "2"] { expect desk.send(id, outcome("a", "no_answer")) == recorded }
     expect error_in(desk.send("3", outcome("a", "not_dialed"))) == "outcome_conflict"
     expect error_in(desk.send("2", outcome("a", "not_dialed"))) == "id_reused"
-    expect look() == blocked(["attempt_limit"], began + 120m)
+    expect desk.look() == blocked(["attempt_limit"], began + 120m)
   })
 }
 
 test "a dial that has any outcome isn't permitted again, even after a power failure" {
   with_server(policies(), () => {
-    began = allowed_dial("a")
-    report("a", each(protocol.Outcome.all).name)
+    began = desk.allowed_dial("a")
+    desk.report_outcome("a", each(protocol.Outcome.all).name)
     power_loss()
     start([])
     set_clock(began + 5s)
@@ -112,76 +92,71 @@ test "a dial that has any outcome isn't permitted again, even after a power fail
 
 test "a call takes an outcome however old it is" {
   with_server(policies(), () => {
-    _ = allowed_dial("a")
+    _ = desk.allowed_dial("a")
     expect desk.send("x", attempt(new_york, "1970-01-01T00:00:00Z")) == recorded
     move_clock(800 * 24h)
-    report("a", "not_dialed")
-    report("x", "no_answer")
+    desk.report_outcome("a", "not_dialed")
+    desk.report_outcome("x", "no_answer")
   })
 }
 
 test "a receipt for a zone that has left the database isn't a call" {
-  action = messages.zones(["Asia/Atlantis"], "2027-01-01T00:00:00Z")
+  action = zones(["Asia/Atlantis"], "2027-01-01T00:00:00Z")
   request_json = `{"id":"1","customer":"ann","action":` + action + "}"
   expect call_in(Receipt { request_json, at: Moment.epoch(), answer: :recorded }, "ann") is none
 }
 
 test "a customer who was reached gets a rest on every number, from purposes that have one" {
   with_server(policies(), () => {
-    began = allowed_dial("a")
+    began = desk.allowed_dial("a")
     set_clock(began + 10m)
-    report("a", "reached")
-    expect look("support", other_number)
+    desk.report_outcome("a", "reached")
+    expect desk.look("support", other_number)
       == blocked(["attempt_limit", "recently_reached"], began + 24h)
-    expect summary(look("fraud")) == "clear"
+    expect summary(desk.look("fraud")) == "clear"
     for other in [Desk { customer: "bo" }, Desk { client: "globex" }] {
-      expect summary(other.send("look", check(new_york))) == "clear"
+      expect summary(other.look()) == "clear"
     }
 
     power_loss()
     start([])
     set_clock(began + 23h)
-    expect look() == blocked(["recently_reached"], began + 24h)
+    expect desk.look() == blocked(["recently_reached"], began + 24h)
     set_clock(began + 24h)
-    expect summary(look()) == "clear"
+    expect summary(desk.look()) == "clear"
   })
 }
 
 test "the rest runs from the latest reached call for any purpose, whichever is reported first" {
   with_server(policies(), () => {
-    began = allowed_dial("a", "fraud")
+    began = desk.allowed_dial("a", "fraud")
     expect desk.send("x", attempt(other_number, "{began - 3h}")) == recorded
-    for call in each(["a", "x"], ["x", "a"]) { report(call, "reached") }
-    expect look() == blocked(["attempt_limit", "recently_reached"], began + 24h)
+    for call in each(["a", "x"], ["x", "a"]) { desk.report_outcome(call, "reached") }
+    expect desk.look() == blocked(["attempt_limit", "recently_reached"], began + 24h)
   })
 }
 
 test "a permission isn't repeated during a rest" {
   with_server(policies(), () => {
-    began = allowed_dial("a")
+    began = desk.allowed_dial("a")
     expect desk.send("x", attempt(other_number, "{began - 3h}")) == recorded
-    report("x", "reached")
+    desk.report_outcome("x", "reached")
     expect desk.send("a", dial(new_york))
       == blocked(["attempt_limit", "recently_reached"], began + 21h)
   })
 }
 
-pub fn ask_for_time(id: Str, from: Moment, until: Moment?, at: Moment) {
-  fields = json.object().put("type", "callback").put("from", from).put("until", until)
-  expect desk.send(id, fields.put("at", at).finish()) == recorded
-}
-
 test "a callback that was kept no longer blocks calls, but one asked for during the call does" {
   with_server(policies(), () => {
     now = Clock.now()
-    ask_for_time("1", now - 30h, now - 29h, at: now - 40h)
+    desk.ask_for_time("1", now - 30h, now - 29h, at: now - 40h)
     expect desk.send("x", attempt(new_york, "{now - 30h}")) == recorded
-    expect look() == blocked(["after_requested_time"], none)
-    report("x", "reached")
-    expect summary(look()) == "clear"
+    expect desk.look() == blocked(["after_requested_time"], none)
+    desk.report_outcome("x", "reached")
+    expect summary(desk.look()) == "clear"
 
-    ask_for_time("2", now - 3h, now - 2h, at: now - 29h - 55m)
-    expect look() == blocked(["after_requested_time"], none)
+    desk.ask_for_time("2", now - 3h, now - 2h, at: now - 29h - 55m)
+    expect desk.look() == blocked(["after_requested_time"], none)
   })
 }
 
@@ -192,23 +167,24 @@ test "only a reached call that's no earlier than from, and later than at, fulfil
     from = called + each(0s, 1us)
     at = called - each(0s, 1us)
     expect desk.send("x", attempt(other_number, "{called}")) == recorded
-    report("x", word)
-    ask_for_time("1", from, called + 1h, at)
+    desk.report_outcome("x", word)
+    desk.ask_for_time("1", from, called + 1h, at)
 
     is_fulfilled = word == "reached" and from == called and at != called
-    expect summary(look()) == if is_fulfilled { "clear" } else { "after_requested_time, never" }
+    expect summary(desk.look())
+      == if is_fulfilled { "clear" } else { "after_requested_time, never" }
   })
 }
 
 test "a fulfilled time still holds off earlier calls, and the next moment may come after its end" {
   with_server(policies(), () => {
     now = Clock.now()
-    ask_for_time("1", now + 3m, now + 1h, at: now - 1h)
+    desk.ask_for_time("1", now + 3m, now + 1h, at: now - 1h)
     expect desk.send("x", attempt(new_york, "{now + 4m}")) == recorded
-    report("x", "reached")
-    expect look("fraud") == blocked(["before_requested_time"], now + 3m)
+    desk.report_outcome("x", "reached")
+    expect desk.look("fraud") == blocked(["before_requested_time"], now + 3m)
     reasons: List<Text> = ["attempt_limit", "before_requested_time", "recently_reached"]
-    expect look() == blocked(reasons, now + 4m + 24h)
+    expect desk.look() == blocked(reasons, now + 4m + 24h)
   })
 }
 
@@ -216,25 +192,25 @@ const wrong_number = `{"result":"blocked","reasons":["wrong_number"],"next":null
 
 test "a wrong number is blocked for that customer until it's confirmed after the call" {
   with_server(policies(), () => {
-    began = allowed_dial("a", "fraud")
-    report("a", "wrong_number")
+    began = desk.allowed_dial("a", "fraud")
+    desk.report_outcome("a", "wrong_number")
     set_clock(began + 1m)
-    expect look("fraud") == wrong_number
-    expect summary(look("fraud", other_number)) == "clear"
-    expect look("support", other_number) == blocked(["attempt_limit"], began + 120m)
+    expect desk.look("fraud") == wrong_number
+    expect summary(desk.look("fraud", other_number)) == "clear"
+    expect desk.look("support", other_number) == blocked(["attempt_limit"], began + 120m)
     for other in [Desk { customer: "bo" }, Desk { client: "globex" }] {
-      expect summary(other.send("look", check(new_york, "fraud"))) == "clear"
+      expect summary(other.look("fraud")) == "clear"
     }
 
     expect error_in(desk.send("1", confirm_number(new_york, "{began + 2m}"))) == "future_time"
     expect desk.send("2", confirm_number(new_york, "{began}")) == recorded
-    expect look("fraud") == wrong_number
+    expect desk.look("fraud") == wrong_number
     expect desk.send("3", confirm_number(new_york, "{began + 30s}")) == recorded
-    expect summary(look("fraud")) == "clear"
+    expect summary(desk.look("fraud")) == "clear"
 
     expect desk.send("x", attempt(new_york, "{began - 3h}")) == recorded
-    report("x", "wrong_number")
-    expect summary(look("fraud")) == "clear"
+    desk.report_outcome("x", "wrong_number")
+    expect summary(desk.look("fraud")) == "clear"
   })
 }
 
@@ -255,7 +231,7 @@ test "the latest wrong call and the latest confirmation decide, in whatever orde
       expect desk.send("{i}", reports[i]) == recorded
     }
 
-    expect summary(look("fraud")) == if lead > 0s { "clear" } else { "wrong_number, never" }
+    expect summary(desk.look("fraud")) == if lead > 0s { "clear" } else { "wrong_number, never" }
   })
 }
 
@@ -263,10 +239,10 @@ test "nothing else lifts a wrong number, and its reason comes just before that o
   with_server(policies(), () => {
     now = "{Clock.now()}"
     expect desk.send("x", attempt(new_york, "1970-01-01T00:00:00Z")) == recorded
-    report("x", "wrong_number")
+    desk.report_outcome("x", "wrong_number")
 
     expect desk.send("y", attempt(new_york, now)) == recorded
-    report("y", "reached")
+    desk.report_outcome("y", "reached")
     expect desk.send("1", grant("support", now)) == recorded
     expect desk.send("2", confirm_number(other_number, now)) == recorded
     for other in [Desk { customer: "bo" }, Desk { client: "globex" }] {
@@ -280,19 +256,19 @@ test "nothing else lifts a wrong number, and its reason comes just before that o
 
 test "a permission isn't repeated once another call finds that the number is wrong" {
   with_server(policies(), () => {
-    began = allowed_dial("a", "fraud")
-    _ = allowed_dial("b", "fraud")
-    report("b", "wrong_number")
+    began = desk.allowed_dial("a", "fraud")
+    _ = desk.allowed_dial("b", "fraud")
+    desk.report_outcome("b", "wrong_number")
     set_clock(began + 5s)
     expect error_in(desk.send("b", dial(new_york, "fraud"))) == "expired"
     expect desk.send("a", dial(new_york, "fraud")) == wrong_number
-    report("a", "not_dialed")
+    desk.report_outcome("a", "not_dialed")
   })
 }
 
 test "when agents report different outcomes for a call at once, only one takes effect" {
   with_server(policies(), () => {
-    _ = allowed_dial("a")
+    _ = desk.allowed_dial("a")
     words = ["no_answer", "not_dialed", "reached", "wrong_number"]
     verdicts = [
       "attempt_limit, 03-01T11:00",
@@ -307,16 +283,16 @@ test "when agents report different outcomes for a call at once, only one takes e
 
     winner = replies.find(recorded) else panic("no outcome was recorded")
     expect replies.count(reply => reply.contains("outcome_conflict")) == 3
-    expect summary(look()) == verdicts[winner]
+    expect summary(desk.look()) == verdicts[winner]
   })
 }
 
 test "an attempt that's still being given back goes to one new dial, and not to its own" {
   with_server(policies(), () => {
-    _ = allowed_dial("a")
+    _ = desk.allowed_dial("a")
     set_disk_fault(:slow(1s))
     (_, replies) = tasks.all(
-      () => report("a", "not_dialed"),
+      () => desk.report_outcome("a", "not_dialed"),
       () => {
         wait(100ms)
         tasks.map(["a", "b", "c"], id => Desk { name: id }.send(id, dial(new_york)))
@@ -342,7 +318,7 @@ const later_desk = Desk { name: "later" }
 
 test "whatever fails, an attempt that was given back stays so, and its dial stays expired" {
   with_server(policies(), () => {
-    began = allowed_dial("a")
+    began = desk.allowed_dial("a")
     record_despite_faults(outcome("a", "not_dialed"))
     set_clock(began + 5s)
     expect error_in(later_desk.send("a", dial(new_york))) == "expired"
@@ -352,7 +328,7 @@ test "whatever fails, an attempt that was given back stays so, and its dial stay
 
 test "whatever fails, a wrong number that was recorded blocks calls" {
   with_server(policies(), () => {
-    _ = allowed_dial("a")
+    _ = desk.allowed_dial("a")
     record_despite_faults(outcome("a", "wrong_number"))
     expect later_desk.send("b", dial(new_york, "fraud")) == wrong_number
   })
@@ -361,7 +337,7 @@ test "whatever fails, a wrong number that was recorded blocks calls" {
 test "whatever fails, a confirmation that was recorded lifts a wrong number" {
   with_server(policies(), () => {
     expect desk.send("x", attempt(new_york, "2020-01-01T00:00:00Z")) == recorded
-    report("x", "wrong_number")
+    desk.report_outcome("x", "wrong_number")
     record_despite_faults(confirm_number(new_york, "2020-01-02T00:00:00Z"))
     expect summary(later_desk.send("a", dial(new_york))) == "allowed"
   })

@@ -1,16 +1,15 @@
 // The operator renames, removes or retires a purpose or a client, and restarts the real main.
 import random
 import server/scenarios
-import ./helpers/desks { Desk }
+import ./helpers/desks { Desk, desk }
 import ./helpers/messages {
-  check, dial, error_in, grant, new_york, recorded, summary, withdraw, withdraw_for, zones,
+  dial, error_in, grant, new_york, recorded, summary, withdraw, withdraw_for, zones,
 }
 import ./helpers/operator { refusal_of, restart_with, with_server }
 import ./helpers/policy_files { Policy, Terms, for_both_clients, policy_file }
 
 with scenarios
 
-const desk = Desk {}
 const at = "2027-03-01T09:00:00Z"
 const hour_before = "2027-03-01T08:00:00Z"
 
@@ -95,7 +94,7 @@ fn draw_said(edit rng: random.Rng) -> Said {
 }
 
 fn verdicts_on(history: [Said]) -> List<Text> {
-  history.map(said => summary(said.by.send("look", check(new_york, said.purpose else "support"))))
+  history.map(said => summary(said.by.look(said.purpose else "support")))
 }
 
 test "under any new policy, what customers said still holds or the server won't start" (seed: u64) {

@@ -1,15 +1,14 @@
 // Calling back during a rest, through the real main.
 import tasks
 import server/scenarios { power_loss, start }
-import ./helpers/desks { Desk }
-import ./helpers/messages { attempt, cancel_callback, dial, new_york, recorded, summary, withdraw }
+import ./helpers/desks { Desk, desk }
+import ./helpers/messages {
+  attempt, blocked, cancel_callback, dial, new_york, recorded, summary, utc, withdraw,
+}
 import ./helpers/operator { refusal_of, set_clock, with_server }
 import ./helpers/policy_files { Terms, daily, for_both_clients }
-import ./outcomes { allowed_dial, ask_for_time, blocked, look, report }
 
 with scenarios
-
-const desk = Desk {}
 
 const calls_back = Terms { rest_minutes: 1440, may_call_back_during_rest: true }
 
@@ -19,28 +18,28 @@ fn policies(support: Terms = calls_back, survey: Terms = Terms { rest_minutes: 1
 
 // The customer is reached, and asks to be called three to six hours later. Returns the call's time.
 fn promise_a_call() -> Moment {
-  began = allowed_dial("a")
-  report("a", "reached")
+  began = desk.allowed_dial("a")
+  desk.report_outcome("a", "reached")
   set_clock(began + 5m)
-  ask_for_time("promise", began + 3h, began + 6h, at: began + 5m)
+  desk.ask_for_time("promise", began + 3h, began + 6h, at: began + 5m)
   began
 }
 
 fn reach(id: Str, at: Moment) {
   expect desk.send(id, attempt(new_york, "{at}")) == recorded
-  report(id, "reached")
+  desk.report_outcome(id, "reached")
 }
 
 test "a promised call may be made during a rest, even after a restart" {
   with_server(policies(), () => {
     began = promise_a_call()
     set_clock(began + 150m)
-    expect look() == blocked(["before_requested_time", "recently_reached"], began + 3h)
+    expect desk.look() == blocked(["before_requested_time", "recently_reached"], began + 3h)
 
     power_loss()
     start([])
     set_clock(began + 3h)
-    expect summary(look()) == "clear"
+    expect summary(desk.look()) == "clear"
   })
 }
 
@@ -49,7 +48,7 @@ test "a purpose keeps its rest if the setting is left out, or is false" {
   with_server(policies(calls_back, survey), () => {
     began = promise_a_call()
     set_clock(began + 3h)
-    expect look("survey") == blocked(["recently_reached"], began + 24h)
+    expect desk.look("survey") == blocked(["recently_reached"], began + 24h)
   })
 }
 
@@ -57,16 +56,16 @@ test "a promised call that isn't answered may be tried again, until the requeste
   with_server(policies(), () => {
     began = promise_a_call()
     set_clock(began + 3h)
-    second = allowed_dial("b")
+    second = desk.allowed_dial("b")
     set_clock(second + 5s)
-    expect allowed_dial("b") == second
+    expect desk.allowed_dial("b") == second
 
-    report("b", "no_answer")
-    expect look() == blocked(["attempt_limit"], second + 2h)
+    desk.report_outcome("b", "no_answer")
+    expect desk.look() == blocked(["attempt_limit"], second + 2h)
     set_clock(second + 2h)
-    expect summary(look()) == "clear"
+    expect summary(desk.look()) == "clear"
     set_clock(began + 6h)
-    expect look() == blocked(["recently_reached"], began + 24h)
+    expect desk.look() == blocked(["recently_reached"], began + 24h)
   })
 }
 
@@ -74,10 +73,10 @@ test "a promised call that reaches the customer starts a rest that the promise d
   with_server(policies(), () => {
     began = promise_a_call()
     set_clock(began + 3h)
-    second = allowed_dial("b")
-    report("b", "reached")
+    second = desk.allowed_dial("b")
+    desk.report_outcome("b", "reached")
     set_clock(second + 2h)
-    expect look() == blocked(["recently_reached"], second + 24h)
+    expect desk.look() == blocked(["recently_reached"], second + 24h)
   })
 }
 
@@ -86,12 +85,12 @@ test "a time lifts the rest if it was asked for no earlier than the call, until 
     now = Clock.now()
     resting = blocked(["recently_reached"], now + 21h)
     reach("x", now - 3h)
-    ask_for_time("1", now - 1h, none, at: now - 3h - each(1s, 1us))
-    expect look() == resting
-    ask_for_time("2", now - 1h, none, at: now - 3h)
-    expect summary(look()) == "clear"
+    desk.ask_for_time("1", now - 1h, none, at: now - 3h - each(1s, 1us))
+    expect desk.look() == resting
+    desk.ask_for_time("2", now - 1h, none, at: now - 3h)
+    expect summary(desk.look()) == "clear"
     expect desk.send("3", cancel_callback("{now - 1m}")) == recorded
-    expect look() == resting
+    expect desk.look() == resting
   })
 }
 
@@ -102,14 +101,14 @@ test "the time that stands and the latest reached call decide, in whatever order
     for step in each([0, 1, 2, 3], [3, 2, 1, 0], [2, 0, 3, 1]) {
       match step {
         0 => reach("x", now - 5h)
-        1 => ask_for_time("replaced", now - 1h, none, at: now - 4h)
+        1 => desk.ask_for_time("replaced", now - 1h, none, at: now - 4h)
         2 => reach("y", latest_call)
-        else => ask_for_time("stands", now + 1h, now + 2h, at: now - 3h)
+        else => desk.ask_for_time("stands", now + 1h, now + 2h, at: now - 3h)
       }
     }
 
     next = if latest_call == now - 3h { now + 1h } else { latest_call + 24h }
-    expect look() == blocked(["before_requested_time", "recently_reached"], next)
+    expect desk.look() == blocked(["before_requested_time", "recently_reached"], next)
   })
 }
 
@@ -117,7 +116,7 @@ test "a permission isn't repeated once the requested time has ended, or been can
   with_server(policies(), () => {
     began = promise_a_call()
     set_clock(began + 6h - 30s)
-    _ = allowed_dial("b")
+    _ = desk.allowed_dial("b")
     if each(true, false) {
       set_clock(began + 6h)
     } else {
@@ -135,8 +134,8 @@ test "the next moment waits out the rest only if the hours stay closed for the r
   with_server(policies(support), () => {
     reach("x", Clock.now() - 3h)
     (until, next) = each(("03-01T14:01", "03-01T14:00"), ("03-01T14:00", "03-02T14:00"))
-    expect desk.send("1", messages.callback("03-01T08:00", until, at: "{Clock.now()}")) == recorded
-    expect summary(look()) == "outside_hours, {next}"
+    desk.ask_for_time("1", utc("2027-03-01T08:00"), utc("2027-{until}"), at: Clock.now())
+    expect summary(desk.look()) == "outside_hours, {next}"
   })
 }
 
@@ -145,9 +144,9 @@ test "a promise lifts neither a withdrawal nor a wrong number" {
     began = promise_a_call()
     set_clock(began + 3h)
     expect desk.send("x", attempt(new_york, "{began}")) == recorded
-    report("x", "wrong_number")
+    desk.report_outcome("x", "wrong_number")
     expect desk.send("1", withdraw("{began}")) == recorded
-    expect look() == blocked(["consent_withdrawn", "wrong_number"], none)
+    expect desk.look() == blocked(["consent_withdrawn", "wrong_number"], none)
   })
 }
 
@@ -168,9 +167,9 @@ test "without a rest, the setting is accepted and does nothing" {
   with_server(restless, () => {
     began = promise_a_call()
     purpose = each("support", "survey")
-    expect look(purpose) == blocked(["attempt_limit", "before_requested_time"], began + 3h)
+    expect desk.look(purpose) == blocked(["attempt_limit", "before_requested_time"], began + 3h)
     set_clock(began + each(3h, 6h))
-    expect summary(look(purpose)) == "clear"
+    expect summary(desk.look(purpose)) == "clear"
   })
 }
 

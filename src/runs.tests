@@ -1,6 +1,5 @@
 // Drawn runs of mixed requests, with retransmissions, restarts and a clock that jumps. The real
 // main has to give each request the same reply as the plain model does.
-import json
 import random
 import server/scenarios { kill, power_loss, send_sigterm, start }
 import ./helpers/desks { Desk }
@@ -150,10 +149,7 @@ fn encode(action: Action) -> Text {
     :zones(places, confirmed, at) => {
       messages.zones(places.map(place => Text(place.zone_name)), "{at}", confirmed)
     }
-    :callback(from, until, at) => {
-      fields = json.object().put("type", "callback").put("from", from).put("at", at)
-      if until is some(end) { fields.put("until", end).finish() } else { fields.finish() }
-    }
+    :callback(from, until, at) => messages.callback(from, until, at)
     :cancel_callback(at) => messages.cancel_callback("{at}")
     :outcome(call, outcome) => messages.outcome("{call}", outcome.name)
     :confirm_number(number, at) => messages.confirm_number(digits(number), "{at}")
@@ -161,8 +157,8 @@ fn encode(action: Action) -> Text {
 }
 
 fn ask_server(request: Request) -> Text {
-  desk = Desk { client: request.client.name, customer: request.customer }
-  reply = desk.send("{request.id}", encode(request.action))
+  sender = Desk { client: request.client.name, customer: request.customer }
+  reply = sender.send("{request.id}", encode(request.action))
   if summary(reply) == "error" { error_in(reply) } else { summary(reply) }
 }
 

@@ -1,11 +1,10 @@
 // Which names may stand for a time zone, through the real main.
-import time
 import server/rules
 import server/saved_state
 import server/saved_state_disk
 import server/scenarios { send_sigterm, start }
-import ./helpers/desks { Desk }
-import ./helpers/messages { check, error_in, new_york, recorded, summary, zones }
+import ./helpers/desks { desk }
+import ./helpers/messages { check, error_in, new_york, recorded, summary, utc, zones }
 import ./helpers/operator { refusal_of, set_clock, with_server }
 import ./helpers/policy_files { Policy, Terms, daily, policy_file }
 import ./state { database }
@@ -13,7 +12,6 @@ import ./whereabouts { Whereabouts }
 
 with scenarios
 
-const desk = Desk {}
 const at = "2027-03-01T09:00:00Z"
 const refused_names: List<Text> = ["EST", "GMT", "Japan", "Factory"]
 
@@ -65,8 +63,7 @@ fn restart_with_saved_zone(name: Text) {
 test "a customer whose saved zone is now refused is blocked until it's replaced" {
   with_server(policies(), () => {
     restart_with_saved_zone("EST")
-    july_evening = time.parse("2027-07-15T00:30:00Z") else panic("that's a time")
-    set_clock(july_evening)
+    set_clock(utc("2027-07-15T00:30"))  // It's 20:30 in New York, but 19:30 in EST.
     expect summary(desk.send("1", check(new_york))) == "zone_unknown, never"
 
     expect desk.send("2", zones(["America/New_York"], at)) == recorded

@@ -3,9 +3,12 @@ import codec
 import json
 import sha256
 import server/scenarios { udp_connect_to, write_bytes }
+import ./messages { callback, check, dial, new_york, next_in, outcome, recorded, summary }
 import ./operator { key_of }
 
 pub data Desk { name: Text = "desk", client: Text = "acme", customer: Text = "ann" }
+
+pub const desk = Desk {}
 
 pub fn sign(key: Str, message: Str) -> Text { codec.hex(sha256.hmac(key, message).to_send()) }
 
@@ -27,4 +30,25 @@ pub fn Desk.send_body(self, body: Str) -> Text {
 
 pub fn Desk.send(self, id: Str, action: Str) -> Text {
   @send_body("\{\"id\":{json.quote(id)},\"customer\":{json.quote(@customer)},\"action\":{action}}")
+}
+
+// ## Steps that many tests take
+
+pub fn Desk.look(self, purpose: Str = "support", number: Str = new_york) -> Text {
+  @send("look", check(number, purpose))
+}
+
+// Returns the moment of the permission.
+pub fn Desk.allowed_dial(self, id: Str, purpose: Str = "support") -> Moment {
+  reply = @send(id, dial(new_york, purpose))
+  expect summary(reply) == "allowed"
+  next_in(reply)
+}
+
+pub fn Desk.report_outcome(self, call: Str, word: Str) {
+  expect @send("{call}-{word}", outcome(call, word)) == recorded
+}
+
+pub fn Desk.ask_for_time(self, id: Str, from: Moment, until: Moment?, at: Moment) {
+  expect @send(id, callback(from, until, at)) == recorded
 }
