@@ -11,28 +11,10 @@ import threading
 from concurrent.futures import ThreadPoolExecutor
 from contextlib import contextmanager
 from datetime import datetime, timedelta, timezone
-from pathlib import Path
 
-EXAMPLES = Path(__file__).resolve().parent.parent / "examples"
-sys.dont_write_bytecode = True
-sys.path.insert(0, str(EXAMPLES))
-import console
+from harness import EXAMPLES, KEY, OPEN_TERMS, RECORDED, SERVER, SPARE_ADDRESS, console, start, write_policies
 
-KEY = "0123456789abcdef" * 2
-SERVER = ("127.0.0.1", int(os.environ["PORT"]))
-NO_SERVER = ("127.0.0.1", SERVER[1] + 1)
-RECORDED = {"result": "recorded"}
 CALL = {"number": "+12125550100", "purpose": "survey"}
-
-
-def launch_server():
-    policies = json.loads((EXAMPLES / "policies.json").read_text())
-    purposes = policies["acme"]["purposes"]
-    purposes["survey"] = {**purposes["fraud"], "attempt_limits": [{"attempts": 1, "minutes": 120}]}
-    Path("policies.json").write_text(json.dumps(policies))
-    command = [os.environ["PROGRAM"], "--listen", "%s:%d" % SERVER, "--policies", "policies.json"]
-    env = {**os.environ, "CLIENT_KEYS": f"acme={KEY}"}
-    return subprocess.Popen(command, env=env, stdout=subprocess.PIPE)
 
 
 def run_console(address, customer, action, *more):
@@ -120,7 +102,7 @@ def check_ids():
 
 
 def check_silence():
-    result = run_console(NO_SERVER, "cy", {"type": "dial", **CALL})
+    result = run_console(SPARE_ADDRESS, "cy", {"type": "dial", **CALL})
     assert result.returncode == 1 and not result.stdout, result
     assert id_shown_by(result) and "may have been saved" in result.stderr, result
 
@@ -180,10 +162,7 @@ CHECKS = [
     check_every_order_of_replies,
 ]
 
-server = launch_server()
-try:
-    assert server.stdout.readline().startswith(b"listening"), "the server didn't start"
-    with ThreadPoolExecutor(len(CHECKS)) as threads:  # They spend most of their time waiting.
-        list(threads.map(lambda check: check(), CHECKS))
-finally:
-    server.kill()
+write_policies({"survey": {**OPEN_TERMS, "attempt_limits": [{"attempts": 1, "minutes": 120}]}})
+start()
+with ThreadPoolExecutor(len(CHECKS)) as threads:  # They spend most of their time waiting.
+    list(threads.map(lambda check: check(), CHECKS))

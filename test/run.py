@@ -1,72 +1,44 @@
 #!/usr/bin/env python3
 """Runs the built server on real sockets, through the example console and the example policies."""
 import json
-import os
 import socket
 import subprocess
-import sys
 import time
 from concurrent.futures import ThreadPoolExecutor
 from datetime import datetime, timedelta, timezone
-from pathlib import Path
 
-EXAMPLES = Path(__file__).resolve().parent.parent / "examples"
-sys.dont_write_bytecode = True
-sys.path.insert(0, str(EXAMPLES))
-import console
+from harness import KEY, OPEN_TERMS, RECORDED, SERVER, ask, console, launch, start, stop, write_policies
 
-KEY = "0123456789abcdef" * 2
-PORT = int(os.environ["PORT"])
 AT = "2020-01-01T00:00:00Z"
-RECORDED = {"result": "recorded"}
-COMMAND = [os.environ["PROGRAM"], "--listen", f"127.0.0.1:{PORT}", "--policies", "policies.json"]
 EUROPE = """Amsterdam Andorra Athens Belgrade Berlin Bratislava Brussels Bucharest Budapest Copenhagen
     Dublin Gibraltar Helsinki Istanbul Lisbon Ljubljana London Luxembourg Madrid Malta Minsk Monaco
     Moscow Oslo Paris Prague Riga Rome Sarajevo Skopje Sofia Stockholm Tallinn Tirane Vienna Warsaw"""
 AMERICA = """Adak Anchorage Asuncion Barbados Belize Bogota Boise Cancun Caracas Cayenne Chicago Denver
     Detroit Edmonton Guatemala Halifax Havana Jamaica Juneau Lima Managua Manaus Montevideo Nassau
     Nome Nuuk Panama Phoenix Regina Santiago Sitka Tijuana Toronto Vancouver Winnipeg Yakutat"""
-servers = []
-
-
-def launch(stderr=None):
-    env = {**os.environ, "CLIENT_KEYS": f"acme={KEY}"}
-    servers.append(subprocess.Popen(COMMAND, env=env, stdout=subprocess.PIPE, stderr=stderr))
-    return servers[-1]
-
-
-def start():
-    server = launch()
-    assert server.stdout.readline().startswith(b"listening"), "the server didn't start"
-    return server
-
-
-def ask(customer, request_id=None, **action):
-    return console.ask(("127.0.0.1", PORT), "acme", KEY, customer, action, request_id)
 
 
 def dial(customer, request_id=None, number="+12125550100", purpose="fraud"):
     return ask(customer, request_id, type="dial", number=number, purpose=purpose)
 
 
-def write_policies():
-    """Adds two slow purposes: one has all the windows allowed, and one reads every attempt."""
-    policies = json.loads((EXAMPLES / "policies.json").read_text())
-    purposes = policies["acme"]["purposes"]
-    days = purposes["fraud"]["hours"][0]["days"]
+def slow_purposes():
+    """One has all the windows allowed, and one reads every attempt."""
+    days = OPEN_TERMS["hours"][0]["days"]
     hours = [{"days": days, "from": f"{h:02}:00", "until": f"{h:02}:01"} for h in range(24)]
     rest = {"rest_minutes": 52_560_000, "may_call_back_during_rest": True}
-    purposes["fragments"] = {**purposes["fraud"], **rest, "hours": hours}
     limits = [{"attempts": 999_999, "minutes": 60}]
-    purposes["unlimited"] = {**purposes["fraud"], **rest, "attempt_limits": limits}
-    Path("policies.json").write_text(json.dumps(policies))
+    return {
+        "fragments": {**OPEN_TERMS, **rest, "hours": hours},
+        "unlimited": {**OPEN_TERMS, **rest, "attempt_limits": limits},
+    }
 
 
 def check_bad_settings():
     for keys in ["", "acme=short", f"stranger={KEY}"]:
-        env = {**os.environ, "CLIENT_KEYS": keys}
-        result = subprocess.run(COMMAND, env=env, capture_output=True, timeout=20)
-        assert result.returncode == 2 and KEY.encode() not in result.stderr, result
+        server = launch(stderr=subprocess.PIPE, CLIENT_KEYS=keys)
+        _, error = server.communicate(timeout=20)
+        assert server.returncode == 2 and KEY.encode() not in error, error
 
 
 def check_many_agents():
@@ -104,7 +76,7 @@ def record_all(requests):
             for request in batch:
                 body = json.dumps(request).encode()
                 signature = console.sign(KEY, b"request acme " + body)
-                udp.sendto(b"acme %s %s" % (signature, body), ("127.0.0.1", PORT))
+                udp.sendto(b"acme %s %s" % (signature, body), SERVER)
             for _ in batch:
                 assert json.loads(udp.recv(8192).partition(b" ")[2]) == RECORDED
 
@@ -189,17 +161,15 @@ def check_kill(server):
 def check_many_missing_names():
     """All 20,000 are named, though that's more than a server's log holds for a slow reader."""
     purposes = [f"{n:063}" for n in range(20_000)]
-    policies = json.loads(Path("policies.json").read_text())
-    retired = {**policies["acme"]["purposes"]["fraud"], "hours": []}
-    policies["acme"]["purposes"].update(dict.fromkeys(purposes, retired))
-    Path("policies.json").write_text(json.dumps(policies))
+    retired = dict.fromkeys(purposes, {**OPEN_TERMS, "hours": []})
+    write_policies({**slow_purposes(), **retired})
     server = start()
     actions = [{"type": "withdraw", "purpose": purpose, "at": AT} for purpose in purposes]
     record_all([{"id": f"w-{n}", "customer": f"leaver-{n}", "action": a} for n, a in enumerate(actions)])
     server.kill()
     server.wait()
 
-    write_policies()
+    write_policies(slow_purposes())
     server = launch(stderr=subprocess.PIPE)
     time.sleep(2)
     output, error = server.communicate(timeout=60)
@@ -208,20 +178,15 @@ def check_many_missing_names():
     assert named == [f"missing purpose {p} of client acme" for p in purposes], len(named)
 
 
-try:
-    write_policies()
-    check_bad_settings()
-    server = start()
-    check_fast_clock()
-    check_many_agents()
-    check_largest_search()
-    check_long_history()
-    check_outcomes_in_long_history()
-    check_calling_back_in_longest_rest()
-    server = check_kill(server)
-    server.terminate()
-    assert server.wait(20) == 0, "the server didn't stop cleanly"
-    check_many_missing_names()
-finally:
-    for server in servers:
-        server.kill()
+write_policies(slow_purposes())
+check_bad_settings()
+server = start()
+check_fast_clock()
+check_many_agents()
+check_largest_search()
+check_long_history()
+check_outcomes_in_long_history()
+check_calling_back_in_longest_rest()
+server = check_kill(server)
+stop(server)
+check_many_missing_names()
