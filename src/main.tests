@@ -6,7 +6,7 @@ import ./helpers/messages {
   nowhere, recorded, summary, utc, withdraw, zones,
 }
 import ./helpers/operator { key_of, set_clock, with_server }
-import ./helpers/policy_files { office_policies }
+import ./helpers/policy_files { Terms, for_both_clients, office_policies, open_policies }
 
 with scenarios
 
@@ -34,6 +34,19 @@ test "a call needs consent, and a withdrawal blocks it until newer consent is re
     expect desk.send("8", grant("support", at: "2027-02-11T00:00:00Z")) == recorded
     expect summary(desk.send("9", check(london))) == "clear"
     expect summary(desk.send("10", check(london, "fraud"))) == "consent_withdrawn, never"
+  })
+}
+
+test "a withdrawal with a misspelled field is refused, and one whose purpose is null covers all" {
+  policies = for_both_clients([("survey", Terms {}), ("sales", Terms { needs_consent: true })])
+  with_server(policies, () => {
+    misspelled = `{"type":"withdraw","purpos":"survey","at":"2027-03-01T09:00:00Z"}`
+    expect error_in(desk.send("w", misspelled)) == "malformed"
+    expect summary(desk.look("survey")) == "clear"
+
+    of_all = `{"type":"withdraw","purpose":null,"at":"2027-03-01T09:00:00Z"}`
+    expect desk.send("w", of_all) == recorded
+    expect summary(desk.look(each("survey", "sales"))) == "consent_withdrawn, never"
   })
 }
 
@@ -149,6 +162,16 @@ test "a retransmitted attempt is counted once, and only for its own client and c
 
     other = each(Desk { client: "globex" }, Desk { customer: "an" })
     expect summary(other.send("5", check(london, "fraud"))) == "clear"
+  })
+}
+
+test "a copy is known by what it says, and not by how its JSON is written" {
+  with_server(open_policies(), () => {
+    expect desk.send("x", attempt(new_york, "2027-03-01T08:50:00Z")) == recorded
+    action = `{ "at" : "2027-03-01T16:50:00+08:00", "number": "+12125550100",  "type": "attempt" }`
+    expect desk.send_body(`{ "action": ` + action + `, "customer": "ann", "id": "x" }`) == recorded
+    expect summary(desk.look("billing")) == "clear"
+    expect error_in(desk.send("x", attempt(new_york, "2027-03-01T08:50:01Z"))) == "id_reused"
   })
 }
 

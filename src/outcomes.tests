@@ -6,7 +6,7 @@ import ./helpers/messages {
   attempt, blocked, confirm_number, dial, error_in, grant, new_york, outcome, recorded, summary,
   zones,
 }
-import ./helpers/operator { set_clock, with_server }
+import ./helpers/operator { restart_with, set_clock, with_server }
 import ./helpers/policy_files { Limit, Terms, for_both_clients }
 
 with scenarios
@@ -133,6 +133,20 @@ test "the rest runs from the latest reached call for any purpose, whichever is r
     expect desk.send("x", attempt(other_number, "{began - 3h}")) == recorded
     for call in each(["a", "x"], ["x", "a"]) { desk.report_outcome(call, "reached") }
     expect desk.look() == blocked(["attempt_limit", "recently_reached"], began + 24h)
+  })
+}
+
+test "the policy in force gives the length of the rest, even after an older call" {
+  with_server(for_both_clients([("survey", Terms {})]), () => {
+    now = Clock.now()
+    expect desk.send("x", attempt(new_york, "{now - 3h}")) == recorded
+    desk.report_outcome("x", "reached")
+    expect summary(desk.look("survey")) == "clear"
+
+    restart_with(for_both_clients([("survey", Terms { rest_minutes: 240 })]))
+    expect desk.look("survey") == blocked(["recently_reached"], now + 1h)
+    restart_with(for_both_clients([("survey", Terms { rest_minutes: 120 })]))
+    expect summary(desk.look("survey")) == "clear"
   })
 }
 

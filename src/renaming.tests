@@ -3,10 +3,10 @@ import random
 import server/scenarios
 import ./helpers/desks { Desk, desk }
 import ./helpers/messages {
-  dial, error_in, grant, new_york, recorded, summary, withdraw, withdraw_for, zones,
+  dial, error_in, grant, new_york, recorded, still_granted, summary, withdraw, withdraw_for, zones,
 }
 import ./helpers/operator { refusal_of, restart_with, with_server }
-import ./helpers/policy_files { Policy, Terms, for_both_clients, policy_file }
+import ./helpers/policy_files { Limit, Policy, Terms, for_both_clients, policy_file }
 
 with scenarios
 
@@ -74,6 +74,32 @@ test "a retired purpose permits no call, and still takes withdrawals" {
 
     restart_with(first_policies())
     expect summary(desk.send("5", dial(new_york, "sales"))) == "consent_withdrawn, never"
+  })
+}
+
+test "a grant for a retired purpose still outranks an older withdrawal, and the agent is told" {
+  with_server(first_policies(), () => {
+    expect desk.send("1", grant("sales", hour_before)) == recorded
+    retired = Terms { needs_consent: true, hours: [] }
+    restart_with(for_both_clients([("survey", Terms {}), ("sales", retired)]))
+    expect desk.send("2", withdraw("2027-03-01T07:00:00Z")) == still_granted
+    expect summary(desk.look("survey")) == "consent_withdrawn, never"
+    expect desk.send("3", withdraw(at)) == recorded
+  })
+}
+
+test "a dial whose purpose is removed isn't permitted again, but can still be given back" {
+  survey = Terms { attempt_limits: [Limit { attempts: 2, minutes: 120 }] }
+  with_survey = for_both_clients([("survey", survey)])
+  with_server(with_survey, () => {
+    _ = desk.allowed_dial("a", "survey")
+    restart_with(acme_with(["sales"]))
+    expect error_in(desk.send("a", dial(new_york, "survey"))) == "unknown_purpose"
+    desk.report_outcome("a", "not_dialed")
+
+    restart_with(with_survey)
+    for id in ["b", "c"] { _ = desk.allowed_dial(id, "survey") }
+    expect summary(desk.send("d", dial(new_york, "survey"))) == "attempt_limit, 03-01T11:00"
   })
 }
 

@@ -1,4 +1,5 @@
 // Which names may stand for a time zone, through the real main.
+import json
 import server/rules
 import server/saved_state
 import server/saved_state_disk
@@ -28,7 +29,8 @@ test "a zone's name needs a slash, unless it's UTC" {
   with_server(policies(), () => {
     for name in refused_names {
       expect error_in(desk.send("1", zones([name], at))) == "malformed"
-      expect desk.send("1", zones([name], at)).contains("America/New_York")
+      expect json.parse(desk.send("1", zones([name], at))).at("detail").text()
+        == `"action.zones": must each be UTC or have a /, as in America/New_York`
       expect error_in(desk.send("1", zones(["America/New_York", name], at))) == "malformed"
     }
 
