@@ -279,6 +279,6 @@ facts from `policy`, `whereabouts`, `numbers` and `state`, and carries out each 
 to record how calls end. `talk`, `envelope` and `protocol` handle datagrams, and `names` checks the
 values in them. At startup, `permanence` finds the saved names that the policies lack.
 
-The main claims are on `actions.apply_once` and `actions.check`, in terms that `conditions`, `reports`
-and `endings` define. `privacy` proves that answers reveal nothing of other clients. model.tests is the
+The main claims are on `actions.apply_once` and `actions.check`, in terms that `call_spec`, `report_spec`
+and `outcome_spec` define. `privacy` proves that answers reveal nothing of other clients. model.tests is the
 plain model, and runs.tests compares the server with it.

@@ -3,16 +3,16 @@ import json
 import tzdata
 import zone { Zone }
 import ./attempts { NewestFirst }
-import ./conditions { facts_of }
+import ./call_spec { facts_of }
 import ./consent
 import ./decision { Case, Reason, RequestedTime, Verdict }
-import ./endings
+import ./outcome_spec
 import ./names { ClientId, CustomerId, Purpose, RequestId, has_accepted_form }
 import ./numbers { NumberReports }
 import ./outcomes
 import ./policy { Policy, Terms }
 import ./protocol { Answer, Blockage, Call, Clearance, Problem, Request }
-import ./reports
+import ./report_spec
 import ./state { Customer, CustomerKey, Receipt, State }
 import ./whereabouts { Whereabouts }
 
@@ -63,7 +63,7 @@ pub fn apply_once(edit state: State, client: Client, request: Request, now: Mome
 
   // A new report is recorded unless there's cause to refuse it. Only an attempt counts as one.
   claim if earlier is none and request.action is not :dial(_) | :check(_) | :outcome(_) {
-    if reports.refusal(client.policy, request.action, now) is some(code) {
+    if report_spec.refusal(client.policy, request.action, now) is some(code) {
       fails problem and problem.error == code
     } else if request.action is :attempt(attempt) {
       succeeds
@@ -77,29 +77,29 @@ pub fn apply_once(edit state: State, client: Client, request: Request, now: Mome
   }
 
   // So is a new outcome. Only a call's first `not_dialed` changes the attempts.
-  claim if earlier is none and request.action is :outcome(ending) {
-    if endings.refusal(old state, key, ending) is some(code) {
+  claim if earlier is none and request.action is :outcome(report) {
+    if outcome_spec.refusal(old state, key, report) is some(code) {
       fails problem and problem.error == code
     } else {
       succeeds
         and result is :recorded
-        and endings.gives_back_if_not_dialed(old state, state, key, ending)
+        and outcome_spec.gives_back_if_not_dialed(old state, state, key, report)
     }
   }
 
   // Each part of the customer's record is set by its own kind of report, and by no other request.
   spec was = (old state).saved_customer(key)
   claim if succeeds and earlier is none {
-    reports.sets_consent(was, state.saved_customer(key), request.action, now)
-      and reports.sets_zones(was, state.saved_customer(key), request.action)
-      and reports.sets_requested_time(was, state.saved_customer(key), request.action)
+    report_spec.sets_consent(was, state.saved_customer(key), request.action, now)
+      and report_spec.sets_zones(was, state.saved_customer(key), request.action)
+      and report_spec.sets_requested_time(was, state.saved_customer(key), request.action)
   }
 
   claim if succeeds and earlier is none {
-    endings.sets_outcomes(old state, state, key, request.action)
-      and endings.sets_last_reached(old state, state, key, request.action)
-      and endings.sets_wrong_numbers(old state, state, key, request.action)
-      and endings.sets_confirmations(old state, state, key, request.action)
+    outcome_spec.sets_outcomes(old state, state, key, request.action)
+      and outcome_spec.sets_last_reached(old state, state, key, request.action)
+      and outcome_spec.sets_wrong_numbers(old state, state, key, request.action)
+      and outcome_spec.sets_confirmations(old state, state, key, request.action)
   }
 
   // Whatever the server's clock reads, my withdrawal stops calls unless I gave consent after it.
@@ -117,7 +117,7 @@ pub fn apply_once(edit state: State, client: Client, request: Request, now: Mome
   // A plain `recorded` means that every purpose that it covers is blocked. Otherwise the agent is
   // told that one of them is still granted, and it is.
   claim if succeeds and earlier is none and request.action is :withdraw(withdrawal) {
-    reports.tells_of_consent(result, state.saved_customer(key), withdrawal.purpose)
+    report_spec.tells_of_consent(result, state.saved_customer(key), withdrawal.purpose)
   }
 
   // It keeps its date if the clocks are within two days, so an earlier grant that arrives late
@@ -171,34 +171,34 @@ pub fn apply_once(edit state: State, client: Client, request: Request, now: Mome
 
   // No reply, first or repeated, permits a call when my other attempts already fill a limit.
   claim if succeeds and result is :allowed(_) and request.action is :dial(call) {
-    conditions.others_leave_room(old state, client.policy, key, call, request.id, now)
+    call_spec.others_leave_room(old state, client.policy, key, call, request.id, now)
   }
 
   // Nor does one permit a call to a wrong number, or one that breaks my rest.
   claim if succeeds and result is :allowed(_) and request.action is :dial(call) {
-    not endings.rings_a_stranger(old state, key, call)
-      and not endings.breaks_a_rest(old state, client.policy, key, call, now)
+    not outcome_spec.rings_a_stranger(old state, key, call)
+      and not outcome_spec.breaks_a_rest(old state, client.policy, key, call, now)
   }
 
   // Nor does one go by a zone whose name would now be refused, whichever build saved it.
   claim if succeeds and result is :allowed(_) and request.action is :dial(call) {
-    not conditions.trusts_a_refused_zone(old state, client.policy, key, call)
+    not call_spec.trusts_a_refused_zone(old state, client.policy, key, call)
   }
 
   // An attempt is given back only by `not_dialed` for that very dial. It then has an outcome for
   // good, so every copy of it is expired.
   claim every id: RequestId {
     if state.has_lost_attempt(old state, key, id) {
-      request.action is :outcome(ending)
-        and ending.call == id
-        and ending.outcome is :not_dialed
-        and endings.named_call(old state, key, id)?.was_permitted == true
+      request.action is :outcome(report)
+        and report.call == id
+        and report.outcome is :not_dialed
+        and outcome_spec.named_call(old state, key, id)?.was_permitted == true
         and state.saved_outcome(key, id) is not none
     }
   }
 
-  proof conditions.permissions_heed_outcomes(state, client.policy, key, now)
-  proof conditions.permissions_leave_room(
+  proof call_spec.permissions_heed_outcomes(state, client.policy, key, now)
+  proof call_spec.permissions_leave_room(
     state,
     client.policy,
     key,
@@ -268,7 +268,7 @@ fn apply(edit state: State, client: Client, request: Request, now: Moment) -> An
       check_is_past(cancellation.at, now)
       state.edit_customer(key, it => it.requested_time.report(none, cancellation.at))
     }
-    :outcome(ending) => outcomes.record(edit state, key, ending)
+    :outcome(report) => outcomes.record(edit state, key, report)
     :confirm_number(confirmation) => {
       check_is_past(confirmation.at, now)
       outcomes.confirm(edit state, key, confirmation)
@@ -339,12 +339,12 @@ pub fn check(
   }
 
   claim if succeeds and result is :clear(_) {
-    not endings.rings_a_stranger(state, (client.id, customer), call)
-      and not endings.breaks_a_rest(state, client.policy, (client.id, customer), call, now)
-      and not conditions.trusts_a_refused_zone(state, client.policy, (client.id, customer), call)
+    not outcome_spec.rings_a_stranger(state, (client.id, customer), call)
+      and not outcome_spec.breaks_a_rest(state, client.policy, (client.id, customer), call, now)
+      and not call_spec.trusts_a_refused_zone(state, client.policy, (client.id, customer), call)
   }
 
-  proof conditions.permissions_heed_outcomes(state, client.policy, (client.id, customer), now)
+  proof call_spec.permissions_heed_outcomes(state, client.policy, (client.id, customer), now)
   verdict = decision.decide(gather_case(state, client, customer, call), now)
   if verdict.reasons.is_empty() { :clear(Clearance { next: now }) } else { blocked(verdict) }
 }
@@ -388,9 +388,9 @@ fn repeat_dial(
 
   spec facts = facts_of(state, client.policy, key, call) else never
   spec all_others = state.other_attempt_times(key, request.id, receipt.at)
-  proof conditions.verdicts_agree(facts, case)
-  proof conditions.others_fill_no_more(state, facts, key, request.id, receipt.at, now)
-  proof conditions.others_agree(facts, case, all_others, without_own)
+  proof call_spec.verdicts_agree(facts, case)
+  proof call_spec.others_fill_no_more(state, facts, key, request.id, receipt.at, now)
+  proof call_spec.others_agree(facts, case, all_others, without_own)
 
   if decision.allows(without_own, now) { return receipt.answer }
   blocked(decision.decide(case, now))
@@ -437,12 +437,12 @@ fn gather_case(state: State, client: Client, customer_id: CustomerId, call: Call
   case = build_case(client.policy, terms, customer, state.number(key, call.number), call, past)
 
   spec facts = facts_of(state, client.policy, key, call) else never
-  proof conditions.zones_agree(
+  proof call_spec.zones_agree(
     facts,
     case,
     customer.whereabouts.value.candidates(client.policy.zones_of_number(call.number)),
   )
-  proof conditions.limits_agree(facts, case)
+  proof call_spec.limits_agree(facts, case)
   case
 }
 
@@ -463,7 +463,7 @@ fn build_case(
     limits: terms.limits(),
     past_attempts,
     requested: customer.requested_time.value,
-    may_call_after_requested_time: terms.may_call_after_requested_time
+    is_deadline_waived: terms.may_call_after_requested_time
       or customer.is_requested_time_fulfilled(),
     is_wrong_number: number.is_wrong(),
     end_of_rest: terms.end_of_rest(customer.last_reached),
@@ -475,7 +475,7 @@ fn build_case(
 // A saved name may be one that only an earlier build, or its zone database, accepted. The
 // customer's zone is then unknown, so this returns no zones at all, and not just the others.
 fn load_zones(names: Set<Text>) -> List<Zone> {
-  claim conditions.are_loaded(names, result)
+  claim call_spec.are_loaded(names, result)
 
   var zones = List<Zone>()
   for name in names {

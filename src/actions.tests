@@ -41,7 +41,7 @@ test "a rest ends exactly that long after the permission" {
   with_client(terms, client => {
     saved = state_after(client, [
       (:dial(call), began),
-      (:outcome(protocol.Ending { call: "0", outcome: :reached }), began + 10m),
+      (:outcome(protocol.OutcomeReport { call: "0", outcome: :reached }), began + 10m),
     ])
 
     expect check(saved, client, "ann", call, began + 24h - 1us)
@@ -55,7 +55,7 @@ test "a requested time lifts a rest from exactly its start until exactly its end
   with_client(terms, client => {
     saved = state_after(client, [
       (:dial(call), began),
-      (:outcome(protocol.Ending { call: "0", outcome: :reached }), began + 5m),
+      (:outcome(protocol.OutcomeReport { call: "0", outcome: :reached }), began + 5m),
       (:callback(protocol.Callback { from: began + 3h, until: began + 6h, at: began }), began + 5m),
     ])
 

@@ -23,7 +23,7 @@ pub data Case {
   limits: List<Limit>,
   past_attempts: NewestFirst,
   requested: RequestedTime?,
-  may_call_after_requested_time: Bool,  // if the terms say so, or it has been fulfilled
+  is_deadline_waived: Bool,  // The terms allow calls after that time, or it has been fulfilled.
   is_wrong_number: Bool,
   end_of_rest: Moment?,
   requested_time_lifts_rest: Bool,  // but only for as long as that time lasts
@@ -49,8 +49,7 @@ pub spec fn may_call(case: Case, at: Moment) -> Bool {
     and case.zones.size > 0
     and every zone in case.zones { hours.is_open(case.windows, zone, at) }
     and every limit in case.limits { attempts.has_room(limit, case.past_attempts, at) }
-    and (case.requested is not some(requested)
-      or suits(requested, case.may_call_after_requested_time, at))
+    and (case.requested is not some(requested) or suits(requested, case.is_deadline_waived, at))
     and not case.is_wrong_number
     and (case.end_of_rest is not some(end) or end <= at or is_promised(case, at))
 }
@@ -58,11 +57,11 @@ pub spec fn may_call(case: Case, at: Moment) -> Bool {
 spec fn is_promised(case: Case, at: Moment) -> Bool {
   case.requested_time_lifts_rest
     and case.requested is some(requested)
-    and suits(requested, may_be_late: false, at)
+    and suits(requested, is_deadline_waived: false, at)
 }
 
-spec fn suits(requested: RequestedTime, may_be_late: Bool, at: Moment) -> Bool {
-  requested.from <= at and (may_be_late or requested.until is not some(until) or at < until)
+spec fn suits(requested: RequestedTime, is_deadline_waived: Bool, at: Moment) -> Bool {
+  requested.from <= at and (is_deadline_waived or requested.until is not some(until) or at < until)
 }
 
 // What each reason tells the agent.
@@ -77,7 +76,7 @@ pub spec fn applies(reason: Reason, case: Case, at: Moment) -> Bool {
     }
     :before_requested_time => case.requested is some(requested) and at < requested.from
     :after_requested_time => {
-      not case.may_call_after_requested_time and case.requested?.until is some(end) and end <= at
+      not case.is_deadline_waived and case.requested?.until is some(end) and end <= at
     }
     :wrong_number => case.is_wrong_number
     :recently_reached => case.end_of_rest is some(end) and at < end and not is_promised(case, at)
@@ -129,7 +128,7 @@ fn Case.is_rest_lifted(self, at: Moment) -> Bool {
 
 // The moment from which it's too late to call, if there is one.
 fn Case.deadline(self) -> Moment? {
-  if @may_call_after_requested_time { none } else { (try @requested).until }
+  if @is_deadline_waived { none } else { (try @requested).until }
 }
 
 fn Case.next_allowed(self, now: Moment) -> Moment? {

@@ -1,25 +1,25 @@
 // Records how a call ended, and that a number is the customer's after all.
 import json
 import ./names { CustomerId, PhoneNumber }
-import ./protocol { Confirmation, Ending, Problem, Request }
+import ./protocol { Confirmation, OutcomeReport, Problem, Request }
 import ./state { CustomerKey, Receipt, State }
 
 data PastCall { number: PhoneNumber, at: Moment, is_dial: Bool }
 
-pub fn record(edit state: State, key: CustomerKey, ending: Ending) fails Problem {
-  receipt = state.receipts.get((key.0, ending.call)) else fail unknown_call()
+pub fn record(edit state: State, key: CustomerKey, report: OutcomeReport) fails Problem {
+  receipt = state.receipts.get((key.0, report.call)) else fail unknown_call()
   call = call_in(receipt, key.1) else fail unknown_call()
-  if ending.outcome is :not_dialed and not call.is_dial { fail unknown_call() }
+  if report.outcome is :not_dialed and not call.is_dial { fail unknown_call() }
 
-  if state.outcome(key, ending.call) is some(earlier) {
-    if earlier == ending.outcome { return }
+  if state.outcome(key, report.call) is some(earlier) {
+    if earlier == report.outcome { return }
     fail Problem { error: :outcome_conflict, detail: "the call's outcome is {earlier.name}" }
   }
 
-  state.add_outcome(key, ending.call, ending.outcome)
-  match ending.outcome {
+  state.add_outcome(key, report.call, report.outcome)
+  match report.outcome {
     :no_answer => {}
-    :not_dialed => state.remove_attempt(key, ending.call, call.at)
+    :not_dialed => state.remove_attempt(key, report.call, call.at)
     :reached => state.edit_customer(key, it => it.last_reached = later(it.last_reached, call.at))
     :wrong_number => {
       state.edit_number(key, call.number, it => it.wrong_call_at = later(it.wrong_call_at, call.at))

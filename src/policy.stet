@@ -13,8 +13,8 @@ pub data Policy is Json {
   purposes: Map<Purpose, Terms>,
 }
 
-// The terms for calls with one purpose. Only those on the rest are optional, so leaving out any
-// other can't permit a call.
+// The terms for calls with one purpose. Only `rest_minutes` and `may_call_back_during_rest` are
+// optional, so that leaving out any other can't permit a call.
 pub data Terms is Json {
   needs_consent: Bool,
   hours: Schedule,

@@ -130,18 +130,18 @@ fn new_outcome_reveals_nothing(
   prove a.agrees_on_customer(b, key)
   prove identical(a.receipts.row((client.id, request.id)), b.receipts.row((client.id, request.id)))
   prove identical(a.saved_customer(key), b.saved_customer(key))
-  spec ending = if request.action is :outcome(it) { it } else { never }
+  spec report = if request.action is :outcome(it) { it } else { never }
   prove identical(
-    a.receipts.row((client.id, ending.call)),
-    b.receipts.row((client.id, ending.call)),
+    a.receipts.row((client.id, report.call)),
+    b.receipts.row((client.id, report.call)),
   )
-  prove a.saved_outcome(key, ending.call) == b.saved_outcome(key, ending.call)
+  prove a.saved_outcome(key, report.call) == b.saved_outcome(key, report.call)
 
   first = answer(edit a, client, request, now)
   second = answer(edit b, client, request, now)
   prove first == second
   prove identical(a.receipts.row((client.id, request.id)), b.receipts.row((client.id, request.id)))
-  prove a.agrees_on_customer(b, key) by { cases ending.outcome }
+  prove a.agrees_on_customer(b, key) by { cases report.outcome }
   proof_only(first == second and a.agrees_with(b, client.id))
 }
 

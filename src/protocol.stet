@@ -19,7 +19,7 @@ pub type Action =
   | zones(Zones)
   | callback(Callback)
   | cancel_callback(Cancellation)
-  | outcome(Ending)
+  | outcome(OutcomeReport)
   | confirm_number(Confirmation)
 
 pub Action is Json { tag = :member("type") }
@@ -36,7 +36,7 @@ pub data Callback { from: Time, until: Time? = none, at: Time }
   where (until is not some(end) or from < end), "must end after it begins"
 
 pub data Cancellation { at: Time }
-pub data Ending { call: RequestId, outcome: Outcome }
+pub data OutcomeReport { call: RequestId, outcome: Outcome }
 pub data Confirmation { number: PhoneNumber, at: Time }
 
 pub type Outcome = no_answer | not_dialed | reached | wrong_number

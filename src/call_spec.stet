@@ -5,7 +5,7 @@ import zone { Zone }
 import ./attempts
 import ./consent
 import ./decision { Case, Reason }
-import ./endings
+import ./outcome_spec
 import ./hours
 import ./names { AcceptedZoneNames, RequestId, ZoneNames }
 import ./numbers { NumberReports }
@@ -211,9 +211,9 @@ pub proof fn permissions_heed_outcomes(
 ) {
   claim every call: Call {
     if facts_of(state, policy, key, call) is some(facts) {
-      facts.has_reason(:wrong_number, now) == endings.rings_a_stranger(state, key, call)
+      facts.has_reason(:wrong_number, now) == outcome_spec.rings_a_stranger(state, key, call)
         and facts.has_reason(:recently_reached, now)
-          == endings.breaks_a_rest(state, policy, key, call, now)
+          == outcome_spec.breaks_a_rest(state, policy, key, call, now)
     }
   }
 }

@@ -26,7 +26,7 @@ pub spec fn refusal(policy: Policy, action: Action, now: Moment) -> ErrorCode? {
     :cancel_callback(cancellation) => refusal_if_ahead(cancellation.at, now)
     :confirm_number(confirmation) => refusal_if_ahead(confirmation.at, now)
     :dial(_) | :check(_) => none
-    :outcome(_) => none  // That depends on the records, so it's in `endings.refusal`.
+    :outcome(_) => none  // That depends on the records, so it's in `outcome_spec.refusal`.
   }
 }
 

@@ -3,7 +3,7 @@
 import json
 import ./names { PhoneNumber, RequestId }
 import ./policy { Policy }
-import ./protocol { Action, Call, Ending, ErrorCode, Outcome, Request }
+import ./protocol { Action, Call, OutcomeReport, ErrorCode, Outcome, Request }
 import ./state { CustomerKey, Receipt, State }
 
 pub spec data NamedCall { number: PhoneNumber, at: Moment, was_permitted: Bool }
@@ -46,11 +46,11 @@ pub proof fn a_receipt_names_its_call(
   }
 }
 
-pub spec fn refusal(state: State, key: CustomerKey, ending: Ending) -> ErrorCode? {
-  call = named_call(state, key, ending.call) else return :unknown_call
-  if ending.outcome is :not_dialed and not call.was_permitted {
+pub spec fn refusal(state: State, key: CustomerKey, report: OutcomeReport) -> ErrorCode? {
+  call = named_call(state, key, report.call) else return :unknown_call
+  if report.outcome is :not_dialed and not call.was_permitted {
     :unknown_call
-  } else if (state.saved_outcome(key, ending.call) else ending.outcome) != ending.outcome {
+  } else if (state.saved_outcome(key, report.call) else report.outcome) != report.outcome {
     :outcome_conflict
   } else {
     none
@@ -58,16 +58,16 @@ pub spec fn refusal(state: State, key: CustomerKey, ending: Ending) -> ErrorCode
 }
 
 // The call to which the action gives this outcome, if it had none before.
-spec fn newly_ended(
+spec fn call_newly_given(
   before: State,
   key: CustomerKey,
   action: Action,
   outcome: Outcome,
 ) -> NamedCall? {
-  if action is :outcome(ending)
-      and ending.outcome == outcome
-      and before.saved_outcome(key, ending.call) is none {
-    named_call(before, key, ending.call)
+  if action is :outcome(report)
+      and report.outcome == outcome
+      and before.saved_outcome(key, report.call) is none {
+    named_call(before, key, report.call)
   } else {
     none
   }
@@ -77,11 +77,11 @@ pub spec fn gives_back_if_not_dialed(
   before: State,
   after: State,
   key: CustomerKey,
-  ending: Ending,
+  report: OutcomeReport,
 ) -> Bool {
   opaque
-  if newly_ended(before, key, :outcome(ending), :not_dialed) is some(call) {
-    after.has_given_back(before, key, ending.call, call.at)
+  if call_newly_given(before, key, :outcome(report), :not_dialed) is some(call) {
+    after.has_given_back(before, key, report.call, call.at)
   } else {
     after.has_attempts_of(before)
   }
@@ -90,8 +90,8 @@ pub spec fn gives_back_if_not_dialed(
 pub spec fn sets_outcomes(before: State, after: State, key: CustomerKey, action: Action) -> Bool {
   opaque
   every id: RequestId {
-    if action is :outcome(ending) and ending.call == id {
-      after.saved_outcome(key, id) == ending.outcome
+    if action is :outcome(report) and report.call == id {
+      after.saved_outcome(key, id) == report.outcome
     } else {
       after.saved_outcome(key, id) == before.saved_outcome(key, id)
     }
@@ -107,7 +107,7 @@ pub spec fn sets_last_reached(
   opaque
   was = before.saved_customer(key).last_reached
   saved = after.saved_customer(key).last_reached
-  if newly_ended(before, key, action, :reached) is some(call) {
+  if call_newly_given(before, key, action, :reached) is some(call) {
     is_latest(saved, was, call.at)
   } else {
     saved == was
@@ -121,11 +121,11 @@ pub spec fn sets_wrong_numbers(
   action: Action,
 ) -> Bool {
   opaque
-  ended = newly_ended(before, key, action, :wrong_number)
+  wrong_call = call_newly_given(before, key, action, :wrong_number)
   every number: PhoneNumber {
     was = before.saved_number(key, number).wrong_call_at
     saved = after.saved_number(key, number).wrong_call_at
-    if ended is some(call) and call.number == number {
+    if wrong_call is some(call) and call.number == number {
       is_latest(saved, was, call.at)
     } else {
       saved == was
