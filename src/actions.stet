@@ -7,7 +7,7 @@ import ./call_spec { facts_of }
 import ./consent
 import ./decision { Case, Reason, RequestedTime, Verdict }
 import ./outcome_spec
-import ./names { ClientId, CustomerId, Purpose, RequestId, has_accepted_form }
+import ./names { ClientId, CustomerId, Purpose, RequestId }
 import ./numbers { NumberReports }
 import ./outcomes
 import ./policy { Policy, Terms }
@@ -15,6 +15,7 @@ import ./protocol { Answer, Blockage, Call, Clearance, Problem, Request }
 import ./report_spec
 import ./state { Customer, CustomerKey, Receipt, State }
 import ./whereabouts { Whereabouts }
+import ./zone_names
 
 // How long a dial may be retransmitted. A later copy could be a second call under the old id.
 const repeat_period = 1m
@@ -479,7 +480,7 @@ fn load_zones(names: Set<Text>) -> List<Zone> {
 
   var zones = List<Zone>()
   for name in names {
-    if not has_accepted_form(name) { return [] }
+    if not zone_names.is_fit_for_input(name) { return [] }
     zones.push(tzdata.load(name) else return [])
   }
 

@@ -7,11 +7,12 @@ import ./consent
 import ./decision { Case, Reason }
 import ./outcome_spec
 import ./hours
-import ./names { AcceptedZoneNames, RequestId, ZoneNames }
+import ./names { RequestId }
 import ./numbers { NumberReports }
 import ./policy { AttemptLimit, Policy, Terms }
 import ./protocol { Answer, Blockage, Call }
 import ./state { Customer, CustomerKey, State, counts_are_in_order }
+import ./zone_names { InputZoneNames, ReceiptZoneNames }
 
 pub spec data Facts {
   terms: Terms,
@@ -102,8 +103,8 @@ spec fn is_accepted_zone(name: Text) -> Bool {
 }
 
 // No name that's refused gets in by way of a request or a policy, and no other is kept out.
-pub proof fn just_those_names_are_read(names: ZoneNames) {
-  claim (AcceptedZoneNames.of(names) is not none) == every name in names { is_accepted_zone(name) }
+pub proof fn just_those_names_are_read(names: ReceiptZoneNames) {
+  claim (InputZoneNames.of(names) is not none) == every name in names { is_accepted_zone(name) }
 }
 
 // Whether one of the call's candidate zones has a name that a request couldn't give today.

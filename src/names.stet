@@ -1,5 +1,4 @@
 // The names and times that come from outside, each checked once as it's read.
-import tzdata
 
 const name_characters = ascii_set_where(c => {
   c is 'a'..='z' | 'A'..='Z' | '0'..='9' | '-' | '_' | '.' | ':'
@@ -19,22 +18,6 @@ pub type Prefix = Text
 
 // E.164, so that each number has one spelling.
 pub type PhoneNumber = Prefix where 8 <= it.size <= 16, "must be a + and then 7 to 15 digits"
-
-// Receipts have saved any name in the database, so this takes them all. See `AcceptedZoneNames`.
-pub type ZoneName = Text
-  where tzdata.load(it) is not none, "must be an IANA time zone, such as America/New_York"
-
-// Every write waits while a dial searches for the next moment, and that takes longer with each
-// zone.
-pub type ZoneNames = List<ZoneName> where it.size <= 100, "must have at most 100 zones"
-
-// The database's other names can mislead. EST, for one, is an hour behind New York in summer.
-pub fn has_accepted_form(zone_name: Str) -> Bool { zone_name.has('/') or zone_name == "UTC" }
-
-// What a policy or a new request may list.
-pub type AcceptedZoneNames = ZoneNames
-  where it.all(name => has_accepted_form(name)),
-    "must each be UTC or have a /, as in America/New_York"
 
 const start_of_year_3000 = Moment.from_seconds(32_503_680_000)
 

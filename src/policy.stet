@@ -4,12 +4,13 @@ import time
 import zone { Zone }
 import ./attempts { Limit }
 import ./hours { Window }
-import ./names { AcceptedZoneNames, ClientId, PhoneNumber, Prefix, Purpose, ZoneNames }
+import ./names { ClientId, PhoneNumber, Prefix, Purpose }
+import ./zone_names { InputZoneNames }
 
 pub type Policies = Map<ClientId, Policy>
 
 pub data Policy is Json {
-  zones_by_prefix: Map<Prefix, AcceptedZoneNames>,
+  zones_by_prefix: Map<Prefix, InputZoneNames>,
   purposes: Map<Purpose, Terms>,
 }
 
@@ -132,7 +133,7 @@ spec fn Policy.is_longest_match(self, prefix: Prefix, number: PhoneNumber) -> Bo
 }
 
 // The longest prefix decides. A number that matches none has no zones.
-pub fn Policy.zones_of_number(self, number: PhoneNumber) -> ZoneNames {
+pub fn Policy.zones_of_number(self, number: PhoneNumber) -> InputZoneNames {
   claim every prefix, zones in @zones_by_prefix {
     if @is_longest_match(prefix, number) { result == zones }
   }

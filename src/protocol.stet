@@ -1,9 +1,8 @@
 // The JSON of requests and replies. README.md describes it.
 import json { Json }
 import ./decision { Reason }
-import ./names {
-  AcceptedZoneNames, CustomerId, PhoneNumber, Purpose, RequestId, Time, WithdrawalTime, ZoneNames,
-}
+import ./names { CustomerId, PhoneNumber, Purpose, RequestId, Time, WithdrawalTime }
+import ./zone_names { InputZoneNames, ReceiptZoneNames }
 
 pub data Request { id: RequestId, customer: CustomerId, action: Action }
 
@@ -29,7 +28,8 @@ pub data Grant { purpose: Purpose, at: Time }
 pub data Withdrawal { purpose: Purpose? = none, at: WithdrawalTime }
 pub data Attempt { number: PhoneNumber, at: Time }
 
-pub data Zones { zones: ZoneNames, confirmed: Bool = false, at: Time }
+// Receipts are read as this type too, so it's `parse` that holds a new request to `InputZoneNames`.
+pub data Zones { zones: ReceiptZoneNames, confirmed: Bool = false, at: Time }
   where not (confirmed and zones.is_empty()), "needs a zone if it's confirmed"
 
 pub data Callback { from: Time, until: Time? = none, at: Time }
@@ -80,12 +80,12 @@ pub type ErrorCode =
 
 pub fn parse(body: [u8]) -> Request fails Problem {
   claim if succeeds and result.action is :zones(report) {
-    AcceptedZoneNames.of(report.zones) is not none
+    InputZoneNames.of(report.zones) is not none
   }
 
   request = json.decode_strict<Request>(body) catch e { fail malformed("{e}") }
-  if request.action is :zones(report) and AcceptedZoneNames.of(report.zones) is none {
-    fail malformed(`"action.zones": must each be UTC or have a /, as in America/New_York`)
+  if request.action is :zones(report) and InputZoneNames.of(report.zones) is none {
+    fail malformed(`"action.zones": ` + zone_names.input_rule)
   }
 
   request
