@@ -1,5 +1,5 @@
 // The saved data. It keeps growing, so its tables are on disk.
-part past_attempts
+part past_attempts, write_rules
 
 import server/saved_state
 import server/store
@@ -54,6 +54,7 @@ pub data Receipt { request_json: Text, at: Moment, answer: Answer }
 
 data Attempt { number: PhoneNumber }
 
+// The proofs that clients are kept apart only cover the tables that `agrees_with` compares.
 pub type State {
   customers: store.Table<CustomerKey, Customer, store.OnDisk> = store.Table(),
   // The number isn't in the key, so a customer's attempts on all their numbers are in one run.
@@ -68,84 +69,6 @@ pub type State {
 pub fn State.new() -> State { State {} }
 
 pub State is store.Tables
-
-pub State is saved_state.Stored {
-  // These are proved for every request, and checked on every write too.
-  fn rules(before: State, after: State, edit tx: saved_state.Tx) {
-    attempts_are_kept = after.attempts.all_changes(before.attempts, (key, old_row, new_row) => {
-      (client, customer, _, id) = key
-      old_row is none
-        or (new_row is none and after.outcomes.get((client, customer, id)) is some(:not_dialed))
-    })
-
-    kept_attempts = tx.keeps_rule(
-      "an attempt is never changed, and is removed only if it wasn't dialed",
-      attempts_are_kept,
-    )
-    proved require kept_attempts
-
-    outcomes_are_kept = after.outcomes.all_old_rows(before.outcomes, _ => false)
-    kept_outcomes = tx.keeps_rule("an outcome is never changed or removed", outcomes_are_kept)
-    proved require kept_outcomes
-
-    receipts_are_kept = after.receipts.all_old_rows(before.receipts, _ => false)
-    kept_receipts = tx.keeps_rule("a receipt is never changed or removed", receipts_are_kept)
-    proved require kept_receipts
-
-    is_counted_once = after.attempts.all_changes(before.attempts, (key, _, new_row) => {
-      (client, _, _, id) = key
-      new_row is none
-        or (after.receipts.has((client, id)) and not before.receipts.has((client, id)))
-    })
-
-    kept_count =
-      tx.keeps_rule("an attempt is counted only along with its request's receipt", is_counted_once)
-    proved require kept_count
-
-    consent_is_kept = after.customers.all_changes(before.customers, (_, old_row, new_row) => {
-      was = old_row else return true
-      new_row is some(row) and was.consent.all(said => consent.remembers(row.consent, said))
-    })
-
-    kept_consent = tx.keeps_rule(
-      "a grant or a withdrawal is only replaced by a later one like it",
-      consent_is_kept,
-    )
-    proved require kept_consent
-
-    reports_move_on = after.customers.all_changes(before.customers, (_, old_row, new_row) => {
-      was = old_row else return true
-      new_row is some(row)
-        and was.whereabouts.at <= row.whereabouts.at
-        and was.requested_time.at <= row.requested_time.at
-    })
-
-    kept_reports =
-      tx.keeps_rule("zones and requested times never give way to older ones", reports_move_on)
-    proved require kept_reports
-
-    reached_moves_on = after.customers.all_changes(before.customers, (_, old_row, new_row) => {
-      is_kept_or_later(old_row?.last_reached, new_row?.last_reached)
-    })
-
-    kept_reached = tx.keeps_rule("a reached call only gives way to a later one", reached_moves_on)
-    proved require kept_reached
-
-    numbers_move_on = after.numbers.all_changes(before.numbers, (_, old_row, new_row) => {
-      is_kept_or_later(old_row?.wrong_call_at, new_row?.wrong_call_at)
-        and is_kept_or_later(old_row?.confirmed_at, new_row?.confirmed_at)
-    })
-
-    kept_numbers =
-      tx.keeps_rule("a report on a number only gives way to a later one like it", numbers_move_on)
-    proved require kept_numbers
-  }
-}
-
-fn is_kept_or_later(before: Moment?, after: Moment?) -> Bool {
-  was = before else return true
-  after is some(at) and was <= at
-}
 
 pub const database = saved_state.Database<State>.new()
 
@@ -264,7 +187,8 @@ pub spec fn State.has_lost_attempt(self, was: State, key: CustomerKey, id: Reque
   }
 }
 
-// Whether one client's rows are the same in both. A new table has to be added here.
+// Whether one client's rows are the same in both. A new table has to be added here if its key has
+// no customer, as that of receipts doesn't, and otherwise to `agrees_on_customer`.
 pub spec fn State.agrees_with(self, other: State, client: ClientId) -> Bool {
   every customer: CustomerId { @agrees_on_customer(other, (client, customer)) }
     and every id: RequestId {
