@@ -1,34 +1,16 @@
-// Carries out requests on the State. Nothing here waits, or reads the clock.
+// Carries out each request once, however often it's sent. Nothing here waits, or reads the clock.
 import json
-import tzdata
-import zone { Zone }
-import ./attempts { NewestFirst }
 import ./call_spec { facts_of }
+import ./calls
 import ./consent
-import ./decision { Case, Reason, RequestedTime, Verdict }
+import ./names { ClientId, Purpose, RequestId }
 import ./outcome_spec
-import ./names { ClientId, CustomerId, Purpose, RequestId }
-import ./numbers { NumberReports }
 import ./outcomes
-import ./policy { Policy, Terms }
-import ./protocol { Answer, Blockage, Call, Clearance, Problem, Request }
+import ./policy { Client }
+import ./protocol { Answer, Call, Problem, Request }
 import ./report_spec
-import ./state { Customer, CustomerKey, Receipt, State }
-import ./whereabouts { Whereabouts }
-import ./zone_names
-
-// How long a dial may be retransmitted. A later copy could be a second call under the old id.
-const repeat_period = 1m
-
-// How far ahead of the server's clock an attempt, a requested time or zones may be dated.
-const max_report_lead = 5m
-
-pub data Client { id: ClientId, policy: read Policy }
-
-fn Client.terms(self, purpose: Purpose) -> Terms fails Problem {
-  @policy.purposes.get(purpose)
-    else fail Problem { error: :unknown_purpose, detail: "the policy has no purpose {purpose}" }
-}
+import ./reports
+import ./state { CustomerKey, Receipt, State }
 
 // Carries out a request, unless it's a retransmission of one that has been carried out already.
 pub fn apply_once(edit state: State, client: Client, request: Request, now: Moment) -> Answer {
@@ -56,7 +38,7 @@ pub fn apply_once(edit state: State, client: Client, request: Request, now: Mome
     if facts_of(old state, client.policy, key, call) is some(facts) {
       succeeds
         and facts.justify_dial(result, now)
-        and counts_if_allowed(old state, state, key, request.id, result)
+        and call_spec.counts_if_allowed(old state, state, key, request.id, result)
     } else {
       fails Problem { error: :unknown_purpose, .. }
     }
@@ -215,7 +197,7 @@ pub fn apply_once(edit state: State, client: Client, request: Request, now: Mome
     }
 
     :dial(call) = request.action else return receipt.answer
-    return repeat_dial(state, client, request, call, receipt, now)
+    return calls.repeat_dial(state, client, request, call, receipt, now)
   }
 
   answer = apply(edit state, client, request, now)
@@ -226,263 +208,17 @@ pub fn apply_once(edit state: State, client: Client, request: Request, now: Mome
 fn apply(edit state: State, client: Client, request: Request, now: Moment) -> Answer {
   key = (client.id, request.customer)
   match request.action {
-    :dial(call) => return dial(edit state, client, request, call, now)
-    :check(call) => return check(state, client, request.customer, call, now)
-    :grant(grant) => {
-      _ = client.terms(grant.purpose)
-      check_is_past(grant.at, now)
-      statement = consent.Statement.grant(grant.purpose, grant.at)
-      state.edit_customer(key, it => consent.record(edit it.consent, statement))
-    }
-    :withdraw(withdrawal) => {
-      // A misspelled purpose would otherwise be confirmed, and stop no calls.
-      if withdrawal.purpose is some(purpose) { _ = client.terms(purpose) }
-
-      state.edit_customer(key, it => {
-        at = consent.withdrawal_time(it.consent, withdrawal.at, now)
-        consent.record(edit it.consent, :withdrawal(withdrawal.purpose, at))
-      })
-
-      if consent.is_any_granted(state.customer(key).consent, withdrawal.purpose) {
-        return :still_granted
-      }
-    }
-    :attempt(attempt) => {
-      check_is_not_far_ahead(attempt.at, now)
-      state.add_attempt(key, request.id, attempt.number, attempt.at)
-    }
-    :zones(report) => {
-      check_is_not_far_ahead(report.at, now)
-      known = Whereabouts {
-        zones: report.zones.map(name => Text(name)),
-        is_confirmed: report.confirmed,
-      }
-
-      state.edit_customer(key, it => it.whereabouts.report(known, report.at))
-    }
-    :callback(callback) => {
-      check_is_not_far_ahead(callback.at, now)
-      requested = RequestedTime { from: callback.from, until: callback.until }
-      state.edit_customer(key, it => it.requested_time.report(requested, callback.at))
-    }
-    :cancel_callback(cancellation) => {
-      check_is_past(cancellation.at, now)
-      state.edit_customer(key, it => it.requested_time.report(none, cancellation.at))
-    }
+    :dial(call) => return calls.dial(edit state, client, request, call, now)
+    :check(call) => return calls.check(state, client, request.customer, call, now)
+    :withdraw(withdrawal) => return reports.withdraw(edit state, client, key, withdrawal, now)
+    :grant(grant) => reports.grant(edit state, client, key, grant, now)
+    :attempt(attempt) => reports.count_attempt(edit state, key, request.id, attempt, now)
+    :zones(report) => reports.set_zones(edit state, key, report, now)
+    :callback(callback) => reports.request_time(edit state, key, callback, now)
+    :cancel_callback(cancellation) => reports.cancel_time(edit state, key, cancellation, now)
+    :confirm_number(confirmation) => reports.confirm_number(edit state, key, confirmation, now)
     :outcome(report) => outcomes.record(edit state, key, report)
-    :confirm_number(confirmation) => {
-      check_is_past(confirmation.at, now)
-      outcomes.confirm(edit state, key, confirmation)
-    }
   }
 
   :recorded
-}
-
-// A grant, a cancellation or a confirmation from the future would outrank what's reported next, and
-// they only permit calls, so they can wait. A console may round `at` up to the millisecond.
-fn check_is_past(at: Moment, now: Moment) fails Problem {
-  if at >= now + 1ms { fail future_time(now) }
-}
-
-// A report that may block calls can't wait for a fast clock, since another agent could dial first.
-fn check_is_not_far_ahead(at: Moment, now: Moment) fails Problem {
-  if at > now + max_report_lead { fail future_time(now) }
-}
-
-fn future_time(now: Moment) -> Problem {
-  Problem { error: :future_time, detail: "the server's clock reads {now}" }
-}
-
-fn dial(edit state: State, client: Client, request: Request, call: Call, now: Moment) -> Answer {
-  spec key = (client.id, request.customer)
-  claim if facts_of(old state, client.policy, key, call) is some(facts) {
-    succeeds
-      and facts.justify_dial(result, now)
-      and counts_if_allowed(old state, state, key, request.id, result)
-  }
-
-  verdict = decision.decide(gather_case(state, client, request.customer, call), now)
-  if not verdict.reasons.is_empty() { return blocked(verdict) }
-  state.add_attempt((client.id, request.customer), request.id, call.number, now)
-  :allowed(Clearance { next: now })
-}
-
-spec fn counts_if_allowed(
-  before: State,
-  after: State,
-  key: CustomerKey,
-  id: RequestId,
-  answer: Answer,
-) -> Bool {
-  if answer is :allowed(clearance) {
-    after.has_one_more_attempt(before, key, id, clearance.next)
-  } else {
-    after.has_attempts_of(before)
-  }
-}
-
-pub fn check(
-  state: State,
-  client: Client,
-  customer: CustomerId,
-  call: Call,
-  now: Moment,
-) -> Answer {
-  claim if facts_of(state, client.policy, (client.id, customer), call) is some(facts) {
-    succeeds and match result {
-      :clear(clearance) => facts.allow(now) and clearance.next == now
-      :blocked(blockage) => facts.explain(blockage, now)
-      else => false
-    }
-  } else {
-    fails Problem { error: :unknown_purpose, .. }
-  }
-
-  claim if succeeds and result is :clear(_) {
-    not outcome_spec.rings_a_stranger(state, (client.id, customer), call)
-      and not outcome_spec.breaks_a_rest(state, client.policy, (client.id, customer), call, now)
-      and not call_spec.trusts_a_refused_zone(state, client.policy, (client.id, customer), call)
-  }
-
-  proof call_spec.permissions_heed_outcomes(state, client.policy, (client.id, customer), now)
-  verdict = decision.decide(gather_case(state, client, customer, call), now)
-  if verdict.reasons.is_empty() { :clear(Clearance { next: now }) } else { blocked(verdict) }
-}
-
-// A dial that was blocked stays blocked, so a stray copy of it can't use up an attempt. One that
-// was allowed is checked again, with every attempt but its own, since the customer may have
-// withdrawn consent or been called while the reply was lost.
-fn repeat_dial(
-  state: State,
-  client: Client,
-  request: Request,
-  call: Call,
-  receipt: Receipt,
-  now: Moment,
-) -> Answer {
-  claim if not (receipt.at - 1m <= now <= receipt.at + 1m) {
-    fails Problem { error: :expired, .. }
-  } else if state.saved_outcome((client.id, request.customer), request.id) is not none {
-    fails Problem { error: :expired, .. }
-  } else if receipt.answer is not :allowed(_) {
-    succeeds and result == receipt.answer
-  } else if facts_of(state, client.policy, (client.id, request.customer), call) is some(facts) {
-    others = state.other_attempt_times((client.id, request.customer), request.id, receipt.at)
-    succeeds and facts.justify_repeat(others, result, receipt.answer, now)
-  } else {
-    fails Problem { error: :unknown_purpose, .. }
-  }
-
-  key = (client.id, request.customer)
-  if (now - receipt.at).abs() > repeat_period or state.outcome(key, request.id) is not none {
-    fail Problem { error: :expired, detail: "ask again with a new id" }
-  }
-
-  if receipt.answer is not :allowed(_) { return receipt.answer }
-
-  case = gather_case(state, client, request.customer, call)
-
-  // The case has as many attempts as the limits need, so an older one takes the place of its own.
-  others = state.newest_other_attempts(key, case.past_attempts.size, request.id, receipt.at)
-  without_own = Case { ..case, past_attempts: others }
-
-  spec facts = facts_of(state, client.policy, key, call) else never
-  spec all_others = state.other_attempt_times(key, request.id, receipt.at)
-  proof call_spec.verdicts_agree(facts, case)
-  proof call_spec.others_fill_no_more(state, facts, key, request.id, receipt.at, now)
-  proof call_spec.others_agree(facts, case, all_others, without_own)
-
-  if decision.allows(without_own, now) { return receipt.answer }
-  blocked(decision.decide(case, now))
-}
-
-fn blocked(verdict: Verdict) -> Answer {
-  :blocked(Blockage { reasons: verdict.reasons, next: verdict.next })
-}
-
-fn gather_case(state: State, client: Client, customer_id: CustomerId, call: Call) -> Case {
-  claim if facts_of(state, client.policy, (client.id, customer_id), call) is some(facts) {
-    succeeds and every reason: Reason {
-      every at: Moment {
-        decision.applies(reason, result, at) == facts.has_reason(reason, at)
-      }
-    }
-  } else {
-    fails Problem { error: :unknown_purpose, .. }
-  }
-
-  // It depends on no rows but this customer's.
-  claim if client.terms(call.purpose) fails problem { fails problem }
-  claim if client.terms(call.purpose) returns terms {
-    succeeds
-      and identical(
-        result,
-        build_case(
-          client.policy,
-          terms,
-          state.saved_customer((client.id, customer_id)),
-          state.saved_number((client.id, customer_id), call.number),
-          call,
-          result.past_attempts,
-        ),
-      )
-      and result.past_attempts == state.attempt_times((client.id, customer_id))
-        .first_items(attempts.needed_for(terms.limits()))
-  }
-
-  terms = client.terms(call.purpose)
-  key = (client.id, customer_id)
-  customer = state.customer(key)
-  past = state.newest_attempts(key, attempts.needed_for(terms.limits()))
-  case = build_case(client.policy, terms, customer, state.number(key, call.number), call, past)
-
-  spec facts = facts_of(state, client.policy, key, call) else never
-  proof call_spec.zones_agree(
-    facts,
-    case,
-    customer.whereabouts.value.candidates(client.policy.zones_of_number(call.number)),
-  )
-  proof call_spec.limits_agree(facts, case)
-  case
-}
-
-fn build_case(
-  policy: Policy,
-  terms: Terms,
-  customer: Customer,
-  number: NumberReports,
-  call: Call,
-  take past_attempts: NewestFirst,
-) -> Case {
-  zone_names = customer.whereabouts.value.candidates(policy.zones_of_number(call.number))
-  Case {
-    needs_consent: terms.needs_consent,
-    standing: consent.standing(customer.consent, call.purpose),
-    windows: terms.windows(),
-    zones: load_zones(zone_names),
-    limits: terms.limits(),
-    past_attempts,
-    requested: customer.requested_time.value,
-    is_deadline_waived: terms.may_call_after_requested_time
-      or customer.is_requested_time_fulfilled(),
-    is_wrong_number: number.is_wrong(),
-    end_of_rest: terms.end_of_rest(customer.last_reached),
-    requested_time_lifts_rest: terms.may_call_back_during_rest
-      and customer.has_asked_since_reached(),
-  }
-}
-
-// A saved name may be one that only an earlier build, or its zone database, accepted. The
-// customer's zone is then unknown, so this returns no zones at all, and not just the others.
-fn load_zones(names: Set<Text>) -> List<Zone> {
-  claim call_spec.are_loaded(names, result)
-
-  var zones = List<Zone>()
-  for name in names {
-    if not zone_names.is_fit_for_input(name) { return [] }
-    zones.push(tzdata.load(name) else return [])
-  }
-
-  zones
 }

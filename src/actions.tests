@@ -1,20 +1,7 @@
 import ./helpers/messages
-import ./helpers/policy_files { Policy }
-
-expect load_zones(Set.of(["UTC", "Asia/Manila"])).size == 2
-expect load_zones(Set.of(["UTC", each("Asia/Atlantis", "EST")])).is_empty()
-
-test "a time within the current millisecond isn't in the future" {
-  now = Moment.from_seconds(1_800_000_000)
-  expect check_is_past(now + 999us, now) succeeds
-  expect check_is_past(now + 1ms, now) fails Problem { error: :future_time, .. }
-}
-
-test "a time exactly five minutes ahead isn't far ahead" {
-  now = Moment.from_seconds(1_800_000_000)
-  expect check_is_not_far_ahead(now + 5m, now) succeeds
-  expect check_is_not_far_ahead(now + 5m + 1us, now) fails Problem { error: :future_time, .. }
-}
+import ./helpers/policy_files
+import ./policy { Policy }
+import ./protocol { Blockage, Call }
 
 // The time of a first call, which falls between two milliseconds.
 const began = Moment.from_seconds(1_800_000_000) + 7us
@@ -44,9 +31,9 @@ test "a rest ends exactly that long after the permission" {
       (:outcome(protocol.OutcomeReport { call: "0", outcome: :reached }), began + 10m),
     ])
 
-    expect check(saved, client, "ann", call, began + 24h - 1us)
+    expect calls.check(saved, client, "ann", call, began + 24h - 1us)
       == :blocked(Blockage { reasons: [:recently_reached], next: began + 24h })
-    expect check(saved, client, "ann", call, began + 24h) is :clear(_)
+    expect calls.check(saved, client, "ann", call, began + 24h) is :clear(_)
   })
 }
 
@@ -59,13 +46,13 @@ test "a requested time lifts a rest from exactly its start until exactly its end
       (:callback(protocol.Callback { from: began + 3h, until: began + 6h, at: began }), began + 5m),
     ])
 
-    expect check(saved, client, "ann", call, began + 3h - 1us) == :blocked(Blockage {
+    expect calls.check(saved, client, "ann", call, began + 3h - 1us) == :blocked(Blockage {
       reasons: [:before_requested_time, :recently_reached],
       next: began + 3h,
     })
 
-    expect check(saved, client, "ann", call, began + each(3h, 6h - 1us)) is :clear(_)
-    expect check(saved, client, "ann", call, began + 6h)
+    expect calls.check(saved, client, "ann", call, began + each(3h, 6h - 1us)) is :clear(_)
+    expect calls.check(saved, client, "ann", call, began + 6h)
       == :blocked(Blockage { reasons: [:recently_reached], next: began + 24h })
   })
 }
@@ -85,7 +72,7 @@ test "a withdrawal in any year and at any offset is read, recorded and blocks ca
           expect apply_once(edit saved, client, request, now) is :recorded
         }
 
-        expect check(saved, client, "ann", call, now)
+        expect calls.check(saved, client, "ann", call, now)
           == :blocked(Blockage { reasons: [:consent_withdrawn], next: none })
       }
     }

@@ -5,10 +5,10 @@ import zone { Zone }
 import ./attempts
 import ./consent
 import ./decision { Case, Reason }
-import ./outcome_spec
 import ./hours
 import ./names { RequestId }
 import ./numbers { NumberReports }
+import ./outcome_spec
 import ./policy { AttemptLimit, Policy, Terms }
 import ./protocol { Answer, Blockage, Call }
 import ./state { Customer, CustomerKey, State, counts_are_in_order }
@@ -140,6 +140,20 @@ pub spec fn Facts.justify_dial(self, answer: Answer, now: Moment) -> Bool {
     :allowed(clearance) => @allow(now) and clearance.next == now
     :blocked(blockage) => @explain(blockage, now)
     else => false
+  }
+}
+
+pub spec fn counts_if_allowed(
+  before: State,
+  after: State,
+  key: CustomerKey,
+  id: RequestId,
+  answer: Answer,
+) -> Bool {
+  if answer is :allowed(clearance) {
+    after.has_one_more_attempt(before, key, id, clearance.next)
+  } else {
+    after.has_attempts_of(before)
   }
 }
 

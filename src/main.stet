@@ -12,6 +12,7 @@ import server/saved_state
 import server/saved_state_disk
 import server/store
 import ./actions
+import ./calls
 import ./envelope { Keyring }
 import ./permanence
 import ./policy { Policies }
@@ -28,7 +29,7 @@ claim never uses talk.serve except [serve_until_stopped]
 
 // Every request is judged at exactly the time that the clock shows.
 claim never uses actions.apply_once except [talk.apply_now]
-claim never uses actions.check except [talk.apply_now, talk.check_now]
+claim never uses calls.check except [talk.apply_now, talk.check_now]
 
 data Options is cli.Cli {
   listen: net.Address,  // where consoles send their requests

@@ -1,8 +1,8 @@
 // A client's or a purpose's name is permanent once a grant or a withdrawal is saved under it. If it
 // were renamed, what the customer said would no longer be found.
-import ./actions { Client }
+import ./actions
 import ./names { ClientId, Purpose }
-import ./policy { Policies }
+import ./policy { Client, Policies }
 import ./protocol { Request }
 import ./state { CustomerKey, State }
 

@@ -5,6 +5,7 @@ import zone { Zone }
 import ./attempts { Limit }
 import ./hours { Window }
 import ./names { ClientId, PhoneNumber, Prefix, Purpose }
+import ./protocol { Problem }
 import ./zone_names { InputZoneNames }
 
 pub type Policies = Map<ClientId, Policy>
@@ -145,4 +146,12 @@ pub fn Policy.zones_of_number(self, number: PhoneNumber) -> InputZoneNames {
   }
 
   []
+}
+
+// The client that a request came from.
+pub data Client { id: ClientId, policy: read Policy }
+
+pub fn Client.terms(self, purpose: Purpose) -> Terms fails Problem {
+  @policy.purposes.get(purpose)
+    else fail Problem { error: :unknown_purpose, detail: "the policy has no purpose {purpose}" }
 }

@@ -1,7 +1,9 @@
 // Proves that a client's answers don't depend on any other client's records. Nothing calls this
 // code. Each function answers one request twice, from States that share only that client's rows.
-import ./actions { Client }
+import ./actions
+import ./calls
 import ./names { CustomerId }
+import ./policy { Client }
 import ./protocol { Answer, Call, Request }
 import ./state { State, same_rows_give_same_others, same_rows_give_same_times }
 
@@ -21,8 +23,8 @@ pub fn a_check_reveals_nothing(
   proof same_rows_give_same_times(a, b, key)
   prove identical(a.saved_customer(key), b.saved_customer(key))
   prove identical(a.saved_number(key, call.number), b.saved_number(key, call.number))
-  first = actions.check(a, client, customer, call, now) catch problem { Answer.error(problem) }
-  second = actions.check(b, client, customer, call, now) catch problem { Answer.error(problem) }
+  first = calls.check(a, client, customer, call, now) catch problem { Answer.error(problem) }
+  second = calls.check(b, client, customer, call, now) catch problem { Answer.error(problem) }
   first == second
 }
 

@@ -5,10 +5,11 @@ import tasks
 import server/rules
 import server/saved_state
 import server/store
-import ./actions { Client }
+import ./actions
+import ./calls
 import ./envelope { Keyring }
 import ./names { CustomerId }
-import ./policy { Policies }
+import ./policy { Client, Policies }
 import ./protocol { Answer, Call, Problem, Request }
 import ./state { State, database }
 
@@ -84,7 +85,7 @@ fn run(client: Client, request: Request) -> Answer {
     identical(by, client) and identical(asked, request)
   }
 
-  claim before actions.check(_, by, customer, asked, _) {
+  claim before calls.check(_, by, customer, asked, _) {
     identical(by, client) and customer == request.customer and request.action == :check(asked)
   }
 
@@ -105,16 +106,16 @@ fn run(client: Client, request: Request) -> Answer {
 }
 
 fn check_now(saved: Frozen<State>, client: Client, customer: CustomerId, call: Call) -> Answer {
-  claim before actions.check(_, _, _, _, at) { last Clock.now returned time and time == at }
+  claim before calls.check(_, _, _, _, at) { last Clock.now returned time and time == at }
 
   now = Clock.now()
-  store.read_state(saved, state => actions.check(state, client, customer, call, now))
+  store.read_state(saved, state => calls.check(state, client, customer, call, now))
 }
 
 // A change's own `tx.now` won't do, since it's rounded down, and pauses if the clock is set back.
 fn apply_now(edit state: State, client: Client, request: Request) -> Answer {
   claim before actions.apply_once(_, _, _, at) { last Clock.now returned time and time == at }
-  claim never uses actions.check except [actions.apply_once]
+  claim never uses calls.check except [actions.apply_once]
 
   actions.apply_once(edit state, client, request, Clock.now())
 }
