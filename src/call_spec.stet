@@ -173,6 +173,15 @@ pub spec fn Facts.justify_repeat(
   }
 }
 
+// Every call to the customer is blocked before that moment, whatever its number and purpose.
+pub spec fn holds_off_calls(state: State, policy: Policy, key: CustomerKey, until: Moment) -> Bool {
+  every call: Call {
+    if facts_of(state, policy, key, call) is some(facts) {
+      every at: Moment { until <= at or facts.has_reason(:before_requested_time, at) }
+    }
+  }
+}
+
 // No limit for the call's purpose is filled by the attempts of requests other than `id`.
 pub spec fn others_leave_room(
   state: State,

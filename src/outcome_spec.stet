@@ -157,6 +157,25 @@ spec fn is_latest(saved: Moment?, was: Moment?, reported: Moment) -> Bool {
 
 // ## What must never happen
 
+// Any attempt that's gone is a dial that the action reports `not_dialed`. It then has an outcome
+// for good, so every copy of it is expired.
+pub spec fn loses_only_unused_dials(
+  before: State,
+  after: State,
+  key: CustomerKey,
+  action: Action,
+) -> Bool {
+  every id: RequestId {
+    if after.has_lost_attempt(before, key, id) {
+      action is :outcome(report)
+        and report.call == id
+        and report.outcome is :not_dialed
+        and named_call(before, key, id)?.was_permitted == true
+        and after.saved_outcome(key, id) is not none
+    }
+  }
+}
+
 pub spec fn rings_a_stranger(state: State, key: CustomerKey, call: Call) -> Bool {
   opaque
   reports = state.saved_number(key, call.number)

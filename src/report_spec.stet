@@ -1,10 +1,10 @@
 // When each kind of report is refused, and what it does to a customer's record. Only claims use
-// this.
+// this, so keep it apart from the code in `reports`.
 import ./consent { Statement }
 import ./names { Purpose }
 import ./policy { Policy }
-import ./protocol { Action, Answer, ErrorCode }
-import ./state { Customer }
+import ./protocol { Action, Answer, ErrorCode, Request, Withdrawal }
+import ./state { Customer, CustomerKey, State }
 
 pub spec fn refusal(policy: Policy, action: Action, now: Moment) -> ErrorCode? {
   match action {
@@ -38,6 +38,21 @@ spec fn refusal_if_far_ahead(at: Moment, now: Moment) -> ErrorCode? {
   if at > now + 5m { :future_time } else { none }
 }
 
+pub spec fn is_recorded(
+  before: State,
+  after: State,
+  key: CustomerKey,
+  request: Request,
+  answer: Answer,
+) -> Bool {
+  if request.action is :attempt(attempt) {
+    answer is :recorded and after.has_one_more_attempt(before, key, request.id, attempt.at)
+  } else {
+    (answer is :recorded or (answer is :still_granted and request.action is :withdraw(_)))
+      and after.has_attempts_of(before)
+  }
+}
+
 pub spec fn sets_consent(before: Customer, after: Customer, action: Action, now: Moment) -> Bool {
   match action {
     :grant(grant) =>
@@ -50,18 +65,6 @@ pub spec fn sets_consent(before: Customer, after: Customer, action: Action, now:
       )
     }
     else => after.consent == before.consent
-  }
-}
-
-pub spec fn tells_of_consent(answer: Answer, after: Customer, scope: Purpose?) -> Bool {
-  match answer {
-    :recorded => every purpose: Purpose {
-      if (scope else purpose) == purpose { consent.standing(after.consent, purpose) is :withdrawn }
-    }
-    :still_granted => any purpose: Purpose {
-      (scope else purpose) == purpose and consent.standing(after.consent, purpose) is :granted
-    }
-    else => false
   }
 }
 
@@ -90,4 +93,38 @@ pub spec fn sets_requested_time(before: Customer, after: Customer, action: Actio
     }
     else => saved == before.requested_time
   }
+}
+
+// ## What a withdrawal has to do
+
+// Whatever the server's clock reads, it stops calls unless a grant is dated after it.
+pub spec fn stops_calls(before: Customer, after: Customer, withdrawal: Withdrawal) -> Bool {
+  every purpose: Purpose {
+    if (withdrawal.purpose else purpose) == purpose {
+      consent.standing(after.consent, purpose) is :withdrawn or any said in before.consent {
+        said is :grant(named, at) and named == purpose and at > withdrawal.at
+      }
+    }
+  }
+}
+
+// A plain `recorded` means that every purpose that it covers is blocked. Otherwise the agent is
+// told that one of them is still granted, and it is.
+pub spec fn tells_of_consent(answer: Answer, after: Customer, scope: Purpose?) -> Bool {
+  match answer {
+    :recorded => every purpose: Purpose {
+      if (scope else purpose) == purpose { consent.standing(after.consent, purpose) is :withdrawn }
+    }
+    :still_granted => any purpose: Purpose {
+      (scope else purpose) == purpose and consent.standing(after.consent, purpose) is :granted
+    }
+    else => false
+  }
+}
+
+// It keeps its date if the clocks are within two days, so an earlier grant that arrives late can't
+// lift it either.
+pub spec fn keeps_date(after: Customer, withdrawal: Withdrawal, now: Moment) -> Bool {
+  withdrawal.at > now + 48h
+    or consent.remembers(after.consent, Statement.withdrawal(withdrawal.purpose, withdrawal.at))
 }
