@@ -21,8 +21,6 @@ pub fn a_check_reveals_nothing(
   // A check reads only the customer's attempts, their record and the reports on that number.
   spec key = (client.id, customer)
   proof same_rows_give_same_times(a, b, key)
-  prove identical(a.saved_customer(key), b.saved_customer(key))
-  prove identical(a.saved_number(key, call.number), b.saved_number(key, call.number))
   first = calls.check(a, client, customer, call, now) catch problem { Answer.error(problem) }
   second = calls.check(b, client, customer, call, now) catch problem { Answer.error(problem) }
   first == second
