@@ -42,7 +42,8 @@ None.
 - A customer whose saved zone is no longer in the database is blocked with `zone_unknown`.
 - A `zones` that lists a refused name is `malformed` even if it's a copy of one that an earlier build
   recorded.
-- An attempt stops counting when it's exactly as old as a limit's span.
+- An attempt stops counting when it's exactly as old as a limit's span. One that's ahead of the server's
+  clock, as after that clock is set back, counts already.
 - Two clients may each call the same person up to their own limits.
 - A customer has one requested time, which applies to every purpose and isn't cleared by a call. Even once
   it's fulfilled, it blocks calls before its `from`.
