@@ -3,8 +3,7 @@ import tasks
 import server/scenarios { move_clock, power_loss, send_sigterm, set_disk_fault, start, wait }
 import ./helpers/desks { Desk, desk }
 import ./helpers/messages {
-  attempt, blocked, check, dial, error_in, grant, london, new_york, next_in, recorded, summary,
-  withdraw,
+  attempt, check, dial, error_in, grant, london, new_york, next_in, recorded, summary, withdraw,
 }
 import ./helpers/operator { set_clock, with_server }
 import ./helpers/policy_files { office_policies, open_policies }
